@@ -1,0 +1,19 @@
+# Notes
+
+## Open questions
+- **May a worker that has timed out still publish, if its job hasn't been reassigned yet?** Here it
+  may. An attempt stays current until a higher one is saved, or the job is given up.
+- **What if the winning attempt reports again with a different output?** That isn't a repeat, so it's
+  refused, and the first publication stands. It can happen when a worker restarts and then gets a
+  late copy of its assignment.
+- **How do jobs reach the coordinator?** The spec doesn't say. Here jobs 1 to N are all waiting when a
+  run begins.
+
+## Rules that must always hold
+1. A job is never published twice.
+2. Only a job's current attempt publishes. A superseded worker is refused, even if it reports first.
+3. A repeated report gets the same answer, so the winner gets its original receipt back.
+4. An attempt number is never used twice for a job, even after a coordinator crash.
+5. A publication is never forgotten, even after a coordinator crash.
+6. A worker gets its whole timeout, and a job gets all its attempts before it's given up.
+7. Once the faults stop, every job ends up published or given up.
