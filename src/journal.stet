@@ -1,0 +1,66 @@
+// What the coordinator saves, and which sequences of entries the spec allows. The journal is all
+// that survives a coordinator crash.
+import ./protocol { Answer, Assignment, Receipt, Report }
+
+pub type Entry = assigned(Assignment) | published(Receipt) | given_up(Assignment)
+
+pub fn Entry.assignment(self) -> Assignment {
+  match self {
+    :assigned(assignment) | :given_up(assignment) => assignment
+    :published(receipt) => receipt.report.assignment
+  }
+}
+
+// A job's attempts rise, only the latest can end the job, and nothing happens to it after that.
+pub spec fn may_follow(earlier: Entry, later: Entry) -> Bool {
+  before = earlier.assignment()
+  after = later.assignment()
+  if before.job != after.job {
+    return if earlier is :published(first) and later is :published(second) {
+      first.number < second.number
+    }
+  }
+
+  earlier is :assigned(_)
+    and (before.attempt < after.attempt or (before == after and later is not :assigned(_)))
+}
+
+pub spec fn is_sound(journal: [Entry]) -> Bool {
+  (every later in 0..journal.size {
+    every earlier in 0..later { may_follow(journal[earlier], journal[later]) }
+  }) and every entry in journal { journal.has(:assigned(entry.assignment())) }
+}
+
+pub spec fn is_superseded(journal: [Entry], assignment: Assignment) -> Bool {
+  any entry in journal {
+    entry.assignment().job == assignment.job and entry.assignment().attempt > assignment.attempt
+  }
+}
+
+// Whether this attempt is the latest at a job that's neither published nor given up.
+pub spec fn is_current(journal: [Entry], assignment: Assignment) -> Bool {
+  journal.has(:assigned(assignment))
+    and not is_superseded(journal, assignment)
+    and every entry in journal {
+      if entry.assignment().job == assignment.job { entry is :assigned(_) }
+    }
+}
+
+// Whether the journal shows that this is the right answer to the report.
+pub spec fn justifies(journal: [Entry], report: Report, answer: Answer) -> Bool {
+  match answer {
+    :accepted(receipt) => receipt.report == report and journal.has(:published(receipt))
+    :refused(:superseded) => is_superseded(journal, report.assignment)
+    :refused(:given_up) => journal.has(:given_up(report.assignment))
+    :refused(:different_output) => any entry in journal {
+      entry is :published(receipt)
+        and receipt.report.assignment == report.assignment
+        and receipt.report.output != report.output
+    }
+    :refused(:not_assigned) => not journal.has(:assigned(report.assignment))
+  }
+}
+
+pub spec fn appended(journal: [Entry], entry: Entry?) -> [Entry] {
+  if entry is some(added) { journal + [added] } else { journal }
+}

@@ -1,0 +1,120 @@
+// The coordinator's record of every job, and the only code that decides who may publish. Each
+// change returns a journal entry, which has to be saved before anybody is told of the change.
+import ./journal { Entry, appended, is_current, is_sound, justifies, may_follow }
+import ./protocol { Answer, Assignment, JobId, Receipt, Report, WorkerId }
+
+pub type Ledger {
+  latest: Map<JobId, Entry> = Map(),
+  last_receipt: Int = 0,
+  pub readonly history: ProofOnly<List<Entry>> = proof_only([]),  // Every entry so far.
+}
+  claim is_sound(@history)
+  claim summarizes(@latest, @last_receipt, @history)
+
+spec fn summarizes(latest: Map<JobId, Entry>, last_receipt: Int, history: [Entry]) -> Bool {
+  (every job, entry in latest { entry.assignment().job == job and history.has(entry) })
+    and (every entry in history {
+      latest.get(entry.assignment().job) is some(last)
+        and (last == entry or may_follow(entry, last))
+    })
+    and every entry in history {
+      if entry is :published(receipt) { receipt.number <= last_receipt }
+    }
+}
+
+// Rebuilds the ledger after a crash. An empty journal gives a new one.
+pub fn Ledger.recover(saved: [Entry]) -> Ledger {
+  proved require is_sound(saved)
+  claim result.history == saved
+
+  var latest = Map<JobId, Entry>(), last_receipt = 0
+  for at, entry in saved {
+    invariant summarizes(latest, last_receipt, saved[..at])
+
+    latest[entry.assignment().job] = entry
+    if entry is :published(receipt) { last_receipt = max(last_receipt, receipt.number) }
+  }
+
+  Ledger { latest, last_receipt, history: proof_only(saved) }
+}
+
+// Whether this attempt is the one that may publish.
+pub fn Ledger.is_open(self, assignment: Assignment) -> Bool {
+  claim result == is_current(@history, assignment)
+
+  @latest.get(assignment.job) is some(:assigned(current)) and current == assignment
+}
+
+// Starts the job's next attempt, which supersedes the last. Returns none if the job has ended.
+pub fn Ledger.assign(edit self, job: JobId, worker: WorkerId) -> Assignment? {
+  claim if result is some(assignment) {
+    assignment.job == job
+      and assignment.worker == worker
+      and @history == old @history + [:assigned(assignment)]
+  } else {
+    @history == old @history
+      and any entry in @history { entry.assignment().job == job and entry is not :assigned(_) }
+  }
+
+  attempt = match @latest.get(job) {
+    none => 1
+    some(:assigned(last)) => last.attempt + 1
+    some(:published(_) | :given_up(_)) => return none
+  }
+
+  assignment = Assignment { job, attempt, worker }
+  @record(:assigned(assignment))
+  assignment
+}
+
+// Ends the job without a result, if this is its current attempt.
+pub fn Ledger.give_up(edit self, assignment: Assignment) -> Entry? {
+  claim result == if is_current(old @history, assignment) { :given_up(assignment) } else { none }
+  claim @history == appended(old @history, result)
+
+  if not @is_open(assignment) { return none }
+  @record(:given_up(assignment))
+  :given_up(assignment)
+}
+
+pub data Ruling { answer: Answer, entry: Entry? = none }
+
+pub fn Ledger.rule_on(edit self, report: Report) -> Ruling {
+  // The current attempt's report is always published, and no other report changes anything.
+  claim if is_current(old @history, report.assignment) {
+    result.answer is :accepted(receipt) and result.entry == :published(receipt)
+  } else {
+    result.entry is none
+  }
+
+  claim @history == appended(old @history, result.entry)
+  claim justifies(@history, report, result.answer)
+
+  if not @is_open(report.assignment) { return Ruling { answer: @standing_answer(report) } }
+  receipt = Receipt { number: @last_receipt + 1, report }
+  @record(:published(receipt))
+  Ruling { answer: :accepted(receipt), entry: :published(receipt) }
+}
+
+// The answer to a report that can't publish, either because it already has or because it never
+// will.
+fn Ledger.standing_answer(self, report: Report) -> Answer {
+  proved require not is_current(@history, report.assignment)
+  claim justifies(@history, report, result)
+
+  last = @latest.get(report.assignment.job) else return :refused(:not_assigned)
+  if report.assignment.attempt < last.assignment().attempt { return :refused(:superseded) }
+  if report.assignment != last.assignment() { return :refused(:not_assigned) }
+  :published(receipt) = last else return :refused(:given_up)
+  if receipt.report == report { :accepted(receipt) } else { :refused(:different_output) }
+}
+
+fn Ledger.record(edit self, entry: Entry) {
+  proved require every earlier in @history { may_follow(earlier, entry) }
+  proved require entry is :assigned(_) or @history.has(:assigned(entry.assignment()))
+  claim @history == old @history + [entry]
+
+  @latest[entry.assignment().job] = entry
+  if entry is :published(receipt) { @last_receipt = max(@last_receipt, receipt.number) }
+  @history = proof_only(@history + [entry])
+}

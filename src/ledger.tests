@@ -1,0 +1,55 @@
+import ./samples { attempt, receipt_for, report_of }
+
+const first = attempt(job: 1, number: 1, worker: 1)
+const second = attempt(job: 1, number: 2, worker: 2)
+
+fn reassigned() -> Ledger { Ledger.recover([:assigned(first), :assigned(second)]) }
+
+test "each job counts its own attempts from 1" {
+  var ledger = Ledger.recover([])
+  expect ledger.assign(JobId(1), WorkerId(1)) == first
+  expect ledger.assign(JobId(1), WorkerId(2)) == second
+  expect ledger.assign(JobId(2), WorkerId(2)) == attempt(job: 2, number: 1, worker: 2)
+}
+
+test "a superseded worker is refused, before and after the winner reports" {
+  var ledger = reassigned()
+  expect ledger.rule_on(report_of(first, 7)) == Ruling { answer: :refused(:superseded) }
+  expect ledger.rule_on(report_of(second, 7)).answer is :accepted(_)
+  expect ledger.rule_on(report_of(first, 7)) == Ruling { answer: :refused(:superseded) }
+}
+
+test "the winner gets its original receipt back, and the job stays published" {
+  var ledger = reassigned()
+  report = report_of(second, 7)
+  receipt = receipt_for(report, 1)
+  expect ledger.rule_on(report) == Ruling { answer: :accepted(receipt), entry: :published(receipt) }
+  expect ledger.rule_on(report_of(second, 8)) == Ruling { answer: :refused(:different_output) }
+  expect ledger.assign(JobId(1), WorkerId(3)) is none
+  expect ledger.give_up(second) is none
+  expect ledger.rule_on(report) == Ruling { answer: :accepted(receipt) }
+}
+
+test "a job that's given up stays that way" {
+  var ledger = reassigned()
+  expect ledger.give_up(first) is none
+  expect ledger.give_up(second) == :given_up(second)
+  expect ledger.rule_on(report_of(second, 7)) == Ruling { answer: :refused(:given_up) }
+  expect ledger.rule_on(report_of(first, 7)) == Ruling { answer: :refused(:superseded) }
+  expect ledger.assign(JobId(1), WorkerId(3)) is none
+}
+
+test "a report for an attempt that its worker was never given is refused" {
+  var ledger = reassigned()
+  forged = each(attempt(1, 2, worker: 1), attempt(1, 3, worker: 2), attempt(2, 1, worker: 1))
+  expect ledger.rule_on(report_of(forged, 7)) == Ruling { answer: :refused(:not_assigned) }
+}
+
+test "a recovered ledger carries on its attempts and its receipts" {
+  receipt = receipt_for(report_of(first, 7), 1)
+  var ledger = Ledger.recover([:assigned(first), :published(receipt), :assigned(attempt(2, 1, 1))])
+  expect ledger.rule_on(receipt.report) == Ruling { answer: :accepted(receipt) }
+  expect ledger.assign(JobId(2), WorkerId(2)) == attempt(2, 2, 2)
+  next = report_of(attempt(2, 2, 2), 9)
+  expect ledger.rule_on(next).answer == :accepted(receipt_for(next, 2))
+}

@@ -1,0 +1,12 @@
+// Short ways to write the protocol's values in tests.
+import ./protocol { Assignment, JobId, Output, Receipt, Report, WorkerId }
+
+pub fn attempt(job: Int, number: Int, worker: Int) -> Assignment {
+  Assignment { job: JobId(job), attempt: number, worker: WorkerId(worker) }
+}
+
+pub fn report_of(assignment: Assignment, output: Int) -> Report {
+  Report { assignment, output: Output(output) }
+}
+
+pub fn receipt_for(report: Report, number: Int) -> Receipt { Receipt { number, report } }
