@@ -18,3 +18,9 @@ pub data Receipt { number: Int, report: Report }
 pub type Refusal = superseded | given_up | different_output | not_assigned
 
 pub type Answer = accepted(Receipt) | refused(Refusal)
+
+// What a worker sends to the coordinator.
+pub type Request = ready(WorkerId) | report(Report)
+
+// What the coordinator sends to a worker.
+pub type Reply = assign(Assignment) | answer(Report, Answer)

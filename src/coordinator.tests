@@ -1,0 +1,68 @@
+import ./samples { attempt, report_of }
+
+const two_jobs = Policy { jobs: 2, timeout: 1s, max_attempts: 2 }
+
+fn Coordinator.ask(edit self, worker: Int, now: Duration) -> Assignment? {
+  reply = try @handle(:request(:ready(WorkerId(worker))), now).reply
+  :assign(assignment) = reply else panic("a request for work was answered like a report")
+  assignment
+}
+
+fn Coordinator.check(edit self, worker: Int, now: Duration) -> Reaction {
+  @handle(:check_deadline(WorkerId(worker)), now)
+}
+
+fn Coordinator.publishes(edit self, assignment: Assignment, now: Duration) -> Bool {
+  @handle(:request(:report(report_of(assignment, 7))), now).entry is some(:published(_))
+}
+
+test "jobs go out in order, and a worker holds one at a time" {
+  var node = Coordinator.recover(two_jobs, [], 0s)
+  expect node.ask(1, 0s) == attempt(job: 1, number: 1, worker: 1)
+  expect node.ask(1, 0s) is none
+  expect node.publishes(attempt(1, 1, 1), 0s)
+  expect node.ask(1, 0s) == attempt(job: 2, number: 1, worker: 1)
+  expect node.ask(2, 0s) is none
+}
+
+test "a job is retried from its deadline on, ahead of new jobs" {
+  var node = Coordinator.recover(two_jobs, [], 0s)
+  first = node.ask(1, 5s)
+  expect node.check(1, 5999ms) == Reaction {}
+  expect node.check(1, 6s) == Reaction { timed_out: first }
+  expect node.check(1, 7s) == Reaction {}
+  expect node.ask(2, 7s) == attempt(job: 1, number: 2, worker: 2)
+  expect not node.publishes(attempt(1, 1, 1), 7s)
+}
+
+test "a late report is published if nobody has taken the job over" {
+  var node = Coordinator.recover(two_jobs, [:assigned(attempt(1, 1, 1))], 0s)
+  expect node.check(1, 1s).timed_out is not none
+  expect node.publishes(attempt(1, 1, 1), 2s)
+  expect node.ask(2, 2s) == attempt(job: 2, number: 1, worker: 2)
+}
+
+test "a job is given up when its last attempt times out" {
+  last = attempt(job: 1, number: 2, worker: 1)
+  var node = Coordinator.recover(two_jobs, [:assigned(attempt(1, 1, 1)), :assigned(last)], 0s)
+
+  // The same worker's report for an earlier attempt doesn't stop the clock.
+  expect not node.publishes(attempt(1, 1, 1), 0s)
+  expect node.check(1, 1s) == Reaction { entry: :given_up(last), timed_out: last }
+  expect not node.publishes(last, 1s)
+}
+
+test "after a restart, an attempt gets a new timeout, and the next has a higher number" {
+  var node = Coordinator.recover(two_jobs, [:assigned(attempt(1, 1, 1))], 10s)
+  expect node.ask(1, 10s) is none
+  expect node.check(1, 10999ms) == Reaction {}
+  expect node.check(1, 11s).timed_out == attempt(1, 1, 1)
+  expect node.ask(1, 11s) == attempt(1, 2, 1)
+}
+
+test "a restart doesn't lose a job whose worker has moved on to another" {
+  saved: List<Entry> = [:assigned(attempt(1, 1, 1)), :assigned(attempt(2, 1, 1))]
+  var node = Coordinator.recover(two_jobs, saved, 0s)
+  expect node.ask(2, 0s) == attempt(1, 2, 2)
+  expect node.ask(3, 0s) is none
+}
