@@ -1,0 +1,132 @@
+// The machine that the coordinator runs on: a disk that survives a crash, and a process that
+// doesn't. All that the coordinator saves or sends passes through here, so this is where the rules
+// about crashes are stated.
+import ./coordinator { Coordinator, Input, Policy, Reaction }
+import ./journal { Entry, appended, is_current, is_sound, is_superseded, justifies }
+import ./protocol { Answer, Assignment, JobId, Receipt, Reply, Report }
+
+// A crash in the middle of a step. An entry is written whole or not at all.
+pub type CrashPoint = before_write | after_write
+
+pub type Machine {
+  policy: Policy,
+  pub readonly disk: List<Entry>,
+  process: Coordinator?,
+  pub readonly sent: ProofOnly<List<Reply>>,  // Every reply so far, across all crashes.
+}
+  claim is_sound(@disk)
+  claim if @process is some(running) { running.ledger.history == @disk }
+  claim every reply in @sent { is_backed(@disk, reply) }
+
+  // Every assignment of a job that's sent has a higher number than all those before it.
+  claim every later in 0..@sent.size {
+    every earlier in 0..later {
+      if @sent[earlier] is :assign(first)
+          and @sent[later] is :assign(second)
+          and first.job == second.job {
+        first.attempt < second.attempt
+      }
+    }
+  }
+
+  // Nothing that's been saved is ever lost or changed.
+  claim every method {
+    (old @disk).size <= @disk.size and @disk[..(old @disk).size] == old @disk
+  }
+
+// Whether the disk stands behind a reply that was sent. A report that nobody was asked for is left
+// out, since a later assignment may happen to match it.
+spec fn is_backed(disk: [Entry], reply: Reply) -> Bool {
+  match reply {
+    :assign(assignment) => disk.has(:assigned(assignment))
+    :answer(report, answer) => answer is :refused(:not_assigned) or justifies(disk, report, answer)
+  }
+}
+
+pub fn Machine.new(policy: Policy) -> Machine {
+  Machine { policy, disk: [], process: Coordinator.recover(policy, [], 0s), sent: proof_only([]) }
+}
+
+pub fn Machine.is_up(self) -> Bool { @process is not none }
+
+pub fn Machine.crash(edit self) {
+  claim not @is_up() and @disk == old @disk and @sent == old @sent
+
+  @process = none
+}
+
+pub fn Machine.restart(edit self, now: Duration) {
+  claim @is_up() and @disk == old @disk and @sent == old @sent
+
+  @process = Coordinator.recover(@policy, @disk, now)
+}
+
+// Runs one step of the coordinator, and returns what it got done. If the step writes to the disk,
+// the machine crashes at `crash_point`.
+pub fn Machine.handle(
+  edit self,
+  input: Input,
+  now: Duration,
+  crash_point: CrashPoint?,
+) -> Reaction {
+  claim @disk == appended(old @disk, result.entry)
+  claim @sent == if result.reply is some(reply) { old @sent + [reply] } else { old @sent }
+  claim if crash_point is none { @is_up() == (old self).is_up() }
+
+  // Unless the machine is down, every report gets the answer that the disk calls for.
+  claim if input is :request(:report(report)) and @is_up() {
+    result.reply is some(:answer(answered, answer))
+      and answered == report
+      and justifies(@disk, report, answer)
+      and (answer is :accepted(_) or not is_current(old @disk, report.assignment))
+  }
+
+  // Only a report from the current attempt is published.
+  claim if result.entry is some(:published(receipt)) {
+    input == :request(:report(receipt.report)) and is_current(old @disk, receipt.report.assignment)
+  }
+
+  edit running = @process else return Reaction {}
+  reaction = running.handle(input, now)
+  if reaction.entry is some(entry) {
+    if crash_point is not some(:before_write) { @disk.push(entry) }
+    if crash_point is some(point) {
+      @process = none
+      return Reaction {
+        ..reaction,
+        entry: if point is :after_write { entry } else { none },
+        reply: none,
+      }
+    }
+  }
+
+  if reaction.reply is some(reply) { @sent = proof_only(@sent + [reply]) }
+  reaction
+}
+
+// The harms that must never happen, after any inputs and any crashes.
+
+pub proof fn no_job_is_published_twice(machine: Machine, one: Size, other: Size) {
+  require one < other < machine.disk.size
+  claim if machine.disk[one] is :published(first) and machine.disk[other] is :published(second) {
+    first.report.assignment.job != second.report.assignment.job and first.number != second.number
+  }
+}
+
+pub proof fn no_receipt_is_forgotten(machine: Machine, report: Report, receipt: Receipt) {
+  require machine.sent.has(:answer(report, :accepted(receipt)))
+  claim receipt.report == report and machine.disk.has(:published(receipt))
+}
+
+pub proof fn no_superseded_worker_wins(machine: Machine, receipt: Receipt, rival: Assignment) {
+  require machine.disk.has(:published(receipt)), machine.sent.has(:assign(rival))
+  require rival.job == receipt.report.assignment.job
+  claim rival == receipt.report.assignment or rival.attempt < receipt.report.assignment.attempt
+}
+
+// `again` is any answer that `handle` could give now to a report that was answered before.
+pub proof fn no_answer_changes(machine: Machine, report: Report, first: Answer, again: Answer) {
+  require machine.sent.has(:answer(report, first)), first is not :refused(:not_assigned)
+  require machine.disk.has(:assigned(report.assignment)), justifies(machine.disk, report, again)
+  claim again == first
+}

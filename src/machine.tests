@@ -1,0 +1,44 @@
+import ./protocol { WorkerId }
+import ./samples { attempt, receipt_for, report_of }
+
+const one_job = Policy { jobs: 1, timeout: 1s, max_attempts: 3 }
+const report = report_of(attempt(job: 1, number: 1, worker: 1), 7)
+const receipt = receipt_for(report, 1)
+
+fn ready(worker: Int) -> Input { :request(:ready(WorkerId(worker))) }
+
+test "a machine that's down does nothing" {
+  var machine = Machine.new(one_job)
+  machine.crash()
+  expect machine.handle(ready(1), 0s, none) == Reaction {}
+}
+
+test "an attempt that was saved but never sent isn't used again" {
+  var machine = Machine.new(one_job)
+  expect machine.handle(ready(1), 0s, :after_write)
+    == Reaction { entry: :assigned(attempt(1, 1, 1)) }
+  expect not machine.is_up()
+  machine.restart(1s)
+  _ = machine.handle(:check_deadline(WorkerId(1)), 2s, none)
+  expect machine.handle(ready(2), 2s, none).reply == :assign(attempt(1, 2, 2))
+}
+
+test "an attempt that wasn't saved isn't sent" {
+  var machine = Machine.new(one_job)
+  expect machine.handle(ready(1), 0s, :before_write) == Reaction {}
+  machine.restart(1s)
+  expect machine.handle(ready(2), 1s, none).reply == :assign(attempt(1, 1, 2))
+}
+
+test "a job is published once, wherever the coordinator crashes" {
+  var machine = Machine.new(one_job)
+  _ = machine.handle(ready(1), 0s, none)
+  crash_point: CrashPoint? = each(none, CrashPoint.before_write, CrashPoint.after_write)
+  reply = machine.handle(:request(:report(report)), 0s, crash_point).reply
+  expect (reply is none) == (crash_point is not none)
+  machine.crash()
+  machine.restart(1s)
+  expect machine.handle(:request(:report(report)), 1s, none).reply
+    == :answer(report, :accepted(receipt))
+  expect machine.disk == [:assigned(report.assignment), :published(receipt)]
+}
