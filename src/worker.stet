@@ -1,0 +1,52 @@
+// A worker's rules. It converts one file at a time and saves nothing, so a crash leaves it new.
+import ./protocol { Assignment, Output, Reply, Report, Request, WorkerId }
+
+pub type Worker {
+  id: WorkerId,
+  pub readonly converting: Assignment? = none,
+  pub readonly unanswered: List<Report> = [],
+  taken: Set<Assignment> = Set(),  // So that a repeated assignment isn't converted again.
+}
+
+pub fn Worker.new(id: WorkerId) -> Worker { Worker { id } }
+
+pub fn Worker.is_idle(self) -> Bool { @converting is none and @unanswered.is_empty() }
+
+// Returns what to send when the worker's timer fires. Any message may be lost, so it keeps asking
+// for work until it has some, and keeps reporting until it's answered.
+pub fn Worker.tick(self) -> List<Request> {
+  claim every report in @unanswered { result.has(:report(report)) }
+
+  if @is_idle() { [:ready(@id)] } else { @unanswered.map(report => Request.report(report)) }
+}
+
+pub fn Worker.receive(edit self, reply: Reply) -> Request? {
+  // Only its own answer stops a report from being repeated.
+  claim every report in old @unanswered {
+    @unanswered.has(report) == not (reply is :answer(answered, _) and answered == report)
+  }
+
+  match reply {
+    :assign(assignment) => {
+      // A busy worker lets the assignment time out.
+      if @converting is none and not @taken.has(assignment) {
+        @taken.add(assignment)
+        @converting = assignment
+      }
+
+      none
+    }
+    :answer(report, _) => {
+      if not @unanswered.has(report) { return none }
+      @unanswered.retain(waiting => waiting != report)
+      if @is_idle() { :ready(@id) } else { none }
+    }
+  }
+}
+
+// Ends the conversion, and returns the report to send. Returns none if there's no conversion.
+pub fn Worker.finish(edit self, output: Output) -> Report? {
+  report = Report { assignment: try @converting.take(), output }
+  @unanswered.push(report)
+  report
+}

@@ -1,0 +1,45 @@
+import ./samples { attempt, receipt_for, report_of }
+
+const id = WorkerId(1)
+const first = attempt(job: 1, number: 1, worker: 1)
+const second = attempt(job: 2, number: 1, worker: 1)
+
+test "a worker asks for work, converts it, and reports until it's answered" {
+  var worker = Worker.new(id)
+  expect worker.tick() == [:ready(id)]
+  expect worker.finish(Output(7)) is none
+  expect worker.receive(:assign(first)) is none
+  expect worker.tick() == []
+
+  report = report_of(first, 7)
+  expect worker.finish(Output(7)) == report
+  expect worker.tick() == [:report(report)]
+  expect worker.receive(:answer(report_of(second, 7), :refused(:superseded))) is none
+  expect worker.tick() == [:report(report)]
+
+  answer: Reply = each(
+    Reply.answer(report, :accepted(receipt_for(report, 1))),
+    Reply.answer(report, :refused(:superseded)),
+  )
+  expect worker.receive(answer) == :ready(id)
+  expect worker.receive(answer) is none
+  expect worker.tick() == [:ready(id)]
+}
+
+test "a repeated assignment isn't converted again" {
+  var worker = Worker.new(id)
+  _ = worker.receive(:assign(first))
+  _ = worker.finish(Output(7))
+  _ = worker.receive(:assign(first))
+  expect worker.converting is none
+}
+
+test "a worker takes a new job once it has finished converting, and keeps reporting the last" {
+  var worker = Worker.new(id)
+  _ = worker.receive(:assign(first))
+  _ = worker.receive(:assign(second))
+  expect worker.finish(Output(7)) == report_of(first, 7)
+  _ = worker.receive(:assign(second))
+  expect worker.converting == second
+  expect worker.tick() == [:report(report_of(first, 7))]
+}
