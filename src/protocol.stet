@@ -24,3 +24,10 @@ pub type Request = ready(WorkerId) | report(Report)
 
 // What the coordinator sends to a worker.
 pub type Reply = assign(Assignment) | answer(Report, Answer)
+
+pub fn Reply.worker(self) -> WorkerId {
+  match self {
+    :assign(assignment) => assignment.worker
+    :answer(report, _) => report.assignment.worker
+  }
+}
