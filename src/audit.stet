@@ -1,0 +1,117 @@
+// Checks a run against the spec, from its events alone. It calls none of the coordinator's code and
+// never crashes, so it remembers whatever the coordinator might forget.
+import ./cluster { Event, Packet }
+import ./coordinator { Policy }
+import ./journal { Entry }
+import ./protocol { Answer, Assignment, JobId, Receipt, Report }
+
+pub table Violation   | message: Str {
+  published_twice     | "a job was published twice"
+  not_current         | "an attempt that isn't current ended its job"
+  not_reported        | "a result was published that no worker had just reported"
+  receipt_reused      | "a receipt number was used again"
+  attempt_reused      | "an attempt number was used again"
+  job_reopened        | "a job that had ended was taken up again"
+  sent_before_saved   | "an assignment was sent that hadn't been saved"
+  answer_changed      | "a repeated report got a different answer"
+  wrong_answer        | "a report got the wrong answer"
+  unanswered          | "a report wasn't answered"
+  timeout_cut_short   | "a worker didn't get its whole timeout"
+  wrong_attempt_count | "a job got too many attempts or too few"
+  stuck               | "the faults have stopped, but the work isn't ending"
+}
+
+type JobRecord {
+  latest: Assignment,
+  assigned_at: Duration,
+  was_sent: Bool = false,
+  ending: Entry? = none,
+}
+
+pub type Audit {
+  policy: Policy,
+  jobs: Map<JobId, JobRecord> = Map(),
+  answers: Map<Report, Answer> = Map(),
+  last_receipt: Int = 0,
+}
+
+pub fn Audit.new(policy: Policy) -> Audit { Audit { policy } }
+
+// Checks the events of one step.
+pub fn Audit.observe(edit self, events: [Event], now: Duration) {
+  var awaiting: Report? = none
+  for event in events {
+    match event {
+      :delivered(Packet { message: :request(:report(report)), .. }) => awaiting = report
+      :crashed(:coordinator) => awaiting = none
+      :saved(:assigned(assignment)) => @check_assigned(assignment, now)
+      :saved(:published(receipt)) => {
+        if awaiting != receipt.report { fail Violation.not_reported }
+        @check_published(receipt)
+      }
+      :saved(:given_up(assignment)) => @check_given_up(assignment, now)
+      :sent(Packet { message: :reply(:assign(assignment)), .. }) => @check_sent(assignment)
+      :sent(Packet { message: :reply(:answer(report, answer)), .. }) => {
+        @check_answer(report, answer)
+        if awaiting == report { awaiting = none }
+      }
+      else => {}
+    }
+  }
+
+  if awaiting is not none { fail Violation.unanswered }
+}
+
+fn Audit.check_assigned(edit self, assignment: Assignment, now: Duration) {
+  if @jobs.get(assignment.job) is some(job) {
+    if job.ending is not none { fail Violation.job_reopened }
+    if assignment.attempt <= job.latest.attempt { fail Violation.attempt_reused }
+    if now < job.assigned_at + @policy.timeout { fail Violation.timeout_cut_short }
+  }
+
+  attempts_so_far = @jobs.get(assignment.job)?.latest.attempt else 0
+  if assignment.attempt != attempts_so_far + 1 or assignment.attempt > @policy.max_attempts {
+    fail Violation.wrong_attempt_count
+  }
+
+  @jobs[assignment.job] = JobRecord { latest: assignment, assigned_at: now }
+}
+
+fn Audit.check_published(edit self, receipt: Receipt) {
+  edit job = @jobs.get(receipt.report.assignment.job) else fail Violation.not_current
+  if job.ending is some(:published(_)) { fail Violation.published_twice }
+  if job.ending is not none { fail Violation.job_reopened }
+  if job.latest != receipt.report.assignment { fail Violation.not_current }
+  if receipt.number <= @last_receipt { fail Violation.receipt_reused }
+  job.ending = :published(receipt)
+  @last_receipt = receipt.number
+}
+
+fn Audit.check_given_up(edit self, assignment: Assignment, now: Duration) {
+  edit job = @jobs.get(assignment.job) else fail Violation.not_current
+  if job.ending is not none { fail Violation.job_reopened }
+  if job.latest != assignment { fail Violation.not_current }
+  if assignment.attempt != @policy.max_attempts { fail Violation.wrong_attempt_count }
+  if now < job.assigned_at + @policy.timeout { fail Violation.timeout_cut_short }
+  job.ending = :given_up(assignment)
+}
+
+fn Audit.check_sent(edit self, assignment: Assignment) {
+  edit job = @jobs.get(assignment.job) else fail Violation.sent_before_saved
+  if job.latest != assignment { fail Violation.sent_before_saved }
+  if job.was_sent { fail Violation.attempt_reused }
+  job.was_sent = true
+}
+
+fn Audit.check_answer(edit self, report: Report, answer: Answer) {
+  if @answers.get_or_insert(report, answer) != answer { fail Violation.answer_changed }
+  if @right_answer(report) != answer { fail Violation.wrong_answer }
+}
+
+// Returns none if the report should have been published first, or is for no job that was assigned.
+fn Audit.right_answer(self, report: Report) -> Answer? {
+  job = try @jobs.get(report.assignment.job)
+  if report.assignment.attempt < job.latest.attempt { return :refused(:superseded) }
+  :published(receipt) = try job.ending else return :refused(:given_up)
+  if receipt.report == report { :accepted(receipt) } else { :refused(:different_output) }
+}

@@ -1,0 +1,102 @@
+import random
+import ./cluster { Cluster, Node, Setup, Step }
+import ./protocol { Output, Reply, WorkerId }
+import ./samples { attempt, receipt_for, report_of }
+
+const policy = Policy { jobs: 2, timeout: 1s, max_attempts: 2 }
+const first = attempt(job: 1, number: 1, worker: 1)
+const second = attempt(job: 1, number: 2, worker: 2)
+const report = report_of(first, 7)
+const receipt = receipt_for(report, 1)
+
+fn assigned(assignment: Assignment) -> Event { :saved(:assigned(assignment)) }
+fn given_up(assignment: Assignment) -> Event { :saved(:given_up(assignment)) }
+fn sent(reply: Reply) -> Event { :sent(Packet { number: 1, message: :reply(reply) }) }
+
+fn arrives(arrived: Report) -> Event {
+  :delivered(Packet { number: 1, message: :request(:report(arrived)) })
+}
+
+fn publication(of: Receipt) -> List<Event> {
+  [arrives(of.report), :saved(:published(of)), sent(:answer(of.report, :accepted(of)))]
+}
+
+// Audits the assignment of `first`, and then these steps, each `gap` after the one before.
+fn audit(steps: [List<Event>], gap: Duration = 1s) {
+  var auditor = Audit.new(policy)
+  auditor.observe([assigned(first), sent(:assign(first))], 0s)
+  for index, events in steps { auditor.observe(events, gap * (index + 1)) }
+}
+
+test "the audit catches a bad publication" {
+  expect audit([publication(receipt), publication(receipt_for(report, 2))]) fails :published_twice
+  expect audit([[assigned(second)], publication(receipt)]) fails :not_current
+  expect audit([[:saved(:published(receipt))]]) fails :not_reported
+  other = attempt(job: 2, number: 1, worker: 1)
+  expect audit([
+    publication(receipt),
+    [assigned(other)],
+    publication(receipt_for(report_of(other, 7), 1)),
+  ]) fails :receipt_reused
+  expect audit([
+    [assigned(second)],
+    [given_up(second)],
+    publication(receipt_for(report_of(second, 7), 1)),
+  ]) fails :job_reopened
+}
+
+test "the audit catches a coordinator that forgets" {
+  expect audit([[assigned(attempt(job: 1, number: 1, worker: 2))]]) fails :attempt_reused
+  expect audit([[sent(:assign(first))]]) fails :attempt_reused
+  expect audit([[sent(:assign(second))]]) fails :sent_before_saved
+  expect audit([publication(receipt), [assigned(second)]]) fails :job_reopened
+  expect audit([publication(receipt), [given_up(first)]]) fails :job_reopened
+}
+
+test "the audit catches a bad answer" {
+  new_receipt = sent(:answer(report, :accepted(receipt_for(report, 2))))
+  expect audit([publication(receipt), [arrives(report), new_receipt]]) fails :answer_changed
+  expect audit([[arrives(report), new_receipt]]) fails :wrong_answer
+  expect audit([
+    [arrives(report), sent(:answer(report, :refused(:superseded)))],
+  ]) fails :wrong_answer
+  expect audit([[arrives(report)]]) fails :unanswered
+  audit([[arrives(report), :crashed(:coordinator)]])
+}
+
+test "the audit catches a coordinator that's too quick or too patient" {
+  expect audit([[assigned(second)]], gap: 999ms) fails :timeout_cut_short
+  expect audit([[], [assigned(second)], [given_up(second)]], gap: 999ms) fails :timeout_cut_short
+  expect audit([[given_up(first)]]) fails :wrong_attempt_count
+  expect audit([[assigned(second)], [given_up(first)]]) fails :not_current
+  expect audit([[assigned(second)], [assigned(attempt(1, 3, 1))]]) fails :wrong_attempt_count
+  expect audit([[assigned(attempt(job: 2, number: 2, worker: 1))]]) fails :wrong_attempt_count
+}
+
+// Every step that the cluster might take next, though some will be impossible.
+fn choices(cluster: Cluster) -> List<Step> {
+  var steps: List<Step> = [:wait(500ms), :crash_at(:before_write), :crash_at(:after_write)]
+  nodes: List<Node> = [:coordinator, :worker(WorkerId(1)), :worker(WorkerId(2))]
+  for node in nodes {
+    steps.extend([:tick(node), :tick(node), :crash(node), :restart(node), :restart(node)])
+    if node is :worker(id) {
+      steps.extend([:finish(id, Output(1)), :finish(id, Output(2))])
+    }
+  }
+
+  for number in cluster.in_flight.keys().last_items(6) {
+    steps.extend([:deliver(number), :deliver(number), :repeat(number), :lose(number)])
+  }
+
+  steps
+}
+
+test "the nodes pass the audit under any order of steps" (seed: u32) {
+  var cluster = Cluster.new(Setup { workers: 2, policy })
+  var auditor = Audit.new(policy), rng = random.new(seed)
+  for _ in 0..400 {
+    step = rng.choice(choices(cluster)) else panic("waiting is always a choice")
+    events = cluster.apply(step) catch _ { continue }
+    auditor.observe(events, cluster.now)
+  }
+}
