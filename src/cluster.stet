@@ -9,6 +9,13 @@ import ./worker { Worker }
 pub data Setup { workers: Count, policy: Policy }
 
 pub type Node = coordinator | worker(WorkerId)
+
+pub Node is Shown {
+  fn text(self) -> Text {
+    if self is :worker(id) { "w{id}" } else { "coordinator" }
+  }
+}
+
 pub type Message = request(Request) | reply(Reply)
 
 // Messages are numbered from 1 as they're sent.

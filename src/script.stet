@@ -1,0 +1,84 @@
+// A run written as text: a setup line, and then one step on each line. README.md has the format.
+import time
+import ./cluster { Delay, Node, Setup, Step }
+import ./coordinator { Count, Policy, Timeout }
+import ./protocol { Output, WorkerId }
+
+pub data Line { number: Int, step: Step }
+pub data Script { setup: Setup, lines: List<Line> }
+pub data BadLine { number: Int, message: Text }
+
+const expected_setup = "expected a line like `setup jobs 1 workers 2 timeout 1s attempts 3`"
+
+pub fn parse(text: Str) -> Script {
+  var setup: Setup? = none, lines = List<Line>()
+  for index, line in text.lines() {
+    number = index + 1
+    words = line.cut('#').0.words().list()
+    if words.is_empty() { continue }
+    if setup is none {
+      setup = parse_setup(words) else fail BadLine { number, message: expected_setup }
+    } else {
+      step = parse_step(words) else fail BadLine { number, message: "that isn't a step" }
+      lines.push(Line { number, step })
+    }
+  }
+
+  Script { setup: setup else fail BadLine { number: 1, message: expected_setup }, lines }
+}
+
+fn parse_setup(words: [Str]) -> Setup? {
+  ["setup", "jobs", jobs, "workers", workers, "timeout", timeout, "attempts", attempts] =
+    words else return none
+  policy = Policy {
+    jobs: try parse_count(jobs),
+    timeout: try Timeout.of(try time.parse_duration(timeout)),
+    max_attempts: try parse_count(attempts),
+  }
+
+  Setup { workers: try parse_count(workers), policy }
+}
+
+fn parse_step(words: [Str]) -> Step? {
+  match words {
+    ["wait", delay] => :wait(try Delay.of(try time.parse_duration(delay)))
+    ["tick", node] => :tick(try parse_node(node))
+    ["deliver", message] => :deliver(try parse_after("m", message))
+    ["repeat", message] => :repeat(try parse_after("m", message))
+    ["lose", message] => :lose(try parse_after("m", message))
+    ["finish", worker, output] => :finish(try parse_worker(worker), Output(try output.to_int()))
+    ["crash", node] => :crash(try parse_node(node))
+    ["crash", "coordinator", "before", "write"] => :crash_at(:before_write)
+    ["crash", "coordinator", "after", "write"] => :crash_at(:after_write)
+    ["restart", node] => :restart(try parse_node(node))
+    else => none
+  }
+}
+
+fn parse_count(word: Str) -> Count? { Count.of(try word.to_int()) }
+fn parse_after(letter: Str, word: Str) -> Int? { (try word.strip_prefix(letter)).to_int() }
+fn parse_worker(word: Str) -> WorkerId? { WorkerId(try parse_after("w", word)) }
+
+fn parse_node(word: Str) -> Node? {
+  if word == "coordinator" { :coordinator } else { :worker(try parse_worker(word)) }
+}
+
+pub fn format_setup(setup: Setup) -> Text {
+  Policy { jobs, timeout, max_attempts } = setup.policy
+  "setup jobs {jobs} workers {setup.workers} timeout {timeout} attempts {max_attempts}"
+}
+
+pub fn format_step(step: Step) -> Text {
+  match step {
+    :wait(delay) => "wait {delay}"
+    :tick(node) => "tick {node}"
+    :deliver(number) => "deliver m{number}"
+    :repeat(number) => "repeat m{number}"
+    :lose(number) => "lose m{number}"
+    :finish(worker, output) => "finish w{worker} {output}"
+    :crash(node) => "crash {node}"
+    :crash_at(:before_write) => "crash coordinator before write"
+    :crash_at(:after_write) => "crash coordinator after write"
+    :restart(node) => "restart {node}"
+  }
+}

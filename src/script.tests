@@ -1,0 +1,24 @@
+const setup_line = "setup jobs 1 workers 2 timeout 1s attempts 3"
+
+test "a script reads back as it was written" (setup: Setup, steps: List<Step>) {
+  script = parse("{format_setup(setup)}\n{steps.map(format_step).join("\n")}")
+  expect script.setup == setup
+  expect script.lines.map(line => line.step) == steps
+}
+
+test "comments and blank lines are skipped, but counted" {
+  script = parse("# A story.\n{setup_line}\r\n\n  lose   m4 # on its way back\n")
+  expect script.setup
+    == Setup { workers: 2, policy: Policy { jobs: 1, timeout: 1s, max_attempts: 3 } }
+  expect script.lines == [Line { number: 4, step: :lose(4) }]
+}
+
+test "a script has to begin with a setup that makes sense" {
+  text = each("", "tick w1", setup_line.replace("1s", "0s"), setup_line.replace("2", "0"))
+  expect parse(text) fails BadLine { number: 1, .. }
+}
+
+test "a line that isn't a step is refused" {
+  line = each("wait -1s", "wait 5", "tick", "tick x1", "deliver 1", "finish w1 good", setup_line)
+  expect parse("{setup_line}\n{line}") fails BadLine { number: 2, .. }
+}
