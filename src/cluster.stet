@@ -55,6 +55,14 @@ pub table BadStep | message: Str {
   not_converting  | "that worker isn't converting anything"
 }
 
+pub fn Message.source(self) -> Node {
+  match self {
+    :request(:ready(id)) => :worker(id)
+    :request(:report(report)) => :worker(report.assignment.worker)
+    :reply(_) => :coordinator
+  }
+}
+
 pub fn Message.destination(self) -> Node {
   if self is :reply(reply) { :worker(reply.worker()) } else { :coordinator }
 }

@@ -1,0 +1,92 @@
+// Puts events and results into words.
+import ./cluster { Event, Message }
+import ./journal { Entry }
+import ./protocol { Answer, Assignment, JobId, Refusal, Report }
+import ./trial { Tally, Trial }
+
+pub fn trace_line(event: Event, now: Duration) -> Text {
+  (node, what) = match event {
+    :sent(packet) =>
+      ("{packet.message.source()}", "sends m{packet.number}: {describe_message(packet.message)}")
+    :delivered(packet) => ("{packet.message.destination()}", "gets m{packet.number}")
+    :missed(packet) => ("{packet.message.destination()}", "is down, and misses m{packet.number}")
+    :lost(packet) => ("network", "loses m{packet.number}")
+    :duplicated(packet) => ("network", "repeats m{packet.number}")
+    :began(assignment) =>
+      ("w{assignment.worker}", "starts converting {describe_attempt(assignment)}")
+    :timed_out(assignment) =>
+      ("coordinator", "times out w{assignment.worker} on {describe_attempt(assignment)}")
+    :saved(entry) => ("coordinator", "saves job {entry.assignment().job}: {describe_entry(entry)}")
+    :crashed(node) => ("{node}", "crashes")
+    :restarted(node) => ("{node}", "restarts")
+  }
+
+  "{now.float_seconds().to_fixed(3).pad_start(8)}  {node.pad_end(11)}  {what}"
+}
+
+fn describe_attempt(assignment: Assignment) -> Text {
+  "job {assignment.job} attempt {assignment.attempt}"
+}
+
+fn describe_message(message: Message) -> Text {
+  match message {
+    :request(:ready(_)) => "ready"
+    :request(:report(report)) => "{describe_attempt(report.assignment)} made {report.output}"
+    :reply(:assign(assignment)) => "w{assignment.worker}, convert {describe_attempt(assignment)}"
+    :reply(:answer(Report { assignment, .. }, answer)) =>
+      "w{assignment.worker}, {describe_attempt(assignment)} {describe_answer(answer)}"
+  }
+}
+
+fn describe_answer(answer: Answer) -> Text {
+  match answer {
+    :accepted(receipt) => "has receipt {receipt.number}"
+    :refused(refusal) => "is refused ({describe_refusal(refusal)})"
+  }
+}
+
+table describe_refusal(refusal: Refusal) -> Str {
+  :superseded       => "superseded"
+  :given_up         => "given up"
+  :different_output => "different output"
+  :not_assigned     => "not assigned"
+}
+
+fn describe_entry(entry: Entry) -> Text {
+  Assignment { attempt, worker, .. } = entry.assignment()
+  match entry {
+    :assigned(_) => "assigned to w{worker} as attempt {attempt}"
+    :published(receipt) => "published {receipt.report.output} from w{worker}, attempt {attempt}, receipt {receipt.number}"
+    :given_up(_) => "given up after attempt {attempt}"
+  }
+}
+
+// What the coordinator's disk says of each job that has started, and then the totals and the
+// verdict.
+pub fn outcome(trial: Trial) -> List<Text> {
+  var latest = Map<JobId, Entry>()
+  for entry in trial.cluster.machine.disk { latest[entry.assignment().job] = entry }
+  var lines = latest.map((job, entry) => "job {job}: {describe_entry(entry)}")
+  lines.append(totals(trial.tally, jobs: trial.setup.policy.jobs))
+  lines.push(match trial.violation {
+    some(violation) => "BROKEN at {trial.cluster.now}: {violation.message}"
+    none => "every rule held for {trial.cluster.now}"
+  })
+
+  lines
+}
+
+pub fn totals(tally: Tally, jobs: Int) -> List<Text> {
+  unfinished = jobs - tally.published - tally.given_up
+  refusals = Refusal.all.filter_map(
+    refusal => "{try tally.refusals.get(refusal)} {describe_refusal(refusal)}"
+  )
+  [
+    "jobs      {tally.published} published, {tally.given_up} given up, {unfinished} unfinished",
+    "attempts  {tally.attempts} assigned, {tally.timeouts} timed out",
+    "receipts  {tally.repeated_receipts} for repeated reports",
+    "refusals  {if refusals.is_empty() { "none" } else { refusals.join(", ") }}",
+    "messages  {tally.sent} sent, {tally.lost} lost, {tally.duplicated} repeated",
+    "crashes   {tally.coordinator_crashes} of the coordinator, {tally.worker_crashes} of workers",
+  ]
+}

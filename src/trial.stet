@@ -1,0 +1,67 @@
+// One run of a cluster, with every step audited and counted.
+import ./audit { Audit, Violation }
+import ./cluster { Cluster, Event, Packet, Setup, Step }
+import ./protocol { Refusal }
+
+pub data Tally {
+  published: Int = 0,
+  given_up: Int = 0,
+  attempts: Int = 0,
+  timeouts: Int = 0,
+  repeated_receipts: Int = 0,
+  refusals: Map<Refusal, Int> = Map(),
+  sent: Int = 0,
+  lost: Int = 0,  // This includes the messages that reached a node while it was down.
+  duplicated: Int = 0,
+  coordinator_crashes: Int = 0,
+  worker_crashes: Int = 0,
+}
+
+// Counts the events of one step.
+pub fn Tally.count(edit self, events: [Event]) {
+  publishes = events.any(event => event is :saved(:published(_)))
+  for event in events {
+    match event {
+      :saved(:published(_)) => @published += 1
+      :saved(:given_up(_)) => @given_up += 1
+      :saved(:assigned(_)) => @attempts += 1
+      :timed_out(_) => @timeouts += 1
+      :sent(packet) => {
+        @sent += 1
+        :reply(:answer(_, answer)) = packet.message else continue
+        match answer {
+          :accepted(_) => if not publishes { @repeated_receipts += 1 }
+          :refused(refusal) => @refusals.increment(refusal)
+        }
+      }
+      :lost(_) | :missed(_) => @lost += 1
+      :duplicated(_) => @duplicated += 1
+      :crashed(:coordinator) => @coordinator_crashes += 1
+      :crashed(:worker(_)) => @worker_crashes += 1
+      :delivered(_) | :began(_) | :restarted(_) => {}
+    }
+  }
+}
+
+pub type Trial {
+  pub readonly setup: Setup,
+  pub readonly cluster: Cluster,
+  audit: Audit,
+  pub readonly tally: Tally = Tally {},
+  pub readonly violation: Violation? = none,  // The first rule that was broken.
+}
+
+pub fn Trial.new(setup: Setup) -> Trial {
+  Trial { setup, cluster: Cluster.new(setup), audit: Audit.new(setup.policy) }
+}
+
+pub fn Trial.apply(edit self, step: Step) -> List<Event> {
+  events = @cluster.apply(step)
+  @tally.count(events)
+  @audit.observe(events, @cluster.now) catch violation { @note_violation(violation) }
+  events
+}
+
+pub fn Trial.note_violation(edit self, violation: Violation) {
+  @violation = @violation else violation
+}
