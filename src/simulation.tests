@@ -1,0 +1,77 @@
+import ./coordinator { Policy }
+import ./protocol { Refusal }
+import ./trial { Tally }
+
+const setup = Setup { workers: 3, policy: Policy { jobs: 10, timeout: 1s, max_attempts: 5 } }
+const calm = Faults { loss: 0, repeats: 0, delays: 0, stalls: 0, crashes: 0, until: 1m }
+const rough = Faults { loss: 20, repeats: 30, delays: 30, stalls: 20, crashes: 5, until: 1m }
+
+type Few = Int where 1 <= it <= 5
+
+fn play(with_setup: Setup, faults: Faults, seed: Int) -> Trial {
+  simulate(with_setup, faults, seed, (_, _, _) => {})
+}
+
+test "without faults, every job is published on its first attempt" (seed: Int) {
+  trial = play(setup, calm, seed)
+  expect trial.violation is none
+  expect trial.tally
+    is Tally { published: 10, attempts: 10, timeouts: 0, lost: 0, duplicated: 0, .. }
+}
+
+test "whatever the faults, the rules hold and every job ends" (
+  seed: Int,
+  faults: Faults,
+  seconds: Few,
+  jobs: Few,
+  workers: Few,
+  max_attempts: Few,
+  timeout: Few,
+) {
+  // The timeouts run from 20ms, which is less than any conversion, to 2.5s.
+  policy = Policy { jobs, timeout: 20ms * timeout.pow(3), max_attempts }
+  trial = play(Setup { workers, policy }, Faults { ..faults, until: 3s * seconds }, seed)
+  expect trial.violation is none
+  expect trial.cluster.machine.disk.count(entry => entry is not :assigned(_)) == jobs
+}
+
+test "the work is done after a time when everything fails" {
+  faults = each(Faults { ..calm, loss: 100 }, Faults { ..calm, crashes: 100 })
+  trial = play(setup, faults, 1)
+  expect trial.violation is none and trial.tally.published == 10 and trial.cluster.now > 1m
+}
+
+test "a job whose workers always stall is given up" {
+  policy = Policy { jobs: 1, timeout: 100ms, max_attempts: 2 }
+  trial = play(Setup { workers: 3, policy }, Faults { ..calm, stalls: 100 }, 1)
+  expect trial.violation is none
+  expect trial.tally is Tally { published: 0, given_up: 1, attempts: 2, .. }
+  expect trial.tally.refusals == Map.of_pairs([(Refusal.superseded, 1), (Refusal.given_up, 1)])
+}
+
+test "random runs reach the cases that the rules are about" {
+  var tally = Tally {}, steps = List<Step>()
+  short_of_attempts = Setup { ..setup, policy: Policy { ..setup.policy, max_attempts: 2 } }
+  for seed in 0..200 {
+    trial = simulate(short_of_attempts, rough, seed, (step, events, _) => {
+      tally.count(events)
+      if step is :crash(_) | :crash_at(_) { steps.push_unique(step) }
+    })
+
+    expect trial.violation is none
+  }
+
+  expect tally.repeated_receipts > 0 and tally.given_up > 0
+  expect tally.refusals.keys().sorted_by(refusal => Int(refusal))
+    == [:superseded, :given_up, :different_output]
+  expect steps.size == 6  // Each of the four nodes, and either side of a write.
+}
+
+test "a run is stuck when nothing is saved for long after the faults" {
+  var planner = Planner { faults: calm, rng: random.new(1), now: 92s }
+  expect not planner.is_stuck(1s)
+  planner.now = 93s
+  expect planner.is_stuck(1s)
+  planner.last_save = 61s
+  expect not planner.is_stuck(1s)
+}
