@@ -2,16 +2,59 @@
 import cli
 import io
 import system
-import ./cluster { Event }
+import ./cluster { Delay, Event, Setup }
+import ./coordinator { Count, Policy, Timeout }
 import ./narration
 import ./script
-import ./trial { Trial }
+import ./simulation { Faults, Percent, simulate }
+import ./trial { Tally, Trial }
 
 // Simulates a coordinator and workers that publish each file conversion at most once.
 type Command =
+  | run(Scenario, RunOptions)       // simulate one run, and check it
+  | record(Scenario)                // print a run's steps as a script
   | replay(script: cli.FileOrDash)  // play a script's steps, and check them
+  | check(Scenario, CheckOptions)   // check many runs, with seeds from --seed up
+
+data Scenario {
+  seed: Int = 1,           // the same seed and options give the same run
+  jobs: Count = 10,        // how many files to convert
+  workers: Count = 3,      // how many workers
+  timeout: Timeout = 1s,   // how long an attempt has
+  attempts: Count = 5,     // give up on a job after this many
+  loss: Percent = 10,      // percent of messages that are lost
+  repeats: Percent = 10,   // percent of messages that arrive twice
+  delays: Percent = 10,    // percent of messages that are held up
+  stalls: Percent = 10,    // percent of conversions that stall
+  crashes: Percent = 2,    // percent chance that a node crashes, every 200ms
+  faults_for: Delay = 1m,  // simulated time after which the faults stop
+}
+
+data RunOptions {
+  trace: Bool,  // print every event
+}
+
+data CheckOptions {
+  runs: Count = 1000,  // how many seeds to try
+}
 
 Command is cli.Cli
+
+fn Scenario.setup(self) -> Setup {
+  policy = Policy { jobs: @jobs, timeout: @timeout, max_attempts: @attempts }
+  Setup { workers: @workers, policy }
+}
+
+fn Scenario.faults(self) -> Faults {
+  Faults {
+    loss: @loss,
+    repeats: @repeats,
+    delays: @delays,
+    stalls: @stalls,
+    crashes: @crashes,
+    until: @faults_for,
+  }
+}
 
 const rule_broken: u8 = 1
 const bad_input: u8 = 2
@@ -20,9 +63,50 @@ fn print_trace(events: [Event], now: Duration) {
   for event in events { Console.print(narration.trace_line(event, now)) }
 }
 
+fn exit_code(trial: Trial) -> u8 {
+  if trial.violation is none { 0 } else { rule_broken }
+}
+
 fn print_outcome(trial: Trial) -> u8 {
   for line in narration.outcome(trial) { Console.print(line) }
-  if trial.violation is none { 0 } else { rule_broken }
+  exit_code(trial)
+}
+
+fn run(scenario: Scenario, options: RunOptions) -> u8 {
+  trial = simulate(scenario.setup(), scenario.faults(), scenario.seed, (_, events, now) => {
+    if options.trace { print_trace(events, now) }
+  })
+
+  print_outcome(trial)
+}
+
+fn record(scenario: Scenario) -> u8 {
+  Console.print(script.format_setup(scenario.setup()))
+  trial = simulate(scenario.setup(), scenario.faults(), scenario.seed, (step, _, _) => {
+    Console.print(script.format_step(step))
+  })
+
+  Console.print("# {narration.verdict(trial)}")
+  exit_code(trial)
+}
+
+fn check(scenario: Scenario, options: CheckOptions) -> u8 {
+  last_seed = scenario.seed.checked_add(options.runs - 1)
+    else return cli.report(cli.invalid("pubqueue", "--seed is too large for that many runs"))
+
+  var tally = Tally {}
+  for seed in scenario.seed..=last_seed {
+    trial =
+      simulate(scenario.setup(), scenario.faults(), seed, (_, events, _) => tally.count(events))
+    if trial.violation is not none {
+      Console.print("seed {seed}: {narration.verdict(trial)}")
+      return rule_broken
+    }
+  }
+
+  for line in narration.totals(tally, jobs: scenario.jobs * options.runs) { Console.print(line) }
+  Console.print("every rule held for seeds {scenario.seed} to {last_seed}")
+  0
 }
 
 fn report_bad_line(number: Int, message: Str) -> u8 {
@@ -49,6 +133,9 @@ fn replay(file: cli.FileOrDash) -> u8 {
 fn main() -> u8 {
   command = cli.read<Command>("pubqueue") catch e { return cli.report(e) }
   match command {
+    :run(scenario, options) => run(scenario, options)
+    :record(scenario) => record(scenario)
     :replay(file) => replay(file)
+    :check(scenario, options) => check(scenario, options)
   }
 }

@@ -49,3 +49,54 @@ test "a broken rule is reported" {
   expect print_outcome(trial) == 1
   expect narration.outcome(trial).last() == "BROKEN at 0s: a job was published twice"
 }
+
+test "a run repeats from its seed, and replays from its script" (seed: u8) with scenarios {
+  options = "--seed {seed} --jobs 3 --crashes 10"
+  with_tool(() => {
+    traced = run_command("run --trace {options}")
+    expect traced.exit_code == 0 and traced.stdout.contains("every rule held")
+    expect run_command("run --trace {options}") == traced
+    expect run_command("replay -", input: run_command("record {options}").stdout) == traced
+    expect traced.stdout.ends_with(run_command("run {options}").stdout)
+  })
+}
+
+test "each option reaches the run" with scenarios {
+  option = each(
+    "--seed 2",
+    "--jobs 9",
+    "--workers 2",
+    "--timeout 2s",
+    "--attempts 1",
+    "--loss 0",
+    "--repeats 0",
+    "--delays 0",
+    "--stalls 0",
+    "--crashes 0",
+    "--faults-for 0s",
+  )
+  with_tool(() => {
+    expect run_command("run {option}").stdout != run_command("run").stdout
+  })
+}
+
+test "check adds up its runs" with scenarios {
+  with_tool(() => {
+    result = run_command("check --seed 5 --runs 3 --faults-for 0s")
+    expect result.exit_code == 0
+    expect result.stdout.starts_with("jobs      30 published, 0 given up, 0 unfinished\n")
+    expect result.stdout.ends_with("every rule held for seeds 5 to 7\n")
+  })
+}
+
+test "options out of range are refused" with scenarios {
+  with_tool(() => {
+    expect run_command("run --loss 101") == refusal("--loss: must be from 0 to 100 (see --help)")
+    expect run_command("run --workers 0") == refusal("--workers: must be at least 1 (see --help)")
+    expect run_command("run --timeout 0s")
+      == refusal("--timeout: must be more than 0s (see --help)")
+    expect run_command("check --seed {Int.max_value()} --runs 2")
+      == refusal("--seed is too large for that many runs (see --help)")
+    expect run_command("check --seed {Int.max_value()} --runs 1").exit_code == 0
+  })
+}

@@ -68,12 +68,15 @@ pub fn outcome(trial: Trial) -> List<Text> {
   for entry in trial.cluster.machine.disk { latest[entry.assignment().job] = entry }
   var lines = latest.map((job, entry) => "job {job}: {describe_entry(entry)}")
   lines.append(totals(trial.tally, jobs: trial.setup.policy.jobs))
-  lines.push(match trial.violation {
+  lines.push(verdict(trial))
+  lines
+}
+
+pub fn verdict(trial: Trial) -> Text {
+  match trial.violation {
     some(violation) => "BROKEN at {trial.cluster.now}: {violation.message}"
     none => "every rule held for {trial.cluster.now}"
-  })
-
-  lines
+  }
 }
 
 pub fn totals(tally: Tally, jobs: Int) -> List<Text> {
