@@ -3,11 +3,11 @@
 ## Open questions
 - **May a worker that has timed out still publish, if its job hasn't been reassigned yet?** Here it
   may. An attempt stays current until a higher one is saved, or the job is given up.
-- **What if the winning attempt reports again with a different output?** That isn't a repeat, so it's
-  refused, and the first publication stands. It can happen when a worker restarts and then gets a
-  late copy of its assignment.
-- **How do jobs reach the coordinator?** The spec doesn't say. Here jobs 1 to N are all waiting when a
-  run begins.
+- **What if the winning attempt reports again with a different output?** That isn't a repeat, so
+  it's refused, and the first publication stands. It can happen when a worker restarts and then gets
+  a late copy of its assignment.
+- **How do jobs reach the coordinator?** The spec doesn't say. Here jobs 1 to N are all waiting when
+  a run begins.
 
 ## Rules that must always hold
 1. A job is never published twice.
@@ -17,3 +17,18 @@
 5. A publication is never forgotten, even after a coordinator crash.
 6. A worker gets its whole timeout, and a job gets all its attempts before it's given up.
 7. Once the faults stop, every job ends up published or given up.
+
+## Other rules
+- Jobs that timed out are retried oldest first, ahead of new jobs. The same worker may get the
+  retry.
+- A worker holds one job at a time. Its requests for work go unanswered until that job is published
+  or times out, and while there's no work.
+- An assignment is sent once. If it's lost, or reaches a worker that's still converting, it times
+  out and uses up an attempt.
+- Receipts are numbered from 1 across all jobs, in the order of publication.
+- A report for an attempt that its worker was never given is refused. No simulated worker sends one,
+  and it's the only kind of report whose answer may later change.
+- A run's `lost` total includes messages that reached a node while it was down.
+- Counts and times have no upper limit. Memory grows with the jobs and the workers, and running time
+  with the simulated time, since idle nodes still tick. Each coordinator restart reads the whole
+  journal.
