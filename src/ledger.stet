@@ -29,6 +29,7 @@ pub fn Ledger.recover(saved: [Entry]) -> Ledger {
 
   var latest = Map<JobId, Entry>(), last_receipt = 0
   for at, entry in saved {
+    // Replaying part of the journal gives the state that the ledger had at that point.
     invariant summarizes(latest, last_receipt, saved[..at])
 
     latest[entry.assignment().job] = entry
