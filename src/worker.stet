@@ -46,6 +46,9 @@ pub fn Worker.receive(edit self, reply: Reply) -> Request? {
 
 // Ends the conversion, and returns the report to send. Returns none if there's no conversion.
 pub fn Worker.finish(edit self, output: Output) -> Report? {
+  claim @unanswered
+    == if result is some(report) { old @unanswered + [report] } else { old @unanswered }
+
   report = Report { assignment: try @converting.take(), output }
   @unanswered.push(report)
   report
