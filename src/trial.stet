@@ -50,12 +50,19 @@ pub type Trial {
   pub readonly tally: Tally = Tally {},
   pub readonly violation: Violation? = none,  // The first rule that was broken.
 }
+  // A rule that was broken stays broken.
+  claim every method { old @violation is none or @violation == old @violation }
 
 pub fn Trial.new(setup: Setup) -> Trial {
   Trial { setup, cluster: Cluster.new(setup), audit: Audit.new(setup.policy) }
 }
 
 pub fn Trial.apply(edit self, step: Step) -> List<Event> {
+  // The audit sees all that the step did, and whatever it finds is kept.
+  claim if succeeds { last Cluster.apply returned events and events == result }
+  claim if succeeds { Audit.observe(events: result, now: @cluster.now) called }
+  claim (@violation is none) == (old @violation is none and Audit.observe never failed)
+
   events = @cluster.apply(step)
   @tally.count(events)
   @audit.observe(events, @cluster.now) catch violation { @note_violation(violation) }

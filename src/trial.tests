@@ -1,0 +1,26 @@
+import ./coordinator { Policy }
+import ./protocol { WorkerId }
+
+// The real nodes break no rule, so this trial's audit holds them to a policy that they don't have.
+pub fn audited_by(stricter: Policy, setup: Setup) -> Trial {
+  Trial { ..Trial.new(setup), audit: Audit.new(stricter) }
+}
+
+const policy = Policy { jobs: 1, timeout: 1s, max_attempts: 2 }
+const ask_for_work = Step.tick(:worker(WorkerId(1)))
+
+test "a trial keeps the first thing that its audit finds" {
+  var trial = audited_by(Policy { ..policy, timeout: 2s }, Setup { workers: 1, policy })
+  for step in [ask_for_work, :deliver(1), :wait(1s), :tick(:coordinator), ask_for_work] {
+    _ = trial.apply(step)
+    expect trial.violation is none
+  }
+
+  _ = trial.apply(:deliver(3))
+  expect trial.violation == :timeout_cut_short
+
+  // The audit never accepted attempt 2, so it objects again when that's given up.
+  _ = trial.apply(:wait(1s))
+  expect trial.apply(:tick(:coordinator)).last() is some(:saved(:given_up(_)))
+  expect trial.violation == :timeout_cut_short
+}
