@@ -73,16 +73,21 @@ fn print_outcome(trial: Trial) -> u8 {
 }
 
 fn run(scenario: Scenario, options: RunOptions) -> u8 {
-  trial = simulate(scenario.setup(), scenario.faults(), scenario.seed, (_, events, now) => {
-    if options.trace { print_trace(events, now) }
-  })
+  trial = simulate(
+    Trial.new(scenario.setup()),
+    scenario.faults(),
+    scenario.seed,
+    (_, events, now) => {
+      if options.trace { print_trace(events, now) }
+    },
+  )
 
   print_outcome(trial)
 }
 
 fn record(scenario: Scenario) -> u8 {
   Console.print(script.format_setup(scenario.setup()))
-  trial = simulate(scenario.setup(), scenario.faults(), scenario.seed, (step, _, _) => {
+  trial = simulate(Trial.new(scenario.setup()), scenario.faults(), scenario.seed, (step, _, _) => {
     Console.print(script.format_step(step))
   })
 
@@ -96,8 +101,12 @@ fn check(scenario: Scenario, options: CheckOptions) -> u8 {
 
   var tally = Tally {}
   for seed in scenario.seed..=last_seed {
-    trial =
-      simulate(scenario.setup(), scenario.faults(), seed, (_, events, _) => tally.count(events))
+    trial = simulate(
+      Trial.new(scenario.setup()),
+      scenario.faults(),
+      seed,
+      (_, events, _) => tally.count(events),
+    )
     if trial.violation is not none {
       Console.print("seed {seed}: {narration.verdict(trial)}")
       return rule_broken

@@ -1,9 +1,10 @@
 // Chooses a run's steps at random: when each message arrives, how long each conversion takes, and
 // what goes wrong. The same seed always gives the same steps.
 import random
-import ./cluster { Delay, Event, Node, Setup, Step }
+import ./cluster { Delay, Event, Node, Step }
 import ./protocol { Assignment, Output, WorkerId }
 import ./trial { Trial }
+import ./audit { Audit }
 
 pub type Percent = Int where 0 <= it <= 100, "must be from 0 to 100"
 
@@ -47,18 +48,20 @@ type Planner {
   last_save: Duration = 0s,
 }
 
-// Runs until the work has ended or a rule is broken. `watch` sees each step, its events and its
-// time.
+// Runs a new trial until the work has ended or a rule is broken. `watch` sees each step, its events
+// and its time.
 pub fn simulate(
-  setup: Setup,
+  take trial: Trial,
   faults: Faults,
   seed: Int,
   watch: fn(Step, [Event], Duration),
 ) -> Trial {
-  var trial = Trial.new(setup)
+  // A run only passes if its work has ended, and the audit found nothing on the way.
+  claim if result.violation is none { is_finished(result) and Audit.observe never failed }
+
   var planner = Planner { faults, rng: random.new(seed) }
   planner.book(:first_tick, :timer(:coordinator))
-  for id in 1..=setup.workers { planner.book(:first_tick, :timer(:worker(WorkerId(id)))) }
+  for id in 1..=trial.setup.workers { planner.book(:first_tick, :timer(:worker(WorkerId(id)))) }
 
   while trial.violation is none {
     step = planner.next_step(trial) else continue
@@ -68,7 +71,7 @@ pub fn simulate(
 
     // Seeing whether the work has ended visits every worker, so it isn't done at every step.
     if step is :tick(:coordinator) and is_finished(trial) { break }
-    if planner.is_stuck(setup.policy.timeout) { trial.note_violation(:stuck) }
+    if planner.is_stuck(trial.setup.policy.timeout) { trial.note_violation(:stuck) }
   }
 
   trial

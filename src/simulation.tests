@@ -1,6 +1,7 @@
+import ./cluster { Setup }
 import ./coordinator { Policy }
 import ./protocol { Refusal }
-import ./trial { Tally }
+import ./trial { Tally, audited_by }
 
 const setup = Setup { workers: 3, policy: Policy { jobs: 10, timeout: 1s, max_attempts: 5 } }
 const calm = Faults { loss: 0, repeats: 0, delays: 0, stalls: 0, crashes: 0, until: 1m }
@@ -9,7 +10,7 @@ const rough = Faults { loss: 20, repeats: 30, delays: 30, stalls: 20, crashes: 5
 type Few = Int where 1 <= it <= 5
 
 fn play(with_setup: Setup, faults: Faults, seed: Int) -> Trial {
-  simulate(with_setup, faults, seed, (_, _, _) => {})
+  simulate(Trial.new(with_setup), faults, seed, (_, _, _) => {})
 }
 
 test "without faults, every job is published on its first attempt" (seed: Int) {
@@ -33,6 +34,14 @@ test "whatever the faults, the rules hold and every job ends" (
   trial = play(Setup { workers, policy }, Faults { ..faults, until: 3s * seconds }, seed)
   expect trial.violation is none
   expect trial.cluster.machine.disk.count(entry => entry is not :assigned(_)) == jobs
+
+  // The run didn't stop while a late report could still have tested the coordinator.
+  expect trial.cluster.in_flight.values().all(message => message is :request(:ready(_)))
+  for id in 1..=workers {
+    if trial.cluster.worker(WorkerId(id)) is some(worker) {
+      expect worker.converting is none and worker.unanswered == []
+    }
+  }
 }
 
 test "the work is done after a time when everything fails" {
@@ -53,7 +62,7 @@ test "random runs reach the cases that the rules are about" {
   var tally = Tally {}, steps = List<Step>()
   short_of_attempts = Setup { ..setup, policy: Policy { ..setup.policy, max_attempts: 2 } }
   for seed in 0..200 {
-    trial = simulate(short_of_attempts, rough, seed, (step, events, _) => {
+    trial = simulate(Trial.new(short_of_attempts), rough, seed, (step, events, _) => {
       tally.count(events)
       if step is :crash(_) | :crash_at(_) { steps.push_unique(step) }
     })
@@ -74,4 +83,25 @@ test "a run is stuck when nothing is saved for long after the faults" {
   expect planner.is_stuck(1s)
   planner.last_save = 61s
   expect not planner.is_stuck(1s)
+}
+
+test "a run whose work never ends is reported as stuck" {
+  // The planner only restarts a node that it saw crash.
+  var without_coordinator = Trial.new(setup)
+  _ = without_coordinator.apply(:crash(:coordinator))
+  trial = simulate(without_coordinator, calm, 1, (_, _, _) => {})
+  expect trial.violation == :stuck
+  expect 92s < trial.cluster.now <= 92s + tick_interval
+}
+
+test "a run stops at the step that breaks a rule" {
+  var last_events = List<Event>()
+  one_attempt = audited_by(Policy { ..setup.policy, max_attempts: 1 }, setup)
+  trial = simulate(one_attempt, Faults { ..calm, stalls: 100 }, 1, (_, events, _) => {
+    last_events = events
+  })
+
+  expect trial.violation == :wrong_attempt_count
+  expect last_events is [_, :saved(:assigned(Assignment { attempt: 2, .. })), _]
+  expect trial.cluster.machine.disk.count(entry => entry.assignment().attempt > 1) == 1
 }
