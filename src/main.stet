@@ -2,6 +2,7 @@
 import cli
 import io
 import system
+import ./audit { Audit }
 import ./cluster { Delay, Event, Setup }
 import ./coordinator { Count, Policy, Timeout }
 import ./narration
@@ -72,22 +73,17 @@ fn print_outcome(trial: Trial) -> u8 {
   exit_code(trial)
 }
 
-fn run(scenario: Scenario, options: RunOptions) -> u8 {
-  trial = simulate(
-    Trial.new(scenario.setup()),
-    scenario.faults(),
-    scenario.seed,
-    (_, events, now) => {
-      if options.trace { print_trace(events, now) }
-    },
-  )
+fn run(scenario: Scenario, options: RunOptions, start: fn(Setup) -> Trial) -> u8 {
+  trial = simulate(start(scenario.setup()), scenario.faults(), scenario.seed, (_, events, now) => {
+    if options.trace { print_trace(events, now) }
+  })
 
   print_outcome(trial)
 }
 
-fn record(scenario: Scenario) -> u8 {
+fn record(scenario: Scenario, start: fn(Setup) -> Trial) -> u8 {
   Console.print(script.format_setup(scenario.setup()))
-  trial = simulate(Trial.new(scenario.setup()), scenario.faults(), scenario.seed, (step, _, _) => {
+  trial = simulate(start(scenario.setup()), scenario.faults(), scenario.seed, (step, _, _) => {
     Console.print(script.format_step(step))
   })
 
@@ -95,14 +91,16 @@ fn record(scenario: Scenario) -> u8 {
   exit_code(trial)
 }
 
-fn check(scenario: Scenario, options: CheckOptions) -> u8 {
+fn check(scenario: Scenario, options: CheckOptions, start: fn(Setup) -> Trial) -> u8 {
+  claim if result == 0 { simulate.calls.size == options.runs }
+
   last_seed = scenario.seed.checked_add(options.runs - 1)
     else return cli.report(cli.invalid("pubqueue", "--seed is too large for that many runs"))
 
   var tally = Tally {}
   for seed in scenario.seed..=last_seed {
     trial = simulate(
-      Trial.new(scenario.setup()),
+      start(scenario.setup()),
       scenario.faults(),
       seed,
       (_, events, _) => tally.count(events),
@@ -122,14 +120,14 @@ fn report_bad_line(number: Int, message: Str) -> u8 {
   io.report(bad_input, "pubqueue: line {number}: {system.unquoted_line(message)}")
 }
 
-fn replay(file: cli.FileOrDash) -> u8 {
+fn replay(file: cli.FileOrDash, start: fn(Setup) -> Trial) -> u8 {
   bytes = io.reader_or_stdin(file.path()).read_all() catch e {
     return io.report(bad_input, "pubqueue: {e}")
   }
 
   text = bytes.utf8() else return io.report(bad_input, "pubqueue: the script isn't UTF-8")
   parsed = script.parse(text) catch e { return report_bad_line(e.number, e.message) }
-  var trial = Trial.new(parsed.setup)
+  var trial = start(parsed.setup)
   for line in parsed.lines {
     events = trial.apply(line.step) catch e { return report_bad_line(line.number, e.message) }
     print_trace(events, trial.cluster.now)
@@ -139,12 +137,23 @@ fn replay(file: cli.FileOrDash) -> u8 {
   print_outcome(trial)
 }
 
-fn main() -> u8 {
+// `start` makes each trial, so that a test can see what the commands do when a rule is broken.
+fn execute(start: fn(Setup) -> Trial) -> u8 {
   command = cli.read<Command>("pubqueue") catch e { return cli.report(e) }
   match command {
-    :run(scenario, options) => run(scenario, options)
-    :record(scenario) => record(scenario)
-    :replay(file) => replay(file)
-    :check(scenario, options) => check(scenario, options)
+    :run(scenario, options) => run(scenario, options, start)
+    :record(scenario) => record(scenario, start)
+    :replay(file) => replay(file, start)
+    :check(scenario, options) => check(scenario, options, start)
   }
+}
+
+fn main() -> u8 {
+  // No command succeeds once the audit has found something, or a run has got stuck.
+  claim if result == 0 { Audit.observe never failed }
+  claim if result == 0 {
+    every simulate returned trial { trial.violation is none }
+  }
+
+  execute(setup => Trial.new(setup))
 }

@@ -1,5 +1,6 @@
 // These tests run the real main on a simulated machine.
 import server/scenarios { CommandResult, run_command }
+import ./trial { audited_by }
 
 const superseded: Str = embed "../examples/superseded.script"
 const superseded_output: Str = embed "../examples/superseded.out"
@@ -48,6 +49,49 @@ test "a broken rule is reported" {
   trial.note_violation(:stuck)
   expect print_outcome(trial) == 1
   expect narration.outcome(trial).last() == "BROKEN at 0s: a job was published twice"
+}
+
+// The tool, but with an audit that takes any retry for a broken rule.
+fn with_strict_tool(scene: fn()) {
+  scenarios.run(
+    () => execute(setup => audited_by(Policy { ..setup.policy, max_attempts: 1 }, setup)),
+    autostart: false,
+    scene,
+  )
+}
+
+test "run, record and replay stop at a broken rule, and exit with 1" with scenarios {
+  with_strict_tool(() => {
+    traced = run_command("run --trace --stalls 100")
+    verdict = traced.stdout.lines().last() else ""
+    expect traced.exit_code == 1
+    expect verdict.starts_with("BROKEN at ")
+    expect verdict.ends_with(": a job got too many attempts or too few")
+
+    recorded = run_command("record --stalls 100")
+    expect recorded.exit_code == 1 and recorded.stdout.ends_with("\n# {verdict}\n")
+    expect run_command("replay -", input: "{recorded.stdout}crash coordinator\n") == traced
+  })
+}
+
+test "check tries each of its seeds, and stops at the first that breaks a rule" with scenarios {
+  first = each(1, 2, 10, 11, 12)
+  last = each(first..=12)
+  with_strict_tool(() => {
+    result = run_command("check --jobs 1 --seed {first} --runs {last - first + 1}")
+    for seed in first..=last {
+      alone = run_command("run --jobs 1 --seed {seed}")
+      expect (alone.exit_code == 1) == (seed is 1 | 11)  // The seeds that need a retry.
+      if alone.exit_code == 1 {
+        verdict = alone.stdout.lines().last() else ""
+        expect result == CommandResult { exit_code: 1, stdout: "seed {seed}: {verdict}\n" }
+        return
+      }
+    }
+
+    expect result.exit_code == 0
+    expect result.stdout.ends_with("every rule held for seeds {first} to {last}\n")
+  })
 }
 
 test "a run repeats from its seed, and replays from its script" (seed: u8) with scenarios {
