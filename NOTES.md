@@ -8,6 +8,9 @@
   a late copy of its assignment.
 - **How do jobs reach the coordinator?** The spec doesn't say. Here jobs 1 to N are all waiting when
   a run begins.
+- **Should a job that timed out keep its place in line across a coordinator restart?** Here it
+  usually doesn't, and waits out another timeout (see Other rules). Keeping it would take a journal
+  write for each timeout.
 
 ## Rules that must always hold
 1. A job is never published twice.
@@ -19,8 +22,13 @@
 7. Once the faults stop, every job ends up published or given up.
 
 ## Other rules
-- Jobs that timed out are retried oldest first, ahead of new jobs. The same worker may get the
-  retry.
+- Jobs that timed out are retried in the order that they timed out, ahead of new jobs. Those that
+  time out at the same tick go by their workers' numbers. The same worker may get the retry.
+- A restart forgets which attempts had timed out, since that isn't saved. Of a worker's attempts
+  that are still current, the latest gets a whole new timeout, even if it had timed out already.
+  Meanwhile new jobs can go ahead of it, and its worker gets no other job. The worker's earlier ones
+  must have timed out, so they're retried at once, ahead of new jobs, in the order that they were
+  assigned.
 - A worker holds one job at a time. Its requests for work go unanswered until that job is published
   or times out, and while there's no work.
 - An assignment is sent once. If it's lost, or reaches a worker that's still converting, it times

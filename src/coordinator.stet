@@ -24,21 +24,26 @@ pub type Coordinator {
   started_jobs: Int = 0,            // Jobs start in order, so every later one is still waiting.
 }
 
-// Deadlines aren't saved, so an attempt that was under way gets a whole new timeout.
+// Neither deadlines nor timeouts are saved, so each worker's latest open attempt gets a whole new
+// timeout.
 pub fn Coordinator.recover(policy: Policy, saved: [Entry], now: Duration) -> Coordinator {
   proved require is_sound(saved)
   claim result.ledger.history == saved
 
   var recovered = Coordinator { policy, ledger: Ledger.recover(saved) }
+  var open = List<Assignment>()
   for entry in saved {
     :assigned(assignment) = entry else continue
     recovered.started_jobs = max(recovered.started_jobs, Int(assignment.job))
     if not recovered.ledger.is_open(assignment) { continue }
+    recovered.leases[assignment.worker] = Lease { assignment, deadline: now + policy.timeout }
+    open.push(assignment)
+  }
 
-    // A worker only gets a second open job once it has timed out on the first.
-    lease = Lease { assignment, deadline: now + policy.timeout }
-    if recovered.leases.put(assignment.worker, lease) is some(expired) {
-      recovered.retries.push_back(expired.assignment.job)
+  // A worker only gets a second open job once it has timed out on the first.
+  for assignment in open {
+    if recovered.leases.get(assignment.worker)?.assignment != assignment {
+      recovered.retries.push_back(assignment.job)
     }
   }
 

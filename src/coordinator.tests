@@ -66,3 +66,38 @@ test "a restart doesn't lose a job whose worker has moved on to another" {
   expect node.ask(2, 0s) == attempt(1, 2, 2)
   expect node.ask(3, 0s) is none
 }
+
+// Workers 1 to 4 have been given jobs 1 to 4, and job 5 is waiting.
+const five_jobs = Policy { ..two_jobs, jobs: 5 }
+const four_under_way: List<Entry> = List.filled_by(4, i => :assigned(attempt(i + 1, 1, i + 1)))
+
+test "jobs are retried in the order that they timed out" {
+  var node = Coordinator.recover(five_jobs, four_under_way, 0s)
+  for worker in [2, 3, 1] { _ = node.check(worker, 1s) }
+  expect node.ask(1, 1s) == attempt(job: 2, number: 2, worker: 1)
+  expect node.ask(2, 1s) == attempt(job: 3, number: 2, worker: 2)
+  expect node.ask(3, 1s) == attempt(job: 1, number: 2, worker: 3)
+  expect node.ask(5, 1s) == attempt(job: 5, number: 1, worker: 5)
+}
+
+test "after a restart, a job that had timed out waits out a new timeout, and new jobs go first" {
+  var node = Coordinator.recover(two_jobs, [], 0s)
+  first = node.ask(1, 0s) else panic("a job is waiting")
+  expect node.check(1, 1s) == Reaction { timed_out: first }  // This saves nothing.
+
+  node = Coordinator.recover(two_jobs, [:assigned(first)], 1s)
+  expect node.ask(2, 1s) == attempt(job: 2, number: 1, worker: 2)
+  expect node.check(1, 1999ms) == Reaction {}
+  expect node.ask(3, 1999ms) is none
+  expect node.check(1, 2s) == Reaction { timed_out: first }
+  expect node.ask(3, 2s) == attempt(job: 1, number: 2, worker: 3)
+}
+
+test "after a restart, jobs whose workers have moved on go oldest first, ahead of new jobs" {
+  // All four timed out, and then workers 4 and 3 took over jobs 1 and 2.
+  saved = four_under_way + [:assigned(attempt(1, 2, 4)), :assigned(attempt(2, 2, 3))]
+  var node = Coordinator.recover(five_jobs, saved, 1s)
+  expect node.ask(1, 1s) == attempt(job: 3, number: 2, worker: 1)
+  expect node.ask(2, 1s) == attempt(job: 4, number: 2, worker: 2)
+  expect node.ask(5, 1s) == attempt(job: 5, number: 1, worker: 5)
+}
