@@ -1,0 +1,133 @@
+// Compares the coordinator's machine with a slow model of README.md and NOTES.md. The audit only
+// knows what's allowed, but the model knows each step's exact outcome, such as which job goes next.
+import random
+import ./coordinator { Input, Policy, Reaction }
+import ./journal { Entry }
+import ./machine { CrashPoint, Machine }
+import ./protocol { Answer, Assignment, JobId, Receipt, Report, WorkerId }
+import ./samples { attempt, report_of }
+
+// A job's current attempt. `since` is when its timeout began, or none once that has run out.
+type Current { assignment: Assignment, since: Duration? }
+
+type Model {
+  policy: Policy,
+  saved: List<Entry> = [],
+  current: List<Current> = [],  // Those that have timed out are in the order of their retries.
+}
+
+fn Model.assignments(self) -> List<Assignment> {
+  @saved.filter_map(entry => if entry is :assigned(assignment) { assignment } else { none })
+}
+
+fn Model.receipts(self) -> List<Receipt> {
+  @saved.filter_map(entry => if entry is :published(receipt) { receipt } else { none })
+}
+
+fn Model.attempts_at(self, job: JobId) -> Int { @assignments().count(made => made.job == job) }
+
+fn Model.held_by(self, worker: WorkerId) -> Int? {
+  @current.find_where(each => each.assignment.worker == worker and each.since is not none)
+}
+
+fn Model.offer_job(edit self, worker: WorkerId, now: Duration) -> Reaction {
+  if @held_by(worker) is not none { return Reaction {} }
+  job = match @current.find_where(each => each.since is none) {
+    some(at) => @current.remove(at).assignment.job
+    none => JobId(@assignments().count(made => made.attempt == 1) + 1)
+  }
+
+  if Int(job) > @policy.jobs { return Reaction {} }
+  assignment = Assignment { job, attempt: @attempts_at(job) + 1, worker }
+  @current.push(Current { assignment, since: now })
+  Reaction { entry: :assigned(assignment), reply: :assign(assignment) }
+}
+
+fn Model.check_deadline(edit self, worker: WorkerId, now: Duration) -> Reaction {
+  at = @held_by(worker) else return Reaction {}
+  if @current[at].since is some(since) and now - since < @policy.timeout { return Reaction {} }
+  assignment = @current.remove(at).assignment
+  if @attempts_at(assignment.job) == @policy.max_attempts {
+    return Reaction { entry: :given_up(assignment), timed_out: assignment }
+  }
+
+  @current.push(Current { assignment, since: none })
+  Reaction { timed_out: assignment }
+}
+
+fn Model.answer(edit self, report: Report) -> Reaction {
+  at = @current.find_where(each => each.assignment == report.assignment)
+    else return Reaction { reply: :answer(report, @standing_answer(report)) }
+  _ = @current.remove(at)
+  receipt = Receipt { number: @receipts().size + 1, report }
+  Reaction { entry: :published(receipt), reply: :answer(report, :accepted(receipt)) }
+}
+
+fn Model.standing_answer(self, report: Report) -> Answer {
+  assignment = report.assignment
+  if assignment.attempt < @attempts_at(assignment.job) { return :refused(:superseded) }
+  if not @assignments().has(assignment) { return :refused(:not_assigned) }
+  for receipt in @receipts() {
+    if receipt.report == report { return :accepted(receipt) }
+    if receipt.report.assignment == assignment { return :refused(:different_output) }
+  }
+
+  :refused(:given_up)
+}
+
+fn Model.handle(edit self, input: Input, now: Duration, crash_point: CrashPoint?) -> Reaction {
+  reaction = match input {
+    :request(:ready(worker)) => @offer_job(worker, now)
+    :request(:report(report)) => @answer(report)
+    :check_deadline(worker) => @check_deadline(worker, now)
+  }
+
+  entry = reaction.entry else return reaction
+  if crash_point == :before_write { return Reaction { timed_out: reaction.timed_out } }
+  @saved.push(entry)
+  if crash_point is none { reaction } else { Reaction { ..reaction, reply: none } }
+}
+
+fn Model.restart(edit self, now: Duration) {
+  open = @assignments().filter(made => {
+    @saved.last_where(entry => entry.assignment().job == made.job) == :assigned(made)
+  })
+
+  @current = open.map(assignment => {
+    is_latest = open.last_where(made => made.worker == assignment.worker) == assignment
+    Current { assignment, since: if is_latest { now } else { none } }
+  })
+}
+
+// Reports are rare, so that jobs pile up, and a few are for attempts that were never assigned.
+fn random_input(edit rng: random.Rng, model: Model) -> Input {
+  worker = rng.between(1, 5)
+  made_up = attempt(job: rng.between(1, 9), number: rng.between(1, 3), worker)
+  match rng.below(20) {
+    0..=7 => :request(:ready(WorkerId(worker)))
+    8..=16 => :check_deadline(WorkerId(worker))
+    17 => :request(:report(report_of(made_up, 1)))
+    else => :request(:report(report_of(rng.choice(model.assignments()) else made_up, rng.below(2))))
+  }
+}
+
+type Few = Int where 1 <= it <= 4
+
+test "the machine agrees with the model, across crashes" (seed: u32, max_attempts: Few) {
+  policy = Policy { jobs: 8, timeout: 1s, max_attempts }
+  var machine = Machine.new(policy), model = Model { policy }
+  var rng = random.new(seed), now = 0s
+  for _ in 0..200 {
+    if rng.below(8) == 0 { now += rng.choice([1us, 999_999us, 1s]) else 0s }
+    input = random_input(edit rng, model)
+    crash_point = CrashPoint.all.get(rng.below(30))
+    expect machine.handle(input, now, crash_point) == model.handle(input, now, crash_point)
+    expect machine.disk == model.saved
+
+    if rng.below(30) == 0 { machine.crash() }
+    if not machine.is_up() {
+      machine.restart(now)
+      model.restart(now)
+    }
+  }
+}
