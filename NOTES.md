@@ -40,3 +40,4 @@
 - Counts and times have no upper limit. Memory grows with the jobs and the workers, and running time
   with the simulated time, since idle nodes still tick. Each coordinator restart reads the whole
   journal.
+- The simulated clock stops at about 36,500 years. A timeout that would end later never runs out.

@@ -66,7 +66,7 @@ fn Audit.check_assigned(edit self, assignment: Assignment, now: Duration) {
   if @jobs.get(assignment.job) is some(job) {
     if job.ending is not none { fail Violation.job_reopened }
     if assignment.attempt <= job.latest.attempt { fail Violation.attempt_reused }
-    if now < job.assigned_at + @policy.timeout { fail Violation.timeout_cut_short }
+    if now - job.assigned_at < @policy.timeout { fail Violation.timeout_cut_short }
   }
 
   attempts_so_far = @jobs.get(assignment.job)?.latest.attempt else 0
@@ -92,7 +92,7 @@ fn Audit.check_given_up(edit self, assignment: Assignment, now: Duration) {
   if job.ending is not none { fail Violation.job_reopened }
   if job.latest != assignment { fail Violation.not_current }
   if assignment.attempt != @policy.max_attempts { fail Violation.wrong_attempt_count }
-  if now < job.assigned_at + @policy.timeout { fail Violation.timeout_cut_short }
+  if now - job.assigned_at < @policy.timeout { fail Violation.timeout_cut_short }
   job.ending = :given_up(assignment)
 }
 

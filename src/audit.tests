@@ -73,6 +73,15 @@ test "the audit catches a coordinator that's too quick or too patient" {
   expect audit([[assigned(attempt(job: 2, number: 2, worker: 1))]]) fails :wrong_attempt_count
 }
 
+test "the audit catches a timeout that's cut short where the clock ends" {
+  end_of_time = Duration.from_ms(Int.max_value())
+  var auditor = Audit.new(policy)
+  auditor.observe([assigned(first)], end_of_time - 1s)
+  auditor.observe([assigned(second)], end_of_time)
+  early = each(given_up(second), assigned(attempt(1, 3, 1)))
+  expect auditor.observe([early], end_of_time) fails :timeout_cut_short
+}
+
 // Every step that the cluster might take next, though some will be impossible.
 fn choices(cluster: Cluster) -> List<Step> {
   var steps: List<Step> = [:wait(500ms), :crash_at(:before_write), :crash_at(:after_write)]

@@ -14,7 +14,8 @@ pub type Input = request(Request) | check_deadline(WorkerId)
 // The entry has to be saved before the reply is sent.
 pub data Reaction { entry: Entry? = none, reply: Reply? = none, timed_out: Assignment? = none }
 
-type Lease { assignment: Assignment, deadline: Duration }
+// This holds the timeout's start and not its deadline, since a sum of times stops at the largest.
+type Lease { assignment: Assignment, since: Duration }
 
 pub type Coordinator {
   policy: Policy,
@@ -36,7 +37,7 @@ pub fn Coordinator.recover(policy: Policy, saved: [Entry], now: Duration) -> Coo
     :assigned(assignment) = entry else continue
     recovered.started_jobs = max(recovered.started_jobs, Int(assignment.job))
     if not recovered.ledger.is_open(assignment) { continue }
-    recovered.leases[assignment.worker] = Lease { assignment, deadline: now + policy.timeout }
+    recovered.leases[assignment.worker] = Lease { assignment, since: now }
     open.push(assignment)
   }
 
@@ -83,7 +84,7 @@ fn Coordinator.offer_job(edit self, worker: WorkerId, now: Duration) -> Reaction
   while @next_job() is some(job) {
     // A job that's waiting for a retry may have been published by a late report.
     assignment = @ledger.assign(job, worker) else continue
-    @leases[worker] = Lease { assignment, deadline: now + @policy.timeout }
+    @leases[worker] = Lease { assignment, since: now }
     return Reaction { entry: :assigned(assignment), reply: :assign(assignment) }
   }
 
@@ -105,8 +106,8 @@ fn Coordinator.answer(edit self, report: Report) -> Reaction {
 }
 
 fn Coordinator.check_deadline(edit self, worker: WorkerId, now: Duration) -> Reaction {
-  Lease { assignment, deadline } = @leases.get(worker) else return Reaction {}
-  if now < deadline { return Reaction {} }
+  Lease { assignment, since } = @leases.get(worker) else return Reaction {}
+  if now - since < @policy.timeout { return Reaction {} }
   _ = @leases.swap_remove(worker)
   if assignment.attempt >= @policy.max_attempts {
     return Reaction { entry: @ledger.give_up(assignment), timed_out: assignment }

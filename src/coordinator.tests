@@ -101,3 +101,12 @@ test "after a restart, jobs whose workers have moved on go oldest first, ahead o
   expect node.ask(2, 1s) == attempt(job: 4, number: 2, worker: 2)
   expect node.ask(5, 1s) == attempt(job: 5, number: 1, worker: 5)
 }
+
+test "an attempt isn't timed out early where the clock ends" {
+  end_of_time = Duration.from_ms(Int.max_value())
+  var node = Coordinator.recover(two_jobs, [], 0s)
+  first = node.ask(1, end_of_time - 1s)
+  _ = node.ask(2, end_of_time - 999ms)
+  expect node.check(1, end_of_time) == Reaction { timed_out: first }
+  expect node.check(2, end_of_time) == Reaction {}
+}
