@@ -1,6 +1,6 @@
 // The coordinator's rules: which job a worker gets, when it has timed out, and when to give up.
 // Everything here is in memory, and is rebuilt from the journal after a crash.
-import ./journal { Entry, appended, is_current, is_sound, justifies }
+import ./journal { Entry, appended, is_current, is_numbered, is_sound, justifies }
 import ./ledger { Ledger }
 import ./protocol { Assignment, JobId, Reply, Report, Request, WorkerId }
 
@@ -28,7 +28,7 @@ pub type Coordinator {
 // Neither deadlines nor timeouts are saved, so each worker's latest open attempt gets a whole new
 // timeout.
 pub fn Coordinator.recover(policy: Policy, saved: [Entry], now: Duration) -> Coordinator {
-  proved require is_sound(saved)
+  proved require is_sound(saved), is_numbered(saved)
   claim result.ledger.history == saved
 
   var recovered = Coordinator { policy, ledger: Ledger.recover(saved) }

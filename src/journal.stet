@@ -1,6 +1,6 @@
 // What the coordinator saves, and which sequences of entries the spec allows. The journal is all
 // that survives a coordinator crash.
-import ./protocol { Answer, Assignment, Receipt, Report }
+import ./protocol { Answer, Assignment, JobId, Receipt, Report }
 
 pub type Entry = assigned(Assignment) | published(Receipt) | given_up(Assignment)
 
@@ -29,6 +29,18 @@ pub spec fn is_sound(journal: [Entry]) -> Bool {
   (every later in 0..journal.size {
     every earlier in 0..later { may_follow(journal[earlier], journal[later]) }
   }) and every entry in journal { journal.has(:assigned(entry.assignment())) }
+}
+
+// How many times the job has been assigned.
+pub spec fn attempts_at(journal: [Entry], job: JobId) -> Int {
+  journal.count(entry => entry is :assigned(assignment) and assignment.job == job)
+}
+
+// Each job's attempts are numbered 1, 2, 3 and so on, with none left out.
+pub spec fn is_numbered(journal: [Entry]) -> Bool {
+  every at, entry in journal {
+    entry.assignment().attempt == attempts_at(journal[..at + 1], entry.assignment().job)
+  }
 }
 
 pub spec fn is_superseded(journal: [Entry], assignment: Assignment) -> Bool {

@@ -1,6 +1,8 @@
 // The coordinator's record of every job, and the only code that decides who may publish. Each
 // change returns a journal entry, which has to be saved before anybody is told of the change.
-import ./journal { Entry, appended, is_current, is_sound, justifies, may_follow }
+import ./journal {
+  Entry, appended, attempts_at, is_current, is_numbered, is_sound, justifies, may_follow,
+}
 import ./protocol { Answer, Assignment, JobId, Receipt, Report, WorkerId }
 
 pub type Ledger {
@@ -8,8 +10,9 @@ pub type Ledger {
   last_receipt: Int = 0,
   pub readonly history: ProofOnly<List<Entry>> = proof_only([]),  // Every entry so far.
 }
-  claim is_sound(@history)
+  claim is_sound(@history) and is_numbered(@history)
   claim summarizes(@latest, @last_receipt, @history)
+  claim counts_attempts(@latest, @history)
 
 spec fn summarizes(latest: Map<JobId, Entry>, last_receipt: Int, history: [Entry]) -> Bool {
   (every job, entry in latest { entry.assignment().job == job and history.has(entry) })
@@ -22,15 +25,22 @@ spec fn summarizes(latest: Map<JobId, Entry>, last_receipt: Int, history: [Entry
     }
 }
 
+spec fn counts_attempts(latest: Map<JobId, Entry>, history: [Entry]) -> Bool {
+  every job: JobId {
+    attempts_at(history, job) == (latest.get(job)?.assignment().attempt else 0)
+  }
+}
+
 // Rebuilds the ledger after a crash. An empty journal gives a new one.
 pub fn Ledger.recover(saved: [Entry]) -> Ledger {
-  proved require is_sound(saved)
+  proved require is_sound(saved), is_numbered(saved)
   claim result.history == saved
 
   var latest = Map<JobId, Entry>(), last_receipt = 0
   for at, entry in saved {
     // Replaying part of the journal gives the state that the ledger had at that point.
     invariant summarizes(latest, last_receipt, saved[..at])
+    invariant counts_attempts(latest, saved[..at])
 
     latest[entry.assignment().job] = entry
     if entry is :published(receipt) { last_receipt = max(last_receipt, receipt.number) }
@@ -51,6 +61,7 @@ pub fn Ledger.assign(edit self, job: JobId, worker: WorkerId) -> Assignment? {
   claim if result is some(assignment) {
     assignment.job == job
       and assignment.worker == worker
+      and assignment.attempt == attempts_at(old @history, job) + 1
       and @history == old @history + [:assigned(assignment)]
   } else {
     @history == old @history
@@ -113,6 +124,8 @@ fn Ledger.standing_answer(self, report: Report) -> Answer {
 fn Ledger.record(edit self, entry: Entry) {
   proved require every earlier in @history { may_follow(earlier, entry) }
   proved require entry is :assigned(_) or @history.has(:assigned(entry.assignment()))
+  proved require entry.assignment().attempt
+    == attempts_at(@history + [entry], entry.assignment().job)
   claim @history == old @history + [entry]
 
   @latest[entry.assignment().job] = entry

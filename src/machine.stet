@@ -2,7 +2,9 @@
 // doesn't. All that the coordinator saves or sends passes through here, so this is where the rules
 // about crashes are stated.
 import ./coordinator { Coordinator, Input, Policy, Reaction }
-import ./journal { Entry, appended, is_current, is_sound, is_superseded, justifies }
+import ./journal {
+  Entry, appended, attempts_at, is_current, is_numbered, is_sound, is_superseded, justifies,
+}
 import ./protocol { Answer, Assignment, JobId, Receipt, Reply, Report }
 
 // A crash in the middle of a step. An entry is written whole or not at all.
@@ -14,7 +16,7 @@ pub type Machine {
   process: Coordinator?,
   pub readonly sent: ProofOnly<List<Reply>>,  // Every reply so far, across all crashes.
 }
-  claim is_sound(@disk)
+  claim is_sound(@disk) and is_numbered(@disk)
   claim if @process is some(running) { running.ledger.history == @disk }
   claim every reply in @sent { is_backed(@disk, reply) }
 
@@ -129,4 +131,9 @@ pub proof fn no_answer_changes(machine: Machine, report: Report, first: Answer, 
   require machine.sent.has(:answer(report, first)), first is not :refused(:not_assigned)
   require machine.disk.has(:assigned(report.assignment)), justifies(machine.disk, report, again)
   claim again == first
+}
+
+pub proof fn no_attempt_is_skipped(machine: Machine, at: Size, assignment: Assignment) {
+  require machine.disk.get(at) == :assigned(assignment)
+  claim assignment.attempt == attempts_at(machine.disk[..at], assignment.job) + 1
 }
