@@ -2,6 +2,7 @@
 // Everything here is in memory, and is rebuilt from the journal after a crash.
 import ./journal { Entry, appended, is_current, is_numbered, is_sound, justifies }
 import ./ledger { Ledger }
+import ./policy_rules { keeps_limit, leaves_only_retries }
 import ./protocol { Assignment, JobId, Reply, Report, Request, WorkerId }
 
 pub type Count = Int where it >= 1, "must be at least 1"
@@ -18,37 +19,73 @@ pub data Reaction { entry: Entry? = none, reply: Reply? = none, timed_out: Assig
 type Lease { assignment: Assignment, since: Duration }
 
 pub type Coordinator {
-  policy: Policy,
+  pub readonly policy: Policy,
   pub readonly ledger: Ledger,
   leases: Map<WorkerId, Lease> = Map(),
-  retries: Deque<JobId> = Deque(),  // Jobs whose workers timed out, oldest first.
-  started_jobs: Int = 0,            // Jobs start in order, so every later one is still waiting.
+  retries: Deque<Assignment> = Deque(),  // Attempts that timed out, oldest first.
+  started_jobs: Int = 0,  // Jobs start in order, so every later one is still waiting.
+}
+  claim keeps_limit(@policy, @ledger.history) and leaves_only_retries(@policy, @ledger.history)
+  claim every entry in @ledger.history { Int(entry.assignment().job) <= @started_jobs }
+  claim every worker, lease in @leases {
+    lease.assignment.worker == worker and is_current(@ledger.history, lease.assignment)
+  }
+
+  claim every assignment in @retries {
+    @ledger.history.has(:assigned(assignment))
+      and assignment.attempt < @policy.max_attempts
+      and not is_leased(@leases, assignment)
+  }
+
+  // No job is dropped: an open attempt either has its timeout running, or is in line for a retry.
+  claim every entry in @ledger.history {
+    if entry is :assigned(assignment) and is_current(@ledger.history, assignment) {
+      is_leased(@leases, assignment) or @retries.has(assignment)
+    }
+  }
+
+spec fn is_leased(leases: Map<WorkerId, Lease>, assignment: Assignment) -> Bool {
+  leases.get(assignment.worker) is some(lease) and lease.assignment == assignment
 }
 
 // Neither deadlines nor timeouts are saved, so each worker's latest open attempt gets a whole new
 // timeout.
 pub fn Coordinator.recover(policy: Policy, saved: [Entry], now: Duration) -> Coordinator {
   proved require is_sound(saved), is_numbered(saved)
-  claim result.ledger.history == saved
+  proved require keeps_limit(policy, saved), leaves_only_retries(policy, saved)
+  claim result.policy == policy and result.ledger.history == saved
 
-  var recovered = Coordinator { policy, ledger: Ledger.recover(saved) }
-  var open = List<Assignment>()
-  for entry in saved {
+  ledger = Ledger.recover(saved)
+  var leases = Map<WorkerId, Lease>(), open = List<Assignment>(), started_jobs = 0
+  for at, entry in saved {
+    invariant every done in saved[..at] {
+      if done is :assigned(assignment) { Int(assignment.job) <= started_jobs }
+    }
+
+    invariant every done in saved[..at] {
+      if done is :assigned(assignment) and is_current(saved, assignment) { open.has(assignment) }
+    }
+
+    invariant every worker, lease in leases {
+      lease.assignment.worker == worker and is_current(saved, lease.assignment)
+    }
+
+    invariant every assignment in open {
+      saved[..at].has(:assigned(assignment))
+        and is_current(saved, assignment)
+        and (is_leased(leases, assignment) or assignment.attempt < policy.max_attempts)
+    }
+
     :assigned(assignment) = entry else continue
-    recovered.started_jobs = max(recovered.started_jobs, Int(assignment.job))
-    if not recovered.ledger.is_open(assignment) { continue }
-    recovered.leases[assignment.worker] = Lease { assignment, since: now }
+    started_jobs = max(started_jobs, Int(assignment.job))
+    if not ledger.is_open(assignment) { continue }
+    leases[assignment.worker] = Lease { assignment, since: now }
     open.push(assignment)
   }
 
   // A worker only gets a second open job once it has timed out on the first.
-  for assignment in open {
-    if recovered.leases.get(assignment.worker)?.assignment != assignment {
-      recovered.retries.push_back(assignment.job)
-    }
-  }
-
-  recovered
+  open.retain(assignment => leases.get(assignment.worker)?.assignment != assignment)
+  Coordinator { policy, ledger, leases, retries: Deque.of(open), started_jobs }
 }
 
 pub fn Coordinator.handle(edit self, input: Input, now: Duration) -> Reaction {
@@ -70,7 +107,8 @@ pub fn Coordinator.handle(edit self, input: Input, now: Duration) -> Reaction {
   claim if result.entry is some(:published(receipt)) { input == :request(:report(receipt.report)) }
 
   // A job is only given up on its last attempt.
-  claim if result.entry is some(:given_up(last)) { last.attempt >= @policy.max_attempts }
+  claim if result.entry is some(:given_up(last)) { last.attempt == @policy.max_attempts }
+  claim @policy == old @policy
 
   match input {
     :request(:ready(worker)) => @offer_job(worker, now)
@@ -81,21 +119,29 @@ pub fn Coordinator.handle(edit self, input: Input, now: Duration) -> Reaction {
 
 fn Coordinator.offer_job(edit self, worker: WorkerId, now: Duration) -> Reaction {
   if @leases.has(worker) { return Reaction {} }
-  while @next_job() is some(job) {
-    // A job that's waiting for a retry may have been published by a late report.
-    assignment = @ledger.assign(job, worker) else continue
-    @leases[worker] = Lease { assignment, since: now }
-    return Reaction { entry: :assigned(assignment), reply: :assign(assignment) }
+  @drop_ended_retries()
+  job = if @retries.pop_front() is some(timed_out) {
+    timed_out.job
+  } else {
+    if @started_jobs >= @policy.jobs { return Reaction {} }
+    @started_jobs += 1
+    JobId(@started_jobs)
   }
 
-  Reaction {}
+  // The job hasn't ended, so the ledger can't refuse it.
+  prove every entry in @ledger.history { entry.assignment().job != job or entry is :assigned(_) }
+
+  assignment = @ledger.assign(job, worker) else panic("a job that had ended was offered")
+  @leases[worker] = Lease { assignment, since: now }
+  Reaction { entry: :assigned(assignment), reply: :assign(assignment) }
 }
 
-fn Coordinator.next_job(edit self) -> JobId? {
-  if @retries.pop_front() is some(job) { return job }
-  if @started_jobs >= @policy.jobs { return none }
-  @started_jobs += 1
-  JobId(@started_jobs)
+// A job that's waiting for a retry may have been published by a late report.
+fn Coordinator.drop_ended_retries(edit self) {
+  claim if @retries.first() is some(next) { is_current(@ledger.history, next) }
+  claim identical(self, Coordinator { ..old self, retries: @retries })
+
+  while @retries.first() is some(next) and not @ledger.is_open(next) { @retries.pop_front() }
 }
 
 fn Coordinator.answer(edit self, report: Report) -> Reaction {
@@ -113,6 +159,6 @@ fn Coordinator.check_deadline(edit self, worker: WorkerId, now: Duration) -> Rea
     return Reaction { entry: @ledger.give_up(assignment), timed_out: assignment }
   }
 
-  @retries.push_back(assignment.job)
+  @retries.push_back(assignment)
   Reaction { timed_out: assignment }
 }

@@ -76,3 +76,16 @@ pub spec fn justifies(journal: [Entry], report: Report, answer: Answer) -> Bool 
 pub spec fn appended(journal: [Entry], entry: Entry?) -> [Entry] {
   if entry is some(added) { journal + [added] } else { journal }
 }
+
+// The count of a job's attempts is the number in its latest entry.
+pub proof fn count_is_recorded(journal: [Entry], job: JobId) {
+  require is_numbered(journal)
+  claim attempts_at(journal, job) == 0 or any entry in journal {
+    entry.assignment().job == job and entry.assignment().attempt == attempts_at(journal, job)
+  }
+
+  if journal.find_last_where(entry => entry.assignment().job == job) is some(at) {
+    prove attempts_at(journal[at + 1..], job) == 0
+    prove attempts_at(journal, job) == attempts_at(journal[..at + 1], job)
+  }
+}

@@ -3,21 +3,26 @@
 // about crashes are stated.
 import ./coordinator { Coordinator, Input, Policy, Reaction }
 import ./journal {
-  Entry, appended, attempts_at, is_current, is_numbered, is_sound, is_superseded, justifies,
+  Entry, appended, attempts_at, count_is_recorded, is_current, is_numbered, is_sound, is_superseded,
+  justifies,
 }
+import ./policy_rules { keeps_limit, leaves_only_retries }
 import ./protocol { Answer, Assignment, JobId, Receipt, Reply, Report }
 
 // A crash in the middle of a step. An entry is written whole or not at all.
 pub type CrashPoint = before_write | after_write
 
 pub type Machine {
-  policy: Policy,
+  pub readonly policy: Policy,
   pub readonly disk: List<Entry>,
   process: Coordinator?,
   pub readonly sent: ProofOnly<List<Reply>>,  // Every reply so far, across all crashes.
 }
   claim is_sound(@disk) and is_numbered(@disk)
-  claim if @process is some(running) { running.ledger.history == @disk }
+  claim keeps_limit(@policy, @disk) and leaves_only_retries(@policy, @disk)
+  claim if @process is some(running) {
+    running.policy == @policy and running.ledger.history == @disk
+  }
   claim every reply in @sent { is_backed(@disk, reply) }
 
   // Every assignment of a job that's sent has a higher number than all those before it.
@@ -36,6 +41,8 @@ pub type Machine {
     (old @disk).size <= @disk.size and @disk[..(old @disk).size] == old @disk
   }
 
+  claim every method { @policy == old @policy }
+
 // Whether the disk stands behind a reply that was sent. A report that nobody was asked for is left
 // out, since a later assignment may happen to match it.
 spec fn is_backed(disk: [Entry], reply: Reply) -> Bool {
@@ -46,6 +53,8 @@ spec fn is_backed(disk: [Entry], reply: Reply) -> Bool {
 }
 
 pub fn Machine.new(policy: Policy) -> Machine {
+  claim result.policy == policy and result.disk == []
+
   Machine { policy, disk: [], process: Coordinator.recover(policy, [], 0s), sent: proof_only([]) }
 }
 
@@ -136,4 +145,20 @@ pub proof fn no_answer_changes(machine: Machine, report: Report, first: Answer, 
 pub proof fn no_attempt_is_skipped(machine: Machine, at: Size, assignment: Assignment) {
   require machine.disk.get(at) == :assigned(assignment)
   claim assignment.attempt == attempts_at(machine.disk[..at], assignment.job) + 1
+}
+
+pub proof fn no_job_gets_too_many_attempts(machine: Machine, job: JobId) {
+  claim attempts_at(machine.disk, job) <= machine.policy.max_attempts
+
+  count_is_recorded(machine.disk, job)
+}
+
+pub proof fn no_job_is_given_up_early(machine: Machine, last: Assignment) {
+  require machine.disk.has(:given_up(last))
+  claim attempts_at(machine.disk, last.job) == machine.policy.max_attempts
+
+  no_job_gets_too_many_attempts(machine, last.job)
+  if machine.disk.find(:given_up(last)) is some(at) {
+    prove attempts_at(machine.disk[..at + 1], last.job) == last.attempt
+  }
 }
