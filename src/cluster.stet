@@ -76,6 +76,7 @@ pub type Cluster {
   sent_count: Int = 0,
   events: List<Event> = [],  // Those of the step that's under way.
 }
+  claim @machine.timeline.now <= @now  // Time never runs backward.
 
 pub fn Cluster.new(setup: Setup) -> Cluster {
   var workers = List<Worker?>()

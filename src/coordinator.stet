@@ -2,7 +2,7 @@
 // Everything here is in memory, and is rebuilt from the journal after a crash.
 import ./journal { Entry, appended, is_current, is_numbered, is_sound, justifies }
 import ./ledger { Ledger }
-import ./policy_rules { keeps_limit, leaves_only_retries }
+import ./policy_rules { Timeline, is_whole_timeout, keeps_limit, keeps_timeouts }
 import ./protocol { Assignment, JobId, Reply, Report, Request, WorkerId }
 
 pub type Count = Int where it >= 1, "must be at least 1"
@@ -24,8 +24,10 @@ pub type Coordinator {
   leases: Map<WorkerId, Lease> = Map(),
   retries: Deque<Assignment> = Deque(),  // Attempts that timed out, oldest first.
   started_jobs: Int = 0,  // Jobs start in order, so every later one is still waiting.
+  pub readonly timeline: ProofOnly<Timeline>,
 }
-  claim keeps_limit(@policy, @ledger.history) and leaves_only_retries(@policy, @ledger.history)
+  claim keeps_limit(@policy, @ledger.history)
+    and keeps_timeouts(@policy, @ledger.history, @timeline)
   claim every entry in @ledger.history { Int(entry.assignment().job) <= @started_jobs }
   claim every worker, lease in @leases {
     lease.assignment.worker == worker and is_current(@ledger.history, lease.assignment)
@@ -38,9 +40,14 @@ pub type Coordinator {
   }
 
   // No job is dropped: an open attempt either has its timeout running, or is in line for a retry.
-  claim every entry in @ledger.history {
+  claim every at, entry in @ledger.history {
     if entry is :assigned(assignment) and is_current(@ledger.history, assignment) {
-      is_leased(@leases, assignment) or @retries.has(assignment)
+      if is_leased(@leases, assignment) {
+        @timeline.saved_at[at] <= @leases[assignment.worker].since
+      } else {
+        @retries.has(assignment)
+          and is_whole_timeout(@policy, @timeline.saved_at[at], @timeline.now)
+      }
     }
   }
 
@@ -50,10 +57,17 @@ spec fn is_leased(leases: Map<WorkerId, Lease>, assignment: Assignment) -> Bool 
 
 // Neither deadlines nor timeouts are saved, so each worker's latest open attempt gets a whole new
 // timeout.
-pub fn Coordinator.recover(policy: Policy, saved: [Entry], now: Duration) -> Coordinator {
+pub fn Coordinator.recover(
+  policy: Policy,
+  saved: [Entry],
+  now: Duration,
+  timeline: ProofOnly<Timeline>,
+) -> Coordinator {
   proved require is_sound(saved), is_numbered(saved)
-  proved require keeps_limit(policy, saved), leaves_only_retries(policy, saved)
-  claim result.policy == policy and result.ledger.history == saved
+  proved require keeps_limit(policy, saved),
+    keeps_timeouts(policy, saved, timeline),
+    timeline.now <= now
+  claim result.policy == policy and result.ledger.history == saved and result.timeline == timeline
 
   ledger = Ledger.recover(saved)
   var leases = Map<WorkerId, Lease>(), open = List<Assignment>(), started_jobs = 0
@@ -76,6 +90,14 @@ pub fn Coordinator.recover(policy: Policy, saved: [Entry], now: Duration) -> Coo
         and (is_leased(leases, assignment) or assignment.attempt < policy.max_attempts)
     }
 
+    invariant every _, lease in leases { lease.since == now }
+    invariant every earlier in 0..at {
+      if saved[earlier] is :assigned(assignment) and is_current(saved, assignment) {
+        is_leased(leases, assignment)
+          or is_whole_timeout(policy, timeline.saved_at[earlier], timeline.now)
+      }
+    }
+
     :assigned(assignment) = entry else continue
     started_jobs = max(started_jobs, Int(assignment.job))
     if not ledger.is_open(assignment) { continue }
@@ -85,11 +107,13 @@ pub fn Coordinator.recover(policy: Policy, saved: [Entry], now: Duration) -> Coo
 
   // A worker only gets a second open job once it has timed out on the first.
   open.retain(assignment => leases.get(assignment.worker)?.assignment != assignment)
-  Coordinator { policy, ledger, leases, retries: Deque.of(open), started_jobs }
+  Coordinator { policy, ledger, leases, retries: Deque.of(open), started_jobs, timeline }
 }
 
 pub fn Coordinator.handle(edit self, input: Input, now: Duration) -> Reaction {
+  proved require @timeline.now <= now
   claim @ledger.history == appended(old @ledger.history, result.entry)
+  claim @timeline == (old @timeline).after_step(result.entry, now)
 
   // An assignment is only sent when it's made, so a lost one is retried under a higher number.
   claim if result.reply is some(:assign(assignment)) { result.entry == :assigned(assignment) }
@@ -110,6 +134,7 @@ pub fn Coordinator.handle(edit self, input: Input, now: Duration) -> Reaction {
   claim if result.entry is some(:given_up(last)) { last.attempt == @policy.max_attempts }
   claim @policy == old @policy
 
+  @timeline = proof_only(@timeline.after_step(none, now))
   match input {
     :request(:ready(worker)) => @offer_job(worker, now)
     :request(:report(report)) => @answer(report)
@@ -118,6 +143,8 @@ pub fn Coordinator.handle(edit self, input: Input, now: Duration) -> Reaction {
 }
 
 fn Coordinator.offer_job(edit self, worker: WorkerId, now: Duration) -> Reaction {
+  proved require @timeline.now == now
+
   if @leases.has(worker) { return Reaction {} }
   @drop_ended_retries()
   job = if @retries.pop_front() is some(timed_out) {
@@ -133,6 +160,7 @@ fn Coordinator.offer_job(edit self, worker: WorkerId, now: Duration) -> Reaction
 
   assignment = @ledger.assign(job, worker) else panic("a job that had ended was offered")
   @leases[worker] = Lease { assignment, since: now }
+  @timeline = proof_only(@timeline.after_step(:assigned(assignment), now))
   Reaction { entry: :assigned(assignment), reply: :assign(assignment) }
 }
 
@@ -148,15 +176,20 @@ fn Coordinator.answer(edit self, report: Report) -> Reaction {
   worker = report.assignment.worker
   if @leases.get(worker)?.assignment == report.assignment { _ = @leases.swap_remove(worker) }
   ruling = @ledger.rule_on(report)
+  @timeline = proof_only(@timeline.after_step(ruling.entry, @timeline.now))
   Reaction { entry: ruling.entry, reply: :answer(report, ruling.answer) }
 }
 
 fn Coordinator.check_deadline(edit self, worker: WorkerId, now: Duration) -> Reaction {
+  proved require @timeline.now == now
+
   Lease { assignment, since } = @leases.get(worker) else return Reaction {}
   if now - since < @policy.timeout { return Reaction {} }
   _ = @leases.swap_remove(worker)
   if assignment.attempt >= @policy.max_attempts {
-    return Reaction { entry: @ledger.give_up(assignment), timed_out: assignment }
+    entry = @ledger.give_up(assignment)
+    @timeline = proof_only(@timeline.after_step(entry, now))
+    return Reaction { entry, timed_out: assignment }
   }
 
   @retries.push_back(assignment)

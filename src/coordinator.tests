@@ -2,6 +2,11 @@ import ./samples { attempt, report_of }
 
 const two_jobs = Policy { jobs: 2, timeout: 1s, max_attempts: 2 }
 
+fn recovered(policy: Policy, saved: [Entry], now: Duration) -> Coordinator {
+  timeline: ProofOnly<Timeline> = proof_only(Timeline { saved_at: saved.map(_ => 0s), now })
+  Coordinator.recover(policy, saved, now, timeline)
+}
+
 fn Coordinator.ask(edit self, worker: Int, now: Duration) -> Assignment? {
   reply = try @handle(:request(:ready(WorkerId(worker))), now).reply
   :assign(assignment) = reply else panic("a request for work was answered like a report")
@@ -17,7 +22,7 @@ fn Coordinator.publishes(edit self, assignment: Assignment, now: Duration) -> Bo
 }
 
 test "jobs go out in order, and a worker holds one at a time" {
-  var node = Coordinator.recover(two_jobs, [], 0s)
+  var node = recovered(two_jobs, [], 0s)
   expect node.ask(1, 0s) == attempt(job: 1, number: 1, worker: 1)
   expect node.ask(1, 0s) is none
   expect node.publishes(attempt(1, 1, 1), 0s)
@@ -26,7 +31,7 @@ test "jobs go out in order, and a worker holds one at a time" {
 }
 
 test "a job is retried from its deadline on, ahead of new jobs" {
-  var node = Coordinator.recover(two_jobs, [], 0s)
+  var node = recovered(two_jobs, [], 0s)
   first = node.ask(1, 5s)
   expect node.check(1, 5999ms) == Reaction {}
   expect node.check(1, 6s) == Reaction { timed_out: first }
@@ -36,7 +41,7 @@ test "a job is retried from its deadline on, ahead of new jobs" {
 }
 
 test "a late report is published if nobody has taken the job over" {
-  var node = Coordinator.recover(two_jobs, [:assigned(attempt(1, 1, 1))], 0s)
+  var node = recovered(two_jobs, [:assigned(attempt(1, 1, 1))], 0s)
   expect node.check(1, 1s).timed_out is not none
   expect node.publishes(attempt(1, 1, 1), 2s)
   expect node.ask(2, 2s) == attempt(job: 2, number: 1, worker: 2)
@@ -44,7 +49,7 @@ test "a late report is published if nobody has taken the job over" {
 
 test "a job is given up when its last attempt times out" {
   last = attempt(job: 1, number: 2, worker: 1)
-  var node = Coordinator.recover(two_jobs, [:assigned(attempt(1, 1, 1)), :assigned(last)], 0s)
+  var node = recovered(two_jobs, [:assigned(attempt(1, 1, 1)), :assigned(last)], 0s)
 
   // The same worker's report for an earlier attempt doesn't stop the clock.
   expect not node.publishes(attempt(1, 1, 1), 0s)
@@ -53,7 +58,7 @@ test "a job is given up when its last attempt times out" {
 }
 
 test "after a restart, an attempt gets a new timeout, and the next has a higher number" {
-  var node = Coordinator.recover(two_jobs, [:assigned(attempt(1, 1, 1))], 10s)
+  var node = recovered(two_jobs, [:assigned(attempt(1, 1, 1))], 10s)
   expect node.ask(1, 10s) is none
   expect node.check(1, 10999ms) == Reaction {}
   expect node.check(1, 11s).timed_out == attempt(1, 1, 1)
@@ -62,7 +67,7 @@ test "after a restart, an attempt gets a new timeout, and the next has a higher 
 
 test "a restart doesn't lose a job whose worker has moved on to another" {
   saved: List<Entry> = [:assigned(attempt(1, 1, 1)), :assigned(attempt(2, 1, 1))]
-  var node = Coordinator.recover(two_jobs, saved, 0s)
+  var node = recovered(two_jobs, saved, 0s)
   expect node.ask(2, 0s) == attempt(1, 2, 2)
   expect node.ask(3, 0s) is none
 }
@@ -72,7 +77,7 @@ const five_jobs = Policy { ..two_jobs, jobs: 5 }
 const four_under_way: List<Entry> = List.filled_by(4, i => :assigned(attempt(i + 1, 1, i + 1)))
 
 test "jobs are retried in the order that they timed out" {
-  var node = Coordinator.recover(five_jobs, four_under_way, 0s)
+  var node = recovered(five_jobs, four_under_way, 0s)
   for worker in [2, 3, 1] { _ = node.check(worker, 1s) }
   expect node.ask(1, 1s) == attempt(job: 2, number: 2, worker: 1)
   expect node.ask(2, 1s) == attempt(job: 3, number: 2, worker: 2)
@@ -81,11 +86,11 @@ test "jobs are retried in the order that they timed out" {
 }
 
 test "after a restart, a job that had timed out waits out a new timeout, and new jobs go first" {
-  var node = Coordinator.recover(two_jobs, [], 0s)
+  var node = recovered(two_jobs, [], 0s)
   first = node.ask(1, 0s) else panic("a job is waiting")
   expect node.check(1, 1s) == Reaction { timed_out: first }  // This saves nothing.
 
-  node = Coordinator.recover(two_jobs, [:assigned(first)], 1s)
+  node = recovered(two_jobs, [:assigned(first)], 1s)
   expect node.ask(2, 1s) == attempt(job: 2, number: 1, worker: 2)
   expect node.check(1, 1999ms) == Reaction {}
   expect node.ask(3, 1999ms) is none
@@ -96,7 +101,7 @@ test "after a restart, a job that had timed out waits out a new timeout, and new
 test "after a restart, jobs whose workers have moved on go oldest first, ahead of new jobs" {
   // All four timed out, and then workers 4 and 3 took over jobs 1 and 2.
   saved = four_under_way + [:assigned(attempt(1, 2, 4)), :assigned(attempt(2, 2, 3))]
-  var node = Coordinator.recover(five_jobs, saved, 1s)
+  var node = recovered(five_jobs, saved, 1s)
   expect node.ask(1, 1s) == attempt(job: 3, number: 2, worker: 1)
   expect node.ask(2, 1s) == attempt(job: 4, number: 2, worker: 2)
   expect node.ask(5, 1s) == attempt(job: 5, number: 1, worker: 5)
@@ -104,7 +109,7 @@ test "after a restart, jobs whose workers have moved on go oldest first, ahead o
 
 test "an attempt isn't timed out early where the clock ends" {
   end_of_time = Duration.from_ms(Int.max_value())
-  var node = Coordinator.recover(two_jobs, [], 0s)
+  var node = recovered(two_jobs, [], 0s)
   first = node.ask(1, end_of_time - 1s)
   _ = node.ask(2, end_of_time - 999ms)
   expect node.check(1, end_of_time) == Reaction { timed_out: first }

@@ -6,7 +6,7 @@ import ./journal {
   Entry, appended, attempts_at, count_is_recorded, is_current, is_numbered, is_sound, is_superseded,
   justifies,
 }
-import ./policy_rules { keeps_limit, leaves_only_retries }
+import ./policy_rules { Timeline, keeps_limit, keeps_timeouts }
 import ./protocol { Answer, Assignment, JobId, Receipt, Reply, Report }
 
 // A crash in the middle of a step. An entry is written whole or not at all.
@@ -17,11 +17,12 @@ pub type Machine {
   pub readonly disk: List<Entry>,
   process: Coordinator?,
   pub readonly sent: ProofOnly<List<Reply>>,  // Every reply so far, across all crashes.
+  pub readonly timeline: ProofOnly<Timeline>,
 }
   claim is_sound(@disk) and is_numbered(@disk)
-  claim keeps_limit(@policy, @disk) and leaves_only_retries(@policy, @disk)
+  claim keeps_limit(@policy, @disk) and keeps_timeouts(@policy, @disk, @timeline)
   claim if @process is some(running) {
-    running.policy == @policy and running.ledger.history == @disk
+    running.policy == @policy and running.ledger.history == @disk and running.timeline == @timeline
   }
   claim every reply in @sent { is_backed(@disk, reply) }
 
@@ -53,23 +54,31 @@ spec fn is_backed(disk: [Entry], reply: Reply) -> Bool {
 }
 
 pub fn Machine.new(policy: Policy) -> Machine {
-  claim result.policy == policy and result.disk == []
+  claim result.policy == policy and result.disk == [] and result.timeline.now == 0s
 
-  Machine { policy, disk: [], process: Coordinator.recover(policy, [], 0s), sent: proof_only([]) }
+  timeline: ProofOnly<Timeline> = proof_only(Timeline { saved_at: [], now: 0s })
+  Machine {
+    policy,
+    disk: [],
+    process: Coordinator.recover(policy, [], 0s, timeline),
+    sent: proof_only([]),
+    timeline,
+  }
 }
 
 pub fn Machine.is_up(self) -> Bool { @process is not none }
 
 pub fn Machine.crash(edit self) {
-  claim not @is_up() and @disk == old @disk and @sent == old @sent
+  claim not @is_up() and @disk == old @disk and @sent == old @sent and @timeline == old @timeline
 
   @process = none
 }
 
 pub fn Machine.restart(edit self, now: Duration) {
-  claim @is_up() and @disk == old @disk and @sent == old @sent
+  proved require @timeline.now <= now
+  claim @is_up() and @disk == old @disk and @sent == old @sent and @timeline == old @timeline
 
-  @process = Coordinator.recover(@policy, @disk, now)
+  @process = Coordinator.recover(@policy, @disk, now, @timeline)
 }
 
 // Runs one step of the coordinator, and returns what it got done. If the step writes to the disk,
@@ -80,7 +89,15 @@ pub fn Machine.handle(
   now: Duration,
   crash_point: CrashPoint?,
 ) -> Reaction {
+  proved require @timeline.now <= now
   claim @disk == appended(old @disk, result.entry)
+  claim @timeline
+    == if (old self).is_up() {
+      (old @timeline).after_step(result.entry, now)
+    } else {
+      old @timeline
+    }
+
   claim @sent == if result.reply is some(reply) { old @sent + [reply] } else { old @sent }
   claim if crash_point is none { @is_up() == (old self).is_up() }
 
@@ -99,6 +116,12 @@ pub fn Machine.handle(
 
   edit running = @process else return Reaction {}
   reaction = running.handle(input, now)
+  @timeline = proof_only(
+    @timeline.after_step(
+      if crash_point is some(:before_write) { none } else { reaction.entry },
+      now,
+    )
+  )
   if reaction.entry is some(entry) {
     if crash_point is not some(:before_write) { @disk.push(entry) }
     if crash_point is some(point) {
@@ -161,4 +184,13 @@ pub proof fn no_job_is_given_up_early(machine: Machine, last: Assignment) {
   if machine.disk.find(:given_up(last)) is some(at) {
     prove attempts_at(machine.disk[..at + 1], last.job) == last.attempt
   }
+}
+
+// `assigned` and `taken` are places on the disk.
+pub proof fn no_timeout_is_cut_short(machine: Machine, assigned: Size, taken: Size) {
+  require assigned < taken < machine.disk.size
+  require machine.disk[assigned].assignment().job == machine.disk[taken].assignment().job
+  require machine.disk[taken] is :assigned(_) | :given_up(_)
+  claim machine.timeline.saved_at[taken] - machine.timeline.saved_at[assigned]
+    >= machine.policy.timeout
 }

@@ -1,6 +1,7 @@
 // Which journals the policy allows. These are only used by claims.
 import ./coordinator { Policy }
 import ./journal { Entry, is_current }
+import ./protocol { Assignment }
 
 // No job gets more attempts than the limit, and none is given up with fewer.
 pub spec fn keeps_limit(policy: Policy, journal: [Entry]) -> Bool {
@@ -10,17 +11,43 @@ pub spec fn keeps_limit(policy: Policy, journal: [Entry]) -> Bool {
   }
 }
 
-// A worker only moves on from an open job if that may be retried. Recovery relies on this, since
-// timeouts aren't saved.
-pub spec fn leaves_only_retries(policy: Policy, journal: [Entry]) -> Bool {
-  every later in 0..journal.size {
-    every earlier in 0..later {
-      if journal[earlier] is :assigned(left)
-          and journal[later] is :assigned(next)
-          and left.worker == next.worker
-          and is_current(journal, left) {
-        left.attempt < policy.max_attempts
+// When each entry of a journal was saved, and the time of the latest step.
+pub spec data Timeline { saved_at: List<Duration>, now: Duration }
+
+pub spec fn Timeline.after_step(self, entry: Entry?, now: Duration) -> Timeline {
+  Timeline { saved_at: if entry is none { @saved_at } else { @saved_at + [now] }, now }
+}
+
+// This is worked out in whole numbers, since arithmetic on times stops at the largest.
+pub spec fn is_whole_timeout(policy: Policy, from: Duration, to: Duration) -> Bool {
+  to.micros() - from.micros() >= policy.timeout.micros()
+}
+
+// Whether the later entry retries the attempt's job or gives it up.
+pub spec fn takes_away(later: Entry, attempt: Assignment) -> Bool {
+  later.assignment().job == attempt.job and later is not :published(_)
+}
+
+// Whether the later entry gives the attempt's worker another job, though this one is still open.
+spec fn moves_on(journal: [Entry], later: Entry, attempt: Assignment) -> Bool {
+  later is :assigned(next) and next.worker == attempt.worker and is_current(journal, attempt)
+}
+
+// An attempt has a whole timeout before its job is taken away. Recovery needs the second part,
+// since timeouts aren't saved: a worker only moves on from a job that's due for a retry.
+pub spec fn keeps_timeouts(policy: Policy, journal: [Entry], timeline: Timeline) -> Bool {
+  timeline.saved_at.size == journal.size
+    and (every time in timeline.saved_at { time <= timeline.now })
+    and every later in 0..journal.size {
+      every earlier in 0..later {
+        if journal[earlier] is :assigned(attempt) {
+          has_waited =
+            is_whole_timeout(policy, timeline.saved_at[earlier], timeline.saved_at[later])
+          (if takes_away(journal[later], attempt) { has_waited })
+            and if moves_on(journal, journal[later], attempt) {
+              has_waited and attempt.attempt < policy.max_attempts
+            }
+        }
       }
     }
-  }
 }
