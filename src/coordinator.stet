@@ -55,6 +55,11 @@ spec fn is_leased(leases: Map<WorkerId, Lease>, assignment: Assignment) -> Bool 
   leases.get(assignment.worker) is some(lease) and lease.assignment == assignment
 }
 
+// The attempts that are waiting for a retry, apart from those that have since been published.
+spec fn Coordinator.line(self) -> [Assignment] {
+  @retries.into_list().filter(waiting => is_current(@ledger.history, waiting))
+}
+
 // Neither deadlines nor timeouts are saved, so each worker's latest open attempt gets a whole new
 // timeout.
 pub fn Coordinator.recover(
@@ -145,6 +150,20 @@ pub fn Coordinator.handle(edit self, input: Input, now: Duration) -> Reaction {
 fn Coordinator.offer_job(edit self, worker: WorkerId, now: Duration) -> Reaction {
   proved require @timeline.now == now
 
+  // A free worker gets the first open job in line, or else the next new one.
+  spec line = (old self).line()
+  claim if (old @leases).has(worker) or (line.is_empty() and old @started_jobs >= @policy.jobs) {
+    result == Reaction {}
+  } else {
+    result.reply is some(:assign(given))
+      and given.worker == worker
+      and if line.is_empty() {
+        Int(given.job) == old @started_jobs + 1
+      } else {
+        given.job == line[0].job
+      }
+  }
+
   if @leases.has(worker) { return Reaction {} }
   @drop_ended_retries()
   job = if @retries.pop_front() is some(timed_out) {
@@ -168,6 +187,7 @@ fn Coordinator.offer_job(edit self, worker: WorkerId, now: Duration) -> Reaction
 fn Coordinator.drop_ended_retries(edit self) {
   claim if @retries.first() is some(next) { is_current(@ledger.history, next) }
   claim identical(self, Coordinator { ..old self, retries: @retries })
+  claim @line() == (old self).line()
 
   while @retries.first() is some(next) and not @ledger.is_open(next) { @retries.pop_front() }
 }
@@ -182,6 +202,20 @@ fn Coordinator.answer(edit self, report: Report) -> Reaction {
 
 fn Coordinator.check_deadline(edit self, worker: WorkerId, now: Duration) -> Reaction {
   proved require @timeline.now == now
+
+  // An attempt that's due always times out. Its job joins the end of the line, or is given up.
+  claim if (old @leases).get(worker) is some(lease)
+      and is_whole_timeout(@policy, lease.since, now) {
+    result.timed_out == lease.assignment
+      and not @leases.has(worker)
+      and if lease.assignment.attempt < @policy.max_attempts {
+        @retries.into_list() == (old @retries).into_list() + [lease.assignment]
+      } else {
+        result.entry == :given_up(lease.assignment)
+      }
+  } else {
+    result == Reaction {} and identical(self, old self)
+  }
 
   Lease { assignment, since } = @leases.get(worker) else return Reaction {}
   if now - since < @policy.timeout { return Reaction {} }
