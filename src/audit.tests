@@ -1,6 +1,6 @@
 import random
 import ./cluster { Cluster, Node, Setup, Step }
-import ./protocol { Output, Reply, WorkerId }
+import ./protocol { Output, Refusal, Reply, WorkerId }
 import ./samples { attempt, receipt_for, report_of }
 
 const policy = Policy { jobs: 2, timeout: 1s, max_attempts: 2 }
@@ -62,6 +62,46 @@ test "the audit catches a bad answer" {
   ]) fails :wrong_answer
   expect audit([[arrives(report)]]) fails :unanswered
   audit([[arrives(report), :crashed(:coordinator)]])
+}
+
+test "the audit catches an attempt that differs from the saved one in any way" {
+  wrong = each(attempt(2, 1, 1), attempt(1, 2, 1), attempt(1, 1, 2))
+  expect audit([publication(receipt_for(report_of(wrong, 7), 1))]) fails :not_current
+  expect audit([[given_up(wrong)]]) fails :not_current
+  expect audit([[sent(:assign(wrong))]]) fails :sent_before_saved
+}
+
+test "the audit catches a report that's taken for another" {
+  late = report_of(first, 8)
+  expect audit([[arrives(late), :saved(:published(receipt))]]) fails :not_reported
+  expect audit([
+    publication(receipt),
+    [arrives(late), sent(:answer(report, :accepted(receipt)))],
+  ]) fails :unanswered
+  expect audit([[arrives(report), :crashed(:worker(WorkerId(1)))]]) fails :unanswered
+}
+
+test "the audit catches receipt numbers that go down" {
+  other = attempt(job: 2, number: 1, worker: 2)
+  expect audit([
+    [assigned(other)],
+    publication(receipt_for(report_of(other, 7), 2)),
+    publication(receipt),
+  ]) fails :receipt_reused
+}
+
+test "the audit only allows one answer to a report that can't publish" {
+  late = report_of(first, 8)
+  answer = each(Answer.accepted(receipt), Answer.refused(each(Refusal.all)))
+  (history, right): (List<List<Event>>, Answer) = match each(0..3) {
+    0 => ([[assigned(second)]], Answer.refused(:superseded))
+    1 => ([publication(receipt)], Answer.refused(:different_output))
+    else => ([[assigned(second)], [given_up(second)]], Answer.refused(:given_up))
+  }
+
+  asked = if right is :refused(:given_up) { report_of(second, 8) } else { late }
+  steps = history + [[arrives(asked), sent(:answer(asked, answer))]]
+  if answer == right { audit(steps) } else { expect audit(steps) fails :wrong_answer }
 }
 
 test "the audit catches a coordinator that's too quick or too patient" {
