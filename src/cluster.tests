@@ -1,4 +1,4 @@
-import ./samples { attempt }
+import ./samples { attempt, report_of }
 
 const setup = Setup { workers: 2, policy: Policy { jobs: 1, timeout: 1s, max_attempts: 1 } }
 const first_worker = Node.worker(WorkerId(1))
@@ -26,7 +26,7 @@ test "a repeated message stays in the network, and a lost one doesn't" {
   _ = cluster.apply(:repeat(1))
   expect cluster.apply(:repeat(1)) == [:duplicated(ready), :delivered(ready)]
   expect cluster.apply(:lose(1)) == [:lost(ready)]
-  expect cluster.apply(:deliver(1)) fails :no_such_message
+  expect cluster.apply(each(Step.deliver(1), Step.repeat(1), Step.lose(1))) fails :no_such_message
 }
 
 test "a node that's down misses its messages, and a worker restarts with nothing" {
@@ -49,6 +49,55 @@ test "a crash at a write waits for one, and happens once" {
   _ = cluster.apply(:restart(:coordinator))
   expect cluster.apply(:restart(:coordinator)) fails :node_is_up
   expect cluster.apply(:deliver(1)).last() == :sent(assign)
+}
+
+test "a plain crash cancels one that was waiting for a write" {
+  var cluster = asking()
+  _ = cluster.apply(:crash_at(:before_write))
+  _ = cluster.apply(:crash(:coordinator))
+  expect cluster.apply(:crash_at(:after_write)) fails :node_is_down
+  _ = cluster.apply(:restart(:coordinator))
+  expect cluster.apply(:deliver(1)).last() == :sent(assign)
+}
+
+const two_jobs = Setup { ..setup, policy: Policy { ..setup.policy, jobs: 2, max_attempts: 2 } }
+
+test "attempts that are due at the same tick time out by their workers' numbers" {
+  var cluster = Cluster.new(two_jobs)
+  steps: List<Step> = [
+    :tick(:worker(WorkerId(2))),
+    :tick(first_worker),
+    :deliver(1),
+    :deliver(2),
+    :wait(1s),
+  ]
+  for step in steps { _ = cluster.apply(step) }
+  expect cluster.apply(:tick(:coordinator))
+    == [:timed_out(attempt(2, 1, worker: 1)), :timed_out(attempt(1, 1, worker: 2))]
+}
+
+test "a worker repeats all its reports, and asks for work once the last is answered" {
+  var cluster = Cluster.new(two_jobs)
+  steps: List<Step> = [
+    :tick(first_worker),
+    :repeat(1),
+    :deliver(2),
+    :finish(WorkerId(1), Output(7)),
+    :wait(1s),
+    :tick(:coordinator),
+    :deliver(1),
+    :deliver(4),
+    :finish(WorkerId(1), Output(8)),
+  ]
+  for step in steps { _ = cluster.apply(step) }
+  expect cluster.apply(:tick(first_worker)) == [
+    :sent(Packet { number: 6, message: :request(:report(report_of(first, 7))) }),
+    :sent(Packet { number: 7, message: :request(:report(report_of(attempt(1, 2, 1), 8))) }),
+  ]
+
+  for number in [6, 7] { _ = cluster.apply(:deliver(number)) }
+  expect cluster.apply(:deliver(8)) is [:delivered(_)]
+  expect cluster.apply(:deliver(9)).last() == :sent(Packet { ..ready, number: 10 })
 }
 
 test "a step that names no worker is refused" {

@@ -1,6 +1,7 @@
-import ./cluster { Setup }
+import ./cluster { Packet, Setup }
 import ./coordinator { Policy }
 import ./protocol { Refusal }
+import ./samples { attempt }
 import ./trial { Tally, audited_by }
 
 const setup = Setup { workers: 3, policy: Policy { jobs: 10, timeout: 1s, max_attempts: 5 } }
@@ -82,6 +83,23 @@ test "a run is stuck when nothing is saved for long after the faults" {
   planner.now = 93s
   expect planner.is_stuck(1s)
   planner.last_save = 61s
+  expect not planner.is_stuck(1s)
+}
+
+test "only a save puts off being stuck" {
+  var planner = Planner { faults: calm, rng: random.new(1), now: 93s }
+  assignment = attempt(job: 1, number: 1, worker: 1)
+  packet = Packet { number: 1, message: :reply(:assign(assignment)) }
+  busywork: List<Event> = [
+    :sent(packet),
+    :delivered(packet),
+    :began(assignment),
+    :timed_out(assignment),
+    :restarted(:coordinator),
+  ]
+  for event in busywork { planner.follow_up(event) }
+  expect planner.is_stuck(1s)
+  planner.follow_up(:saved(:assigned(assignment)))
   expect not planner.is_stuck(1s)
 }
 
