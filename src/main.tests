@@ -124,6 +124,65 @@ test "each option reaches the run" with scenarios {
   })
 }
 
+test "each option sets what it names" (scenario: Scenario) {
+  Setup { workers, policy } = scenario.setup()
+  expect workers == scenario.workers and policy.jobs == scenario.jobs
+  expect policy.timeout == scenario.timeout and policy.max_attempts == scenario.attempts
+
+  faults = scenario.faults()
+  expect faults.loss == scenario.loss and faults.repeats == scenario.repeats
+  expect faults.delays == scenario.delays and faults.stalls == scenario.stalls
+  expect faults.crashes == scenario.crashes and faults.until == scenario.faults_for
+}
+
+test "the defaults are those in README.md" {
+  defaults = Scenario {}
+  expect defaults.timeout == 1s and defaults.attempts == 5 and defaults.faults_for == 1m
+}
+
+test "refusals, missed messages and crashes are shown and counted" with scenarios {
+  steps = """
+    tick w1
+    deliver m1
+    repeat m2
+    finish w1 7
+    deliver m3
+
+    # w1 restarts, and converts a late copy of its assignment.
+    crash w1
+    deliver m4
+    restart w1
+    deliver m2
+    finish w1 8
+    deliver m5
+    deliver m6
+
+    # It then reports job 2 after that's been given up.
+    deliver m7
+    deliver m8
+    wait 1s
+    tick coordinator
+    finish w1 9
+    deliver m9
+    """
+  outcome = """
+    job 1: published 7 from w1, attempt 1, receipt 1
+    job 2: given up after attempt 1
+    jobs      1 published, 1 given up, 0 unfinished
+    attempts  2 assigned, 1 timed out
+    receipts  0 for repeated reports
+    refusals  1 given up, 1 different output
+    messages  10 sent, 1 lost, 1 repeated
+    crashes   0 of the coordinator, 1 of workers
+    every rule held for 1s
+    """
+  with_tool(() => {
+    shown = run_command("replay -", input: "{setup_line}{steps}").stdout
+    expect shown.contains("w1           is down, and misses m4\n")
+    expect shown.ends_with("w1, job 2 attempt 1 is refused (given up)\n{outcome}\n")
+  })
+}
+
 test "check adds up its runs" with scenarios {
   with_tool(() => {
     result = run_command("check --seed 5 --runs 3 --faults-for 0s")
