@@ -1,6 +1,8 @@
 // The coordinator's rules: which job a worker gets, when it has timed out, and when to give up.
 // Everything here is in memory, and is rebuilt from the journal after a crash.
-import ./journal { Entry, appended, is_current, is_numbered, is_sound, justifies }
+import ./journal {
+  Entry, appended, attempts_at, count_is_recorded, is_current, is_numbered, is_sound, justifies,
+}
 import ./ledger { Ledger }
 import ./policy_rules { Timeline, is_whole_timeout, keeps_limit, keeps_timeouts }
 import ./protocol { Assignment, JobId, Reply, Report, Request, WorkerId }
@@ -27,7 +29,7 @@ pub type Coordinator {
   pub readonly timeline: ProofOnly<Timeline>,
 }
   claim keeps_limit(@policy, @ledger.history)
-    and keeps_timeouts(@policy, @ledger.history, @timeline)
+  claim keeps_timeouts(@policy, @ledger.history, @timeline)
   claim every entry in @ledger.history { Int(entry.assignment().job) <= @started_jobs }
   claim every worker, lease in @leases {
     lease.assignment.worker == worker and is_current(@ledger.history, lease.assignment)
@@ -69,37 +71,33 @@ pub fn Coordinator.recover(
   timeline: ProofOnly<Timeline>,
 ) -> Coordinator {
   proved require is_sound(saved), is_numbered(saved)
-  proved require keeps_limit(policy, saved),
-    keeps_timeouts(policy, saved, timeline),
-    timeline.now <= now
+  proved require keeps_limit(policy, saved), keeps_timeouts(policy, saved, timeline)
+  proved require timeline.now <= now
   claim result.policy == policy and result.ledger.history == saved and result.timeline == timeline
 
   ledger = Ledger.recover(saved)
   var leases = Map<WorkerId, Lease>(), open = List<Assignment>(), started_jobs = 0
   for at, entry in saved {
+    // No job that's been read will be started again.
     invariant every done in saved[..at] {
       if done is :assigned(assignment) { Int(assignment.job) <= started_jobs }
     }
 
-    invariant every done in saved[..at] {
-      if done is :assigned(assignment) and is_current(saved, assignment) { open.has(assignment) }
+    // `open` has the current attempts so far, and each lease is one of them.
+    invariant every assignment in open {
+      saved[..at].has(:assigned(assignment)) and is_current(saved, assignment)
     }
 
     invariant every worker, lease in leases {
-      lease.assignment.worker == worker and is_current(saved, lease.assignment)
+      lease.assignment.worker == worker and open.has(lease.assignment) and lease.since == now
     }
 
-    invariant every assignment in open {
-      saved[..at].has(:assigned(assignment))
-        and is_current(saved, assignment)
-        and (is_leased(leases, assignment) or assignment.attempt < policy.max_attempts)
-    }
-
-    invariant every _, lease in leases { lease.since == now }
+    // An attempt only loses its lease if it's due for a retry.
     invariant every earlier in 0..at {
       if saved[earlier] is :assigned(assignment) and is_current(saved, assignment) {
-        is_leased(leases, assignment)
-          or is_whole_timeout(policy, timeline.saved_at[earlier], timeline.now)
+        is_due = assignment.attempt < policy.max_attempts
+          and is_whole_timeout(policy, timeline.saved_at[earlier], timeline.now)
+        open.has(assignment) and (is_leased(leases, assignment) or is_due)
       }
     }
 
@@ -176,6 +174,11 @@ fn Coordinator.offer_job(edit self, worker: WorkerId, now: Duration) -> Reaction
 
   // The job hasn't ended, so the ledger can't refuse it.
   prove every entry in @ledger.history { entry.assignment().job != job or entry is :assigned(_) }
+
+  // It has an attempt left, since a job on its last is never put in line.
+  prove attempts_at(@ledger.history, job) < @policy.max_attempts by {
+    count_is_recorded(@ledger.history, job)
+  }
 
   assignment = @ledger.assign(job, worker) else panic("a job that had ended was offered")
   @leases[worker] = Lease { assignment, since: now }

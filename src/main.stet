@@ -74,6 +74,8 @@ fn print_outcome(trial: Trial) -> u8 {
 }
 
 fn run(scenario: Scenario, options: RunOptions, start: fn(Setup) -> Trial) -> u8 {
+  claim if result == 0 { Audit.observe never failed }
+
   trial = simulate(start(scenario.setup()), scenario.faults(), scenario.seed, (_, events, now) => {
     if options.trace { print_trace(events, now) }
   })
@@ -82,6 +84,8 @@ fn run(scenario: Scenario, options: RunOptions, start: fn(Setup) -> Trial) -> u8
 }
 
 fn record(scenario: Scenario, start: fn(Setup) -> Trial) -> u8 {
+  claim if result == 0 { Audit.observe never failed }
+
   Console.print(script.format_setup(scenario.setup()))
   trial = simulate(start(scenario.setup()), scenario.faults(), scenario.seed, (step, _, _) => {
     Console.print(script.format_step(step))
@@ -93,6 +97,7 @@ fn record(scenario: Scenario, start: fn(Setup) -> Trial) -> u8 {
 
 fn check(scenario: Scenario, options: CheckOptions, start: fn(Setup) -> Trial) -> u8 {
   claim if result == 0 { simulate.calls.size == options.runs }
+  claim if result == 0 { Audit.observe never failed }
 
   last_seed = scenario.seed.checked_add(options.runs - 1)
     else return cli.report(cli.invalid("pubqueue", "--seed is too large for that many runs"))
@@ -121,6 +126,8 @@ fn report_bad_line(number: Int, message: Str) -> u8 {
 }
 
 fn replay(file: cli.FileOrDash, start: fn(Setup) -> Trial) -> u8 {
+  claim if result == 0 { Audit.observe never failed }
+
   bytes = io.reader_or_stdin(file.path()).read_all() catch e {
     return io.report(bad_input, "pubqueue: {e}")
   }
@@ -129,6 +136,9 @@ fn replay(file: cli.FileOrDash, start: fn(Setup) -> Trial) -> u8 {
   parsed = script.parse(text) catch e { return report_bad_line(e.number, e.message) }
   var trial = start(parsed.setup)
   for line in parsed.lines {
+    // The replay stops at the first thing that the audit finds.
+    invariant Audit.observe never failed
+
     events = trial.apply(line.step) catch e { return report_bad_line(line.number, e.message) }
     print_trace(events, trial.cluster.now)
     if trial.violation is not none { break }

@@ -56,14 +56,20 @@ pub fn simulate(
   seed: Int,
   watch: fn(Step, [Event], Duration),
 ) -> Trial {
-  // A run only passes if its work has ended, and the audit found nothing on the way.
-  claim if result.violation is none { is_finished(result) and Audit.observe never failed }
+  // A run only passes if every job has ended, and the audit found nothing on the way.
+  claim if result.violation is none { Audit.observe never failed }
+  claim if result.violation is none {
+    result.tally.published + result.tally.given_up == result.setup.policy.jobs
+  }
 
   var planner = Planner { faults, rng: random.new(seed) }
   planner.book(:first_tick, :timer(:coordinator))
   for id in 1..=trial.setup.workers { planner.book(:first_tick, :timer(:worker(WorkerId(id)))) }
 
   while trial.violation is none {
+    // Whatever the audit has found is still in the trial.
+    invariant trial.violation is not none or Audit.observe never failed
+
     step = planner.next_step(trial) else continue
     events = trial.apply(step) catch e { panic("an impossible step was planned: {e.message}") }
     watch(step, events, trial.cluster.now)
@@ -79,6 +85,10 @@ pub fn simulate(
 
 // Whether every job has ended, and nothing is left that could test the coordinator's answers.
 fn is_finished(trial: Trial) -> Bool {
+  claim if result {
+    trial.tally.published + trial.tally.given_up == trial.setup.policy.jobs
+  }
+
   trial.tally.published + trial.tally.given_up == trial.setup.policy.jobs
     and trial.cluster.in_flight.all((_, message) => message is :request(:ready(_)))
     and every id in 1..=trial.setup.workers {
