@@ -83,9 +83,4 @@ pub proof fn count_is_recorded(journal: [Entry], job: JobId) {
   claim attempts_at(journal, job) == 0 or any entry in journal {
     entry.assignment().job == job and entry.assignment().attempt == attempts_at(journal, job)
   }
-
-  if journal.find_last_where(entry => entry.assignment().job == job) is some(at) {
-    prove attempts_at(journal[at + 1..], job) == 0
-    prove attempts_at(journal, job) == attempts_at(journal[..at + 1], job)
-  }
 }

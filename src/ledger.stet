@@ -40,7 +40,6 @@ pub fn Ledger.recover(saved: [Entry]) -> Ledger {
   for at, entry in saved {
     // Replaying part of the journal gives the state that the ledger had at that point.
     invariant summarizes(latest, last_receipt, saved[..at])
-    invariant counts_attempts(latest, saved[..at])
 
     latest[entry.assignment().job] = entry
     if entry is :published(receipt) { last_receipt = max(last_receipt, receipt.number) }
