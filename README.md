@@ -29,7 +29,8 @@ for a bad option or script. The same seed and options always give the same run.
 - After `--timeout` (1s), the job goes to the next worker that asks, under the next attempt number.
   When the last of its `--attempts` (5) times out, the job is given up for good.
 - A restarted coordinator rebuilds itself from the journal, and gives each attempt that was under
-  way a whole new timeout.
+  way a whole new timeout. Timeouts aren't saved, so one that had timed out may get a new one too.
+  NOTES.md has the order of retries.
 
 In a random run, each node's timer ticks every 200ms. A message takes up to 10ms, or up to 2s if
 it's delayed. A conversion takes up to 400ms, or up to 5s if it stalls. A node that crashes is down
@@ -56,8 +57,8 @@ shows.
 ## What's proved
 
 These hold for any messages that reach the coordinator, in any order, with any crashes. They assume
-that a journal entry is written whole or not at all, and that the disk keeps it. See
-src/machine.stet.
+that a journal entry is written whole or not at all, and that the disk keeps it. They stop at the
+coordinator's machine, so they're about what it saves and sends. See src/machine.stet.
 
 - No job is published twice, and no two publications share a receipt number.
 - A report is published only if it's from its job's current attempt, and then it always is, unless
@@ -66,16 +67,39 @@ src/machine.stet.
   every time, whether that's a receipt or a refusal.
 - Each assignment of a job has a higher attempt number than all that were sent before it.
 - Every receipt that's sent is on the disk, and nothing there is ever lost or changed.
+- A job's attempts are saved as 1, 2, 3 and so on. It never gets more than the limit, and is only
+  given up once it has had them all. An attempt counts even if its worker never hears of it.
+- A job is only retried or given up a whole timeout after its last assignment was saved, by the
+  times that the machine is given.
 
-It's also proved that a job is only given up on its last attempt, and that a worker which stays up
-keeps a report, and repeats it at each tick, until it's answered.
+These are proved of the coordinator's single steps (src/coordinator.stet) and the worker's:
+
+- No job that has started is dropped, even by a restart. Until it ends, its timeout is running or
+  it's in line for a retry.
+- A check of an attempt whose timeout has passed always times it out. Its job goes to the end of the
+  line, or is given up if that was its last attempt.
+- A worker that holds no job and asks for one gets the first in line that's still open. If there's
+  none, it gets a new job while any are left.
+- A worker which stays up keeps a report, and repeats it at each tick, until it's answered.
+
+And these of the checking (src/trial.stet, src/simulation.stet and src/main.stet):
+
+- Each step of a trial is audited, and no command exits with 0 once the audit has found something.
+- A random run only passes if its totals show that every job has ended. `check` only exits with 0
+  after as many runs as it was asked for, all of which passed.
 
 ## What's only tested
 
-- A worker gets its whole timeout, and a job gets neither more attempts nor fewer than it should.
 - Once the faults stop, every job is published or given up.
-- The simulated network, the scripts and their replay, and what's printed.
+- The order of retries over a whole run, which jobs are in line after a restart, and that no new job
+  is skipped. src/model.tests compares the machine with a plain model, across crashes.
+- That the audit notices each kind of broken rule, that a stuck run is stopped, and that the totals
+  are right.
+- That the options reach the run, and that `check` tries the seeds that it names.
+- The simulated network and its clock, the scripts and their replay, and what's printed.
 
-Every run is also checked as it goes by an audit (src/audit.stet), which sees only the events and
-shares no logic with the coordinator. It checks the coordinator's rules above, the timeouts and the
-attempts. A random run also fails if its jobs stop ending.
+## What's checked at run time
+
+Every run is checked as it goes by an audit (src/audit.stet), which sees only the events and shares
+no logic with the coordinator. It checks the publications, the answers, the attempts and that no
+timeout is cut short, but not the order of jobs. A random run also fails if its jobs stop ending.
