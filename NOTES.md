@@ -18,7 +18,8 @@
 3. A repeated report gets the same answer, so the winner gets its original receipt back.
 4. An attempt number is never used twice for a job, even after a coordinator crash.
 5. A publication is never forgotten, even after a coordinator crash.
-6. A worker gets its whole timeout, and a job gets all its attempts before it's given up.
+6. A worker gets its whole timeout, and a job gets all its attempts before it's given up, but no
+   more than the limit.
 7. Once the faults stop, every job ends up published or given up.
 
 ## Other rules
@@ -37,7 +38,7 @@
 - A report for an attempt that its worker was never given is refused. No simulated worker sends one,
   and it's the only kind of report whose answer may later change.
 - A run's `lost` total includes messages that reached a node while it was down.
-- Counts and times have no upper limit. Memory grows with the jobs and the workers, and running time
-  with the simulated time, since idle nodes still tick. Each coordinator restart reads the whole
-  journal.
+- The options set no upper limit on counts or times. Memory grows with the jobs and the workers, and
+  running time with the simulated time, since idle nodes still tick. Each coordinator restart reads
+  the whole journal.
 - The simulated clock stops at about 36,500 years. A timeout that would end later never runs out.
