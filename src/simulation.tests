@@ -123,3 +123,16 @@ test "a run stops at the step that breaks a rule" {
   expect last_events is [_, :saved(:assigned(Assignment { attempt: 2, .. })), _]
   expect trial.cluster.machine.disk.count(entry => entry.assignment().attempt > 1) == 1
 }
+
+test "a crash that's waiting for a write doesn't come after the faults have stopped" {
+  // Attempt 1 times out five minutes after the faults stop, and saving attempt 2 is the next write.
+  policy = Policy { jobs: 1, timeout: 5m, max_attempts: 2 }
+  faults = Faults { loss: 10, repeats: 10, delays: 10, stalls: 10, crashes: 10, until: 1m }
+  var last_crash = 0s
+  trial = simulate(Trial.new(Setup { workers: 1, policy }), faults, 4, (_, events, now) => {
+    if events.has(:crashed(:coordinator)) { last_crash = now }
+  })
+
+  expect last_crash < 1m
+  expect trial.tally is Tally { published: 1, attempts: 2, .. }
+}
