@@ -136,3 +136,31 @@ test "a crash that's waiting for a write doesn't come after the faults have stop
   expect last_crash < 1m
   expect trial.tally is Tally { published: 1, attempts: 2, .. }
 }
+
+type Millis = Int where 0 <= it <= 5000
+
+test "once the faults stop, nothing new goes wrong" (
+  seed: Int,
+  faults: Faults,
+  length: Millis,
+  timeout: Few,
+) {
+  until = 1ms * length
+  trial = Trial.new(Setup { ..setup, policy: Policy { ..setup.policy, timeout: 500ms * timeout } })
+  var sent_at = Map<Int, Duration>(), began_at = Map<WorkerId, Duration>()
+  _ = simulate(trial, Faults { ..faults, until }, seed, (step, events, now) => {
+    if step is :finish(id, _) { expect began_at[id] < until or now - began_at[id] <= 400ms }
+    for event in events {
+      match event {
+        :sent(packet) => sent_at[packet.number] = now
+        :began(assignment) => began_at[assignment.worker] = now
+        :crashed(_) => expect now < until
+        :restarted(_) => expect now < until + 2s
+        :lost(packet) | :duplicated(packet) => expect sent_at[packet.number] < until
+        :delivered(packet) | :missed(packet) =>
+          expect sent_at[packet.number] < until or now - sent_at[packet.number] <= 10ms
+        :timed_out(_) | :saved(_) => {}
+      }
+    }
+  })
+}
