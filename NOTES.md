@@ -37,6 +37,9 @@
 - Receipts are numbered from 1 across all jobs, in the order of publication.
 - A report for an attempt that its worker was never given is refused. No simulated worker sends one,
   and it's the only kind of report whose answer may later change.
+- Two in three of the coordinator's random crashes wait for its next write, and a later crash
+  replaces one that's waiting. So an idle coordinator crashes a third as often as `--crashes` says.
+  A crash that's still waiting at the last tick before the faults stop happens then.
 - A run's `lost` total includes messages that reached a node while it was down.
 - The options set no upper limit on counts or times. Memory grows with the jobs and the workers, and
   running time with the simulated time, since idle nodes still tick. Each coordinator restart reads

@@ -34,7 +34,8 @@ for a bad option or script. The same seed and options always give the same run.
 
 In a random run, each node's timer ticks every 200ms. A message takes up to 10ms, or up to 2s if
 it's delayed. A conversion takes up to 400ms, or up to 5s if it stalls. A node that crashes is down
-for up to 2s. The faults stop after `--faults-for` (1m), so every run ends.
+for up to 2s. The faults stop after `--faults-for` (1m), so every run ends. From then on no node
+crashes, and only messages and conversions that were already under way can go wrong.
 
 ## Scripts
 
@@ -90,7 +91,7 @@ And these of the checking (src/trial.stet, src/simulation.stet and src/main.stet
 
 ## What's only tested
 
-- Once the faults stop, every job is published or given up.
+- That the faults stop on time, and that every job is then published or given up.
 - The order of retries over a whole run, which jobs are in line after a restart, and that no new job
   is skipped. src/model.tests compares the machine with a plain model, across crashes.
 - That the audit notices each kind of broken rule, that a stuck run is stopped, and that the totals

@@ -70,7 +70,7 @@ pub fn Message.destination(self) -> Node {
 pub type Cluster {
   pub readonly now: Duration = 0s,
   pub readonly machine: Machine,
-  crash_point: CrashPoint? = none,
+  pub readonly crash_point: CrashPoint? = none,  // A crash that's waiting for the next write.
   workers: List<Worker?>,  // Worker 1 comes first, and one that's down is none.
   pub readonly in_flight: Map<Int, Message> = Map(),
   sent_count: Int = 0,

@@ -96,10 +96,8 @@ fn is_finished(trial: Trial) -> Bool {
     }
 }
 
-// A crash that was set up during the faults may come later, and restart a timeout. So allow for
-// two.
 fn Planner.is_stuck(self, timeout: Duration) -> Bool {
-  @now > max(@faults.until, @last_save) + timeout * 2 + patience
+  @now > max(@faults.until, @last_save) + timeout + patience
 }
 
 // Returns none if a crash has made the next appointment pointless.
@@ -118,7 +116,12 @@ fn Planner.next_step(edit self, trial: Trial) -> Step? {
     :timer(node) => {
       @book_at(@now + tick_interval, :timer(node))
       if not trial.cluster.is_up(node) { return none }
-      if @strikes(@faults.crashes) { @crash_of(node) } else { :tick(node) }
+      step: Step = if @strikes(@faults.crashes) { @crash_of(node) } else { :tick(node) }
+
+      // The next write may come after the faults stop, so at the last tick a crash stops waiting.
+      is_crash_waiting =
+        step is :crash_at(_) or (node is :coordinator and trial.cluster.crash_point is not none)
+      if is_crash_waiting and @now + tick_interval >= @faults.until { :crash(node) } else { step }
     }
     :finish(assignment) => {
       if trial.cluster.worker(assignment.worker)?.converting != assignment { return none }

@@ -78,16 +78,16 @@ test "random runs reach the cases that the rules are about" {
 }
 
 test "a run is stuck when nothing is saved for long after the faults" {
-  var planner = Planner { faults: calm, rng: random.new(1), now: 92s }
+  var planner = Planner { faults: calm, rng: random.new(1), now: 91s }
   expect not planner.is_stuck(1s)
-  planner.now = 93s
+  planner.now = 92s
   expect planner.is_stuck(1s)
   planner.last_save = 61s
   expect not planner.is_stuck(1s)
 }
 
 test "only a save puts off being stuck" {
-  var planner = Planner { faults: calm, rng: random.new(1), now: 93s }
+  var planner = Planner { faults: calm, rng: random.new(1), now: 92s }
   assignment = attempt(job: 1, number: 1, worker: 1)
   packet = Packet { number: 1, message: :reply(:assign(assignment)) }
   busywork: List<Event> = [
@@ -109,7 +109,7 @@ test "a run whose work never ends is reported as stuck" {
   _ = without_coordinator.apply(:crash(:coordinator))
   trial = simulate(without_coordinator, calm, 1, (_, _, _) => {})
   expect trial.violation == :stuck
-  expect 92s < trial.cluster.now <= 92s + tick_interval
+  expect 91s < trial.cluster.now <= 91s + tick_interval
 }
 
 test "a run stops at the step that breaks a rule" {
