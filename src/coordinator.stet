@@ -62,6 +62,44 @@ spec fn Coordinator.line(self) -> [Assignment] {
   @retries.into_list().filter(waiting => is_current(@ledger.history, waiting))
 }
 
+// A free worker gets the first open job in line, or else the next new one.
+spec fn is_right_offer(before: Coordinator, worker: WorkerId, reaction: Reaction) -> Bool {
+  line = before.line()
+  if before.leases.has(worker) or (line.is_empty() and before.started_jobs >= before.policy.jobs) {
+    return reaction == Reaction {}
+  }
+
+  reaction.reply is some(:assign(given))
+    and given.worker == worker
+    and if line.is_empty() {
+      Int(given.job) == before.started_jobs + 1
+    } else {
+      given.job == line[0].job
+    }
+}
+
+// An attempt that's due always times out. Its job joins the end of the line, or is given up.
+spec fn is_right_check(
+  before: Coordinator,
+  after: Coordinator,
+  worker: WorkerId,
+  now: Duration,
+  reaction: Reaction,
+) -> Bool {
+  if before.leases.get(worker) is some(lease)
+      and is_whole_timeout(before.policy, lease.since, now) {
+    reaction.timed_out == lease.assignment
+      and not after.leases.has(worker)
+      and if lease.assignment.attempt < before.policy.max_attempts {
+        after.retries.into_list() == before.retries.into_list() + [lease.assignment]
+      } else {
+        reaction.entry == :given_up(lease.assignment)
+      }
+  } else {
+    reaction == Reaction {} and identical(after, Coordinator { ..before, timeline: after.timeline })
+  }
+}
+
 // Neither deadlines nor timeouts are saved, so each worker's latest open attempt gets a whole new
 // timeout.
 pub fn Coordinator.recover(
@@ -74,6 +112,7 @@ pub fn Coordinator.recover(
   proved require keeps_limit(policy, saved), keeps_timeouts(policy, saved, timeline)
   proved require timeline.now <= now
   claim result.policy == policy and result.ledger.history == saved and result.timeline == timeline
+  claim every _, lease in result.leases { lease.since == now }
 
   ledger = Ledger.recover(saved)
   var leases = Map<WorkerId, Lease>(), open = List<Assignment>(), started_jobs = 0
@@ -137,6 +176,15 @@ pub fn Coordinator.handle(edit self, input: Input, now: Duration) -> Reaction {
   claim if result.entry is some(:given_up(last)) { last.attempt == @policy.max_attempts }
   claim @policy == old @policy
 
+  // A timeout starts when its attempt is assigned, and nothing puts it off.
+  claim every worker, lease in @leases {
+    (old @leases).get(worker) == lease
+      or (result.entry == :assigned(lease.assignment) and lease.since == now)
+  }
+
+  claim if input is :request(:ready(worker)) { is_right_offer(old self, worker, result) }
+  claim if input is :check_deadline(worker) { is_right_check(old self, self, worker, now, result) }
+
   @timeline = proof_only(@timeline.after_step(none, now))
   match input {
     :request(:ready(worker)) => @offer_job(worker, now)
@@ -147,20 +195,7 @@ pub fn Coordinator.handle(edit self, input: Input, now: Duration) -> Reaction {
 
 fn Coordinator.offer_job(edit self, worker: WorkerId, now: Duration) -> Reaction {
   proved require @timeline.now == now
-
-  // A free worker gets the first open job in line, or else the next new one.
-  spec line = (old self).line()
-  claim if (old @leases).has(worker) or (line.is_empty() and old @started_jobs >= @policy.jobs) {
-    result == Reaction {}
-  } else {
-    result.reply is some(:assign(given))
-      and given.worker == worker
-      and if line.is_empty() {
-        Int(given.job) == old @started_jobs + 1
-      } else {
-        given.job == line[0].job
-      }
-  }
+  claim is_right_offer(old self, worker, result)
 
   if @leases.has(worker) { return Reaction {} }
   @drop_ended_retries()
@@ -205,20 +240,7 @@ fn Coordinator.answer(edit self, report: Report) -> Reaction {
 
 fn Coordinator.check_deadline(edit self, worker: WorkerId, now: Duration) -> Reaction {
   proved require @timeline.now == now
-
-  // An attempt that's due always times out. Its job joins the end of the line, or is given up.
-  claim if (old @leases).get(worker) is some(lease)
-      and is_whole_timeout(@policy, lease.since, now) {
-    result.timed_out == lease.assignment
-      and not @leases.has(worker)
-      and if lease.assignment.attempt < @policy.max_attempts {
-        @retries.into_list() == (old @retries).into_list() + [lease.assignment]
-      } else {
-        result.entry == :given_up(lease.assignment)
-      }
-  } else {
-    result == Reaction {} and identical(self, old self)
-  }
+  claim is_right_check(old self, self, worker, now, result)
 
   Lease { assignment, since } = @leases.get(worker) else return Reaction {}
   if now - since < @policy.timeout { return Reaction {} }

@@ -77,6 +77,7 @@ pub fn Machine.crash(edit self) {
 pub fn Machine.restart(edit self, now: Duration) {
   proved require @timeline.now <= now
   claim @is_up() and @disk == old @disk and @sent == old @sent and @timeline == old @timeline
+  claim last Coordinator.recover(now: now) returned started and identical(@process, started)
 
   @process = Coordinator.recover(@policy, @disk, now, @timeline)
 }
@@ -100,6 +101,11 @@ pub fn Machine.handle(
 
   claim @sent == if result.reply is some(reply) { old @sent + [reply] } else { old @sent }
   claim if crash_point is none { @is_up() == (old self).is_up() }
+
+  // A machine that stays up does just what the coordinator says, for this input and this time.
+  claim if @is_up() {
+    last Coordinator.handle(input: input, now: now) returned decided and decided == result
+  }
 
   // Unless the machine is down, every report gets the answer that the disk calls for.
   claim if input is :request(:report(report)) and @is_up() {
