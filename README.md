@@ -80,7 +80,7 @@ These are proved of the coordinator's single steps (src/coordinator.stet) and th
 - A check of an attempt whose timeout has passed always times it out. Its job goes to the end of the
   line, or is given up if that was its last attempt.
 - A worker that holds no job and asks for one gets the first in line that's still open. If there's
-  none, it gets a new job while any are left.
+  none, it gets the job after the highest that's been saved, while any are left.
 - A worker which stays up keeps a report, and repeats it at each tick, until it's answered.
 
 And these of the checking (src/trial.stet, src/simulation.stet and src/main.stet):
@@ -92,8 +92,8 @@ And these of the checking (src/trial.stet, src/simulation.stet and src/main.stet
 ## What's only tested
 
 - That the faults stop on time, and that every job is then published or given up.
-- The order of retries over a whole run, which jobs are in line after a restart, and that no new job
-  is skipped. src/model.tests compares the machine with a plain model, across crashes.
+- The order of retries over a whole run, and which jobs are in line after a restart. src/model.tests
+  compares the machine with a plain model, across crashes.
 - That the audit notices each kind of broken rule, that a stuck run is stopped, and that the totals
   are right.
 - That the options reach the run, and that `check` tries the seeds that it names.

@@ -30,7 +30,12 @@ pub type Coordinator {
 }
   claim keeps_limit(@policy, @ledger.history)
   claim keeps_timeouts(@policy, @ledger.history, @timeline)
+
+  // The next new job comes right after the highest in the journal, so none is skipped.
   claim every entry in @ledger.history { Int(entry.assignment().job) <= @started_jobs }
+  claim @started_jobs == 0
+    or any entry in @ledger.history { Int(entry.assignment().job) == @started_jobs }
+
   claim every worker, lease in @leases {
     lease.assignment.worker == worker and is_current(@ledger.history, lease.assignment)
   }
@@ -117,10 +122,12 @@ pub fn Coordinator.recover(
   ledger = Ledger.recover(saved)
   var leases = Map<WorkerId, Lease>(), open = List<Assignment>(), started_jobs = 0
   for at, entry in saved {
-    // No job that's been read will be started again.
+    // No job that's been read will be started again, and no other is counted as started.
     invariant every done in saved[..at] {
       if done is :assigned(assignment) { Int(assignment.job) <= started_jobs }
     }
+
+    invariant started_jobs == 0 or any done in saved { Int(done.assignment().job) == started_jobs }
 
     // `open` has the current attempts so far, and each lease is one of them.
     invariant every assignment in open {
