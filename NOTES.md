@@ -8,9 +8,18 @@
   a late copy of its assignment.
 - **How do jobs reach the coordinator?** The spec doesn't say. Here jobs 1 to N are all waiting when
   a run begins.
-- **Should a job that timed out keep its place in line across a coordinator restart?** Here it
-  usually doesn't, and waits out another timeout (see Other rules). Keeping it would take a journal
-  write for each timeout.
+- **Should a timeout outlast a coordinator restart?** Here each restart begins it again, usually
+  even if it had run out (see Other rules). So a coordinator that restarts more often than the
+  timeout retries nothing: `run --timeout 5m --faults-for 24h` leaves two jobs waiting for the whole
+  day. Avoiding that would take a time in each assignment, and a clock that survives a crash.
+  Keeping a job's place in line would take a journal write for each timeout.
+- **Should an attempt count if no worker ever started it?** Here it does, so a good file can be
+  given up without being converted once, as job 6 is in `run --loss 50`. Sending an assignment
+  again, when its worker asks for work, would save most of those attempts.
+- **Do runs of over 100,000 jobs need coordinator crashes throughout?** Each restart reads the whole
+  journal, so their time grows with the square of the jobs. With `--faults-for 1000h`, 30,000 jobs
+  take 1s, 100,000 take 14s, and 300,000 take over two minutes. Avoiding that would take a saved
+  table of jobs, which a restart doesn't have to read.
 
 ## Rules that must always hold
 1. A job is never published twice.
@@ -42,6 +51,5 @@
   A crash that's still waiting at the last tick before the faults stop happens then.
 - A run's `lost` total includes messages that reached a node while it was down.
 - The options set no upper limit on counts or times. Memory grows with the jobs and the workers, and
-  running time with the simulated time, since idle nodes still tick. Each coordinator restart reads
-  the whole journal.
+  running time with the simulated time, since idle nodes still tick.
 - The simulated clock stops at about 36,500 years. A timeout that would end later never runs out.

@@ -16,8 +16,9 @@ same answer.
     tmp/pubqueue replay tmp/run.script
     tmp/pubqueue replay examples/superseded.script   # the spec's story, written by hand
 
-`run --help` lists the options. The exit code is 0 if every rule held, 1 if one was broken, and 2
-for a bad option or script. The same seed and options always give the same run.
+`run --help` lists the options. The exit code is 0 if every rule held, 1 if one was broken, 2 for a
+bad option or script, and 101 if the output couldn't be written. The same seed and options always
+give the same run.
 
 ## How it works
 
@@ -42,7 +43,8 @@ crashes, and only messages and conversions that were already under way can go wr
 A script begins with a line like `setup jobs 1 workers 2 timeout 1s attempts 3`, and then has one
 step on each line. `#` begins a comment. Nothing happens unless a step says so. A node is
 `coordinator`, `w1`, `w2` and so on, and messages are numbered as they're sent, which the replay
-shows.
+shows. A script may stop anywhere, so a replay doesn't check that the jobs end: one that's cut short
+still says that every rule held, and its totals show the unfinished jobs.
 
 | Step | What happens |
 |-|-|
@@ -77,8 +79,9 @@ These are proved of the coordinator's single steps (src/coordinator.stet) and th
 
 - No job that has started is dropped, even by a restart. Until it ends, its timeout is running or
   it's in line for a retry.
-- A check of an attempt whose timeout has passed always times it out. Its job goes to the end of the
-  line, or is given up if that was its last attempt.
+- A timeout starts when its attempt is assigned, and only a restart starts it again. Once it has
+  passed, a check always times the attempt out. Its job goes to the end of the line, or is given up
+  if that was its last attempt.
 - A worker that holds no job and asks for one gets the first in line that's still open. If there's
   none, it gets the job after the highest that's been saved, while any are left.
 - A worker which stays up keeps a report, and repeats it at each tick, until it's answered.
@@ -97,6 +100,7 @@ And these of the checking (src/trial.stet, src/simulation.stet and src/main.stet
 - That the audit notices each kind of broken rule, that a stuck run is stopped, and that the totals
   are right.
 - That the options reach the run, and that `check` tries the seeds that it names.
+- That the coordinator's tick checks every worker, and that a step's events are all that it did.
 - The simulated network and its clock, the scripts and their replay, and what's printed.
 
 ## What's checked at run time
