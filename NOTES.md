@@ -1,37 +1,36 @@
 # Notes
 
 ## Open questions
-- **May a worker that has timed out still publish, if its job hasn't been reassigned yet?** Here it
-  may. An attempt stays current until a higher one is saved, or the job is given up.
-- **What if the winning attempt reports again with a different output?** That isn't a repeat, so
-  it's refused, and the first publication stands. It can happen when a worker restarts and then gets
-  a late copy of its assignment.
-- **How do jobs reach the coordinator?** The spec doesn't say. Here jobs 1 to N are all waiting when
-  a run begins.
-- **Should a timeout outlast a coordinator restart?** Here each restart begins it again, usually
-  even if it had run out (see Other rules). So a coordinator that restarts more often than the
-  timeout retries nothing: `run --timeout 5m --faults-for 24h` leaves two jobs waiting for the whole
-  day. Avoiding that would take a time in each assignment, and a clock that survives a crash.
-  Keeping a job's place in line would take a journal write for each timeout.
-- **Should an attempt count if no worker ever started it?** Here it does, so a good file can be
-  given up without being converted once, as job 6 is in `run --loss 50`. Sending an assignment
-  again, when its worker asks for work, would save most of those attempts.
-- **Do runs of over 100,000 jobs need coordinator crashes throughout?** Each restart reads the whole
-  journal, so their time grows with the square of the jobs. With `--faults-for 1000h`, 30,000 jobs
-  take 1s, 100,000 take 14s, and 300,000 take over two minutes. Avoiding that would take a saved
-  table of jobs, which a restart doesn't have to read.
+None.
 
 ## Rules that must always hold
 1. A job is never published twice.
 2. Only a job's current attempt publishes. A superseded worker is refused, even if it reports first.
 3. A repeated report gets the same answer, so the winner gets its original receipt back.
-4. An attempt number is never used twice for a job, even after a coordinator crash.
+4. An attempt number is saved once for its job, and only ever goes to the worker that it was saved
+   for, whatever crashes.
 5. A publication is never forgotten, even after a coordinator crash.
 6. A worker gets its whole timeout, and a job gets all its attempts before it's given up, but no
    more than the limit.
 7. Once the faults stop, every job ends up published or given up.
+8. An assignment is only sent while it's its job's current attempt, and never after the job is
+   published or given up.
+9. A worker that holds an attempt and asks a running coordinator for work is always sent it, and no
+   amount of asking puts off its timeout.
 
 ## Other rules
+The owner has settled these:
+- A worker that has timed out may still publish, until its job is reassigned or given up.
+- The winning attempt's different output is refused. So if a worker restarts and converts its file
+  again, the first output to be saved stands.
+- Jobs 1 to N are all waiting when a run begins.
+- A coordinator restart begins each held attempt's timeout again, and a job that had timed out
+  needn't keep its place in line. So a coordinator that restarts more often than the timeout may
+  retry nothing until its crashes stop.
+- An attempt that times out still counts, even if no copy of it reached its worker.
+- Runs of over 100,000 jobs with crashes throughout aren't needed.
+
+And the rest:
 - Jobs that timed out are retried in the order that they timed out, ahead of new jobs. Those that
   time out at the same tick go by their workers' numbers. The same worker may get the retry.
 - A restart forgets which attempts had timed out, since that isn't saved. Of a worker's attempts
@@ -39,10 +38,15 @@
   Meanwhile new jobs can go ahead of it, and its worker gets no other job. The worker's earlier ones
   must have timed out, so they're retried at once, ahead of new jobs, in the order that they were
   assigned.
-- A worker holds one job at a time. Its requests for work go unanswered until that job is published
-  or times out, and while there's no work.
-- An assignment is sent once. If it's lost, or reaches a worker that's still converting, it times
-  out and uses up an attempt.
+- A worker holds one attempt at a time, from its assignment until it's published or a coordinator
+  tick times it out. After a coordinator restart, it holds the latest of its attempts that are still
+  current.
+- Each request for work from a worker that holds an attempt gets that assignment again, even a late
+  or repeated request, and even if the timeout has passed but no tick has seen that yet. A request
+  from a worker that holds nothing goes unanswered while there's no work.
+- A copy of an assignment saves nothing, so a crash that's waiting for a write keeps waiting. The
+  totals count it as a message sent, and not as an attempt assigned.
+- A worker ignores an assignment if it's converting, or has taken that one since it last started.
 - Receipts are numbered from 1 across all jobs, in the order of publication.
 - A report for an attempt that its worker was never given is refused. No simulated worker sends one,
   and it's the only kind of report whose answer may later change.
