@@ -3,7 +3,7 @@
 import ./cluster { Event, Packet }
 import ./coordinator { Policy }
 import ./journal { Entry }
-import ./protocol { Answer, Assignment, JobId, Receipt, Report }
+import ./protocol { Answer, Assignment, JobId, Receipt, Report, WorkerId }
 
 pub table Violation   | message: Str {
   published_twice     | "a job was published twice"
@@ -13,6 +13,8 @@ pub table Violation   | message: Str {
   attempt_reused      | "an attempt number was used again"
   job_reopened        | "a job that had ended was taken up again"
   sent_before_saved   | "an assignment was sent that hadn't been saved"
+  sent_unasked        | "an assignment was sent that its worker hadn't just asked for"
+  sent_after_timeout  | "an assignment was sent that had timed out"
   answer_changed      | "a repeated report got a different answer"
   wrong_answer        | "a report got the wrong answer"
   unanswered          | "a report wasn't answered"
@@ -21,16 +23,13 @@ pub table Violation   | message: Str {
   stuck               | "the faults have stopped, but the work isn't ending"
 }
 
-type JobRecord {
-  latest: Assignment,
-  assigned_at: Duration,
-  was_sent: Bool = false,
-  ending: Entry? = none,
-}
+type JobRecord { latest: Assignment, assigned_at: Duration, ending: Entry? = none }
 
 pub type Audit {
   policy: Policy,
   jobs: Map<JobId, JobRecord> = Map(),
+  held: Map<WorkerId, Assignment> = Map(),
+  maybe_current: List<Assignment> = [],  // Oldest first. Each restart drops those that aren't.
   answers: Map<Report, Answer> = Map(),
   last_receipt: Int = 0,
 }
@@ -39,18 +38,24 @@ pub fn Audit.new(policy: Policy) -> Audit { Audit { policy } }
 
 // Checks the events of one step.
 pub fn Audit.observe(edit self, events: [Event], now: Duration) {
-  var awaiting: Report? = none
+  var awaiting: Report? = none, asking: WorkerId? = none
   for event in events {
     match event {
       :delivered(Packet { message: :request(:report(report)), .. }) => awaiting = report
+      :delivered(Packet { message: :request(:ready(worker)), .. }) => asking = worker
       :crashed(:coordinator) => awaiting = none
+      :restarted(:coordinator) => @hold_latest_attempts()
+      :timed_out(assignment) => @release(assignment)
       :saved(:assigned(assignment)) => @check_assigned(assignment, now)
       :saved(:published(receipt)) => {
         if awaiting != receipt.report { fail Violation.not_reported }
         @check_published(receipt)
       }
       :saved(:given_up(assignment)) => @check_given_up(assignment, now)
-      :sent(Packet { message: :reply(:assign(assignment)), .. }) => @check_sent(assignment)
+      :sent(Packet { message: :reply(:assign(assignment)), .. }) => {
+        @check_sent(assignment)
+        if asking.take() != assignment.worker { fail Violation.sent_unasked }
+      }
       :sent(Packet { message: :reply(:answer(report, answer)), .. }) => {
         @check_answer(report, answer)
         if awaiting == report { awaiting = none }
@@ -75,6 +80,8 @@ fn Audit.check_assigned(edit self, assignment: Assignment, now: Duration) {
   }
 
   @jobs[assignment.job] = JobRecord { latest: assignment, assigned_at: now }
+  @held[assignment.worker] = assignment
+  @maybe_current.push(assignment)
 }
 
 fn Audit.check_published(edit self, receipt: Receipt) {
@@ -85,6 +92,7 @@ fn Audit.check_published(edit self, receipt: Receipt) {
   if receipt.number <= @last_receipt { fail Violation.receipt_reused }
   job.ending = :published(receipt)
   @last_receipt = receipt.number
+  @release(receipt.report.assignment)
 }
 
 fn Audit.check_given_up(edit self, assignment: Assignment, now: Duration) {
@@ -96,11 +104,24 @@ fn Audit.check_given_up(edit self, assignment: Assignment, now: Duration) {
   job.ending = :given_up(assignment)
 }
 
-fn Audit.check_sent(edit self, assignment: Assignment) {
-  edit job = @jobs.get(assignment.job) else fail Violation.sent_before_saved
+fn Audit.release(edit self, assignment: Assignment) {
+  if @held.get(assignment.worker) == assignment { _ = @held.swap_remove(assignment.worker) }
+}
+
+// After a restart, a worker holds the latest of its current attempts, even if that had timed out.
+fn Audit.hold_latest_attempts(edit self) {
+  @maybe_current.retain(assignment => {
+    @jobs.get(assignment.job) is some(job) and job.latest == assignment and job.ending is none
+  })
+
+  @held = Map.of(@maybe_current, assignment => (assignment.worker, assignment))
+}
+
+fn Audit.check_sent(self, assignment: Assignment) {
+  job = @jobs.get(assignment.job) else fail Violation.sent_before_saved
   if job.latest != assignment { fail Violation.sent_before_saved }
-  if job.was_sent { fail Violation.attempt_reused }
-  job.was_sent = true
+  if job.ending is not none { fail Violation.job_reopened }
+  if @held.get(assignment.worker) != assignment { fail Violation.sent_after_timeout }
 }
 
 fn Audit.check_answer(edit self, report: Report, answer: Answer) {

@@ -1,6 +1,6 @@
 import random
 import ./cluster { Cluster, Node, Setup, Step }
-import ./protocol { Output, Refusal, Reply, WorkerId }
+import ./protocol { Output, Refusal, Reply }
 import ./samples { attempt, receipt_for, report_of }
 
 const policy = Policy { jobs: 2, timeout: 1s, max_attempts: 2 }
@@ -17,6 +17,14 @@ fn arrives(arrived: Report) -> Event {
   :delivered(Packet { number: 1, message: :request(:report(arrived)) })
 }
 
+fn asks(worker: WorkerId) -> Event {
+  :delivered(Packet { number: 1, message: :request(:ready(worker)) })
+}
+
+fn copy_of(assignment: Assignment) -> List<Event> {
+  [asks(assignment.worker), sent(:assign(assignment))]
+}
+
 fn publication(of: Receipt) -> List<Event> {
   [arrives(of.report), :saved(:published(of)), sent(:answer(of.report, :accepted(of)))]
 }
@@ -24,7 +32,7 @@ fn publication(of: Receipt) -> List<Event> {
 // Audits the assignment of `first`, and then these steps, each `gap` after the one before.
 fn audit(steps: [List<Event>], gap: Duration = 1s) {
   var auditor = Audit.new(policy)
-  auditor.observe([assigned(first), sent(:assign(first))], 0s)
+  auditor.observe([asks(first.worker), assigned(first), sent(:assign(first))], 0s)
   for index, events in steps { auditor.observe(events, gap * (index + 1)) }
 }
 
@@ -47,10 +55,51 @@ test "the audit catches a bad publication" {
 
 test "the audit catches a coordinator that forgets" {
   expect audit([[assigned(attempt(job: 1, number: 1, worker: 2))]]) fails :attempt_reused
-  expect audit([[sent(:assign(first))]]) fails :attempt_reused
+  expect audit([[assigned(first)]]) fails :attempt_reused
   expect audit([[sent(:assign(second))]]) fails :sent_before_saved
   expect audit([publication(receipt), [assigned(second)]]) fails :job_reopened
   expect audit([publication(receipt), [given_up(first)]]) fails :job_reopened
+}
+
+const restart: List<Event> = [:crashed(:coordinator), :restarted(:coordinator)]
+
+test "the audit allows one copy of an assignment for each request from its worker" {
+  audit([copy_of(first), copy_of(first)])
+  expect audit([[sent(:assign(first))]]) fails :sent_unasked
+  expect audit([[asks(second.worker), sent(:assign(first))]]) fails :sent_unasked
+  expect audit([copy_of(first) + [sent(:assign(first))]]) fails :sent_unasked
+}
+
+test "the audit catches a copy of an attempt that's no longer current" {
+  between: List<Event> = each([], restart)
+  expect audit([[assigned(second)], between, copy_of(first)]) fails :sent_before_saved
+  expect audit([publication(receipt), between, copy_of(first)]) fails :job_reopened
+  expect audit([
+    [assigned(second)],
+    [given_up(second)],
+    between,
+    copy_of(second),
+  ]) fails :job_reopened
+}
+
+test "the audit catches a copy of an attempt that has timed out, unless a restart renews it" {
+  timeout: List<Event> = [:timed_out(first)]
+  expect audit([timeout, copy_of(first)]) fails :sent_after_timeout
+  expect audit([
+    timeout,
+    [:restarted(:worker(first.worker))],
+    copy_of(first),
+  ]) fails :sent_after_timeout
+  audit([timeout, restart, copy_of(first)])
+
+  // A restart only renews the worker's latest attempt that's still current.
+  other = attempt(job: 2, number: 1, worker: 1)
+  moved_on = [timeout, [assigned(other)], restart]
+  published = publication(receipt_for(report_of(other, 7), 1))
+  audit(moved_on + [copy_of(other)])
+  expect audit(moved_on + [copy_of(first)]) fails :sent_after_timeout
+  expect audit(moved_on + [published, copy_of(first)]) fails :sent_after_timeout
+  audit(moved_on + [published, restart, copy_of(first)])
 }
 
 test "the audit catches a bad answer" {
