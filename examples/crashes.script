@@ -1,7 +1,7 @@
 # The coordinator crashes at its writes, and neither reuses an attempt nor publishes twice.
 setup jobs 1 workers 1 timeout 1s attempts 3
 
-# Attempt 1 is saved, but never sent.
+# Attempt 1 is saved, but never sent, since w1 doesn't ask again before it times out.
 crash coordinator after write
 tick w1
 deliver m1

@@ -24,7 +24,8 @@ test "an assignment is saved, and then sent" {
 test "a repeated message stays in the network, and a lost one doesn't" {
   var cluster = asking()
   _ = cluster.apply(:repeat(1))
-  expect cluster.apply(:repeat(1)) == [:duplicated(ready), :delivered(ready)]
+  expect cluster.apply(:repeat(1))
+    == [:duplicated(ready), :delivered(ready), :sent(Packet { ..assign, number: 3 })]
   expect cluster.apply(:lose(1)) == [:lost(ready)]
   expect cluster.apply(each(Step.deliver(1), Step.repeat(1), Step.lose(1))) fails :no_such_message
 }

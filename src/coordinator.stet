@@ -67,14 +67,20 @@ spec fn Coordinator.line(self) -> [Assignment] {
   @retries.into_list().filter(waiting => is_current(@ledger.history, waiting))
 }
 
-// A free worker gets the first open job in line, or else the next new one.
+// A worker that holds an attempt gets it again, and nothing is saved. A free worker gets a new
+// attempt at the first open job in line, or else at the next new one.
 spec fn is_right_offer(before: Coordinator, worker: WorkerId, reaction: Reaction) -> Bool {
+  if before.leases.get(worker) is some(lease) {
+    return reaction == Reaction { reply: :assign(lease.assignment) }
+  }
+
   line = before.line()
-  if before.leases.has(worker) or (line.is_empty() and before.started_jobs >= before.policy.jobs) {
+  if line.is_empty() and before.started_jobs >= before.policy.jobs {
     return reaction == Reaction {}
   }
 
   reaction.reply is some(:assign(given))
+    and reaction.entry == :assigned(given)
     and given.worker == worker
     and if line.is_empty() {
       Int(given.job) == before.started_jobs + 1
@@ -164,8 +170,12 @@ pub fn Coordinator.handle(edit self, input: Input, now: Duration) -> Reaction {
   claim @ledger.history == appended(old @ledger.history, result.entry)
   claim @timeline == (old @timeline).after_step(result.entry, now)
 
-  // An assignment is only sent when it's made, so a lost one is retried under a higher number.
-  claim if result.reply is some(:assign(assignment)) { result.entry == :assigned(assignment) }
+  // An assignment is only sent to a worker that asks, when it's made or while the worker holds it.
+  claim if result.reply is some(:assign(assignment)) {
+    input == :request(:ready(assignment.worker))
+      and (result.entry == :assigned(assignment) or is_leased(old @leases, assignment))
+  }
+
   claim if result.reply is some(:answer(report, answer)) {
     justifies(@ledger.history, report, answer)
   }
@@ -204,7 +214,8 @@ fn Coordinator.offer_job(edit self, worker: WorkerId, now: Duration) -> Reaction
   proved require @timeline.now == now
   claim is_right_offer(old self, worker, result)
 
-  if @leases.has(worker) { return Reaction {} }
+  // The worker may have missed its assignment, or lost it in a crash.
+  if @leases.get(worker) is some(lease) { return Reaction { reply: :assign(lease.assignment) } }
   @drop_ended_retries()
   job = if @retries.pop_front() is some(timed_out) {
     timed_out.job

@@ -24,7 +24,7 @@ fn Coordinator.publishes(edit self, assignment: Assignment, now: Duration) -> Bo
 test "jobs go out in order, and a worker holds one at a time" {
   var node = recovered(two_jobs, [], 0s)
   expect node.ask(1, 0s) == attempt(job: 1, number: 1, worker: 1)
-  expect node.ask(1, 0s) is none
+  expect node.ask(1, 0s) == attempt(job: 1, number: 1, worker: 1)
   expect node.publishes(attempt(1, 1, 1), 0s)
   expect node.ask(1, 0s) == attempt(job: 2, number: 1, worker: 1)
   expect node.ask(2, 0s) is none
@@ -38,6 +38,17 @@ test "a job is retried from its deadline on, ahead of new jobs" {
   expect node.check(1, 7s) == Reaction {}
   expect node.ask(2, 7s) == attempt(job: 1, number: 2, worker: 2)
   expect not node.publishes(attempt(1, 1, 1), 7s)
+}
+
+test "a worker gets its attempt again until a check times it out, and asking doesn't put that off" {
+  var node = recovered(two_jobs, [], 0s)
+  first = node.ask(1, 0s) else panic("a job is waiting")
+  for now in [0s, 999ms, 1s, 1h] {
+    expect node.handle(:request(:ready(first.worker)), now) == Reaction { reply: :assign(first) }
+  }
+
+  expect node.check(1, 1h) == Reaction { timed_out: first }
+  expect node.ask(1, 1h) == attempt(job: 1, number: 2, worker: 1)
 }
 
 test "a late report is published if nobody has taken the job over" {
@@ -59,7 +70,7 @@ test "a job is given up when its last attempt times out" {
 
 test "after a restart, an attempt gets a new timeout, and the next has a higher number" {
   var node = recovered(two_jobs, [:assigned(attempt(1, 1, 1))], 10s)
-  expect node.ask(1, 10s) is none
+  expect node.ask(1, 10s) == attempt(1, 1, 1)
   expect node.check(1, 10999ms) == Reaction {}
   expect node.check(1, 11s).timed_out == attempt(1, 1, 1)
   expect node.ask(1, 11s) == attempt(1, 2, 1)

@@ -26,13 +26,13 @@ pub type Machine {
   }
   claim every reply in @sent { is_backed(@disk, reply) }
 
-  // Every assignment of a job that's sent has a higher number than all those before it.
+  // Of two assignments of a job that are sent, the later is an exact copy or has a higher number.
   claim every later in 0..@sent.size {
     every earlier in 0..later {
       if @sent[earlier] is :assign(first)
           and @sent[later] is :assign(second)
           and first.job == second.job {
-        first.attempt < second.attempt
+        first == second or first.attempt < second.attempt
       }
     }
   }

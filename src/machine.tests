@@ -23,6 +23,16 @@ test "an attempt that was saved but never sent isn't used again" {
   expect machine.handle(ready(2), 2s, none).reply == :assign(attempt(1, 2, 2))
 }
 
+test "an attempt that was saved but never sent goes to its own worker, with no write to crash at" {
+  var machine = Machine.new(one_job)
+  _ = machine.handle(ready(1), 0s, :after_write)
+  machine.restart(1s)
+  expect machine.handle(ready(2), 1s, none) == Reaction {}
+  expect machine.handle(ready(1), 1s, each(CrashPoint.all))
+    == Reaction { reply: :assign(attempt(1, 1, 1)) }
+  expect machine.is_up() and machine.disk == [:assigned(attempt(1, 1, 1))]
+}
+
 test "an attempt that wasn't saved isn't sent" {
   var machine = Machine.new(one_job)
   expect machine.handle(ready(1), 0s, :before_write) == Reaction {}

@@ -31,7 +31,7 @@ fn Model.held_by(self, worker: WorkerId) -> Int? {
 }
 
 fn Model.offer_job(edit self, worker: WorkerId, now: Duration) -> Reaction {
-  if @held_by(worker) is not none { return Reaction {} }
+  if @held_by(worker) is some(at) { return Reaction { reply: :assign(@current[at].assignment) } }
   job = match @current.find_where(each => each.since is none) {
     some(at) => @current.remove(at).assignment.job
     none => JobId(@assignments().count(made => made.attempt == 1) + 1)

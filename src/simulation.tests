@@ -125,16 +125,25 @@ test "a run stops at the step that breaks a rule" {
 }
 
 test "a crash that's waiting for a write doesn't come after the faults have stopped" {
-  // Attempt 1 times out five minutes after the faults stop, and saving attempt 2 is the next write.
+  // Every request is lost until the faults stop, so the first write comes after that.
   policy = Policy { jobs: 1, timeout: 5m, max_attempts: 2 }
-  faults = Faults { loss: 10, repeats: 10, delays: 10, stalls: 10, crashes: 10, until: 1m }
-  var last_crash = 0s
-  trial = simulate(Trial.new(Setup { workers: 1, policy }), faults, 4, (_, events, now) => {
-    if events.has(:crashed(:coordinator)) { last_crash = now }
-  })
+  faults = Faults { ..calm, loss: 100, crashes: 10 }
+  var cut_short = 0
+  for seed in 1..=10 {
+    var is_waiting = false
+    trial = simulate(Trial.new(Setup { workers: 1, policy }), faults, seed, (step, events, now) => {
+      if step is :crash_at(_) { is_waiting = true }
+      if events.has(:crashed(:coordinator)) {
+        expect now < 1m
+        if is_waiting and now >= 1m - tick_interval { cut_short += 1 }
+        is_waiting = false
+      }
+    })
 
-  expect last_crash < 1m
-  expect trial.tally is Tally { published: 1, attempts: 2, .. }
+    expect trial.tally is Tally { published: 1, attempts: 1, .. }
+  }
+
+  expect cut_short > 0  // Some runs did have a crash waiting at the last tick.
 }
 
 type Millis = Int where 0 <= it <= 5000

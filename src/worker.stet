@@ -28,7 +28,7 @@ pub fn Worker.receive(edit self, reply: Reply) -> Request? {
 
   match reply {
     :assign(assignment) => {
-      // A busy worker lets the assignment time out.
+      // A busy worker ignores it, and gets it again if it asks for work before the timeout.
       if @converting is none and not @taken.has(assignment) {
         @taken.add(assignment)
         @converting = assignment
