@@ -4,22 +4,41 @@ import ./trial { audited_by }
 
 const superseded: Str = embed "../examples/superseded.script"
 const superseded_output: Str = embed "../examples/superseded.out"
-const crashes: Str = embed "../examples/crashes.script"
-const crashes_output: Str = embed "../examples/crashes.out"
+const examples = embed "../examples/"
 const setup_line = "setup jobs 2 workers 1 timeout 1s attempts 1\n"
 
 fn with_tool(scene: fn()) {
   scenarios.run(main, autostart: false, files: [("story", superseded)], scene)
 }
 
+fn example(name: Str) -> Text {
+  (_, bytes) = examples.first_where(file => file.0 == name) else panic("there's no such example")
+  bytes.utf8_lossy()
+}
+
 fn refusal(message: Str) -> CommandResult {
   CommandResult { exit_code: 2, stderr: "pubqueue: {message}\n" }
 }
 
-test "the examples replay as they're shown" with scenarios {
+test "the spec's story replays from a file as it's shown" with scenarios {
   with_tool(() => {
     expect run_command("replay story") == CommandResult { stdout: superseded_output }
-    expect run_command("replay -", input: crashes) == CommandResult { stdout: crashes_output }
+  })
+}
+
+test "each example's script replays as the output beside it" with scenarios {
+  name = each(
+    "crashes",
+    "resend_lost",
+    "resend_timed_out",
+    "resend_unsent",
+    "resend_restarted_worker",
+    "resend_ignored",
+    "resend_latest",
+  )
+  with_tool(() => {
+    expect run_command("replay -", input: example("{name}.script"))
+      == CommandResult { stdout: example("{name}.out") }
   })
 }
 

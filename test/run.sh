@@ -3,9 +3,9 @@
 set -eu
 
 examples=$(dirname "$0")/../examples
-for name in superseded crashes; do
-  "$PROGRAM" replay "$examples/$name.script" > out
-  diff "$examples/$name.out" out
+for script in "$examples"/*.script; do
+  "$PROGRAM" replay "$script" > out
+  diff "${script%.script}.out" out
 done
 
 code=0
