@@ -18,6 +18,7 @@ pub table Violation   | message: Str {
   answer_changed      | "a repeated report got a different answer"
   wrong_answer        | "a report got the wrong answer"
   unanswered          | "a report wasn't answered"
+  not_sent_again      | "a worker asked for work, and wasn't sent the attempt that it holds"
   timeout_cut_short   | "a worker didn't get its whole timeout"
   wrong_attempt_count | "a job got too many attempts or too few"
   stuck               | "the faults have stopped, but the work isn't ending"
@@ -38,11 +39,14 @@ pub fn Audit.new(policy: Policy) -> Audit { Audit { policy } }
 
 // Checks the events of one step.
 pub fn Audit.observe(edit self, events: [Event], now: Duration) {
-  var awaiting: Report? = none, asking: WorkerId? = none
+  var awaiting: Report? = none, asking: WorkerId? = none, owed: Assignment? = none
   for event in events {
     match event {
       :delivered(Packet { message: :request(:report(report)), .. }) => awaiting = report
-      :delivered(Packet { message: :request(:ready(worker)), .. }) => asking = worker
+      :delivered(Packet { message: :request(:ready(worker)), .. }) => {
+        asking = worker
+        owed = @held.get(worker)
+      }
       :crashed(:coordinator) => awaiting = none
       :restarted(:coordinator) => @hold_latest_attempts()
       :timed_out(assignment) => @release(assignment)
@@ -55,6 +59,7 @@ pub fn Audit.observe(edit self, events: [Event], now: Duration) {
       :sent(Packet { message: :reply(:assign(assignment)), .. }) => {
         @check_sent(assignment)
         if asking.take() != assignment.worker { fail Violation.sent_unasked }
+        if owed == assignment { owed = none }
       }
       :sent(Packet { message: :reply(:answer(report, answer)), .. }) => {
         @check_answer(report, answer)
@@ -65,6 +70,7 @@ pub fn Audit.observe(edit self, events: [Event], now: Duration) {
   }
 
   if awaiting is not none { fail Violation.unanswered }
+  if owed is not none { fail Violation.not_sent_again }
 }
 
 fn Audit.check_assigned(edit self, assignment: Assignment, now: Duration) {

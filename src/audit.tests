@@ -102,6 +102,29 @@ test "the audit catches a copy of an attempt that has timed out, unless a restar
   audit(moved_on + [published, restart, copy_of(first)])
 }
 
+test "the audit catches a worker that asks and isn't sent the attempt that it holds" {
+  request = [asks(first.worker)]
+  other = attempt(job: 2, number: 1, worker: 1)
+  expect audit([request]) fails :not_sent_again
+  expect audit([request + [assigned(other), sent(:assign(other))]]) fails :not_sent_again
+  expect audit([request + [:crashed(:coordinator)]]) fails :not_sent_again
+  expect audit([[:timed_out(first)], restart, request]) fails :not_sent_again
+
+  // A late report for the worker's earlier attempt doesn't end its hold on this one.
+  expect audit([
+    [:timed_out(first)],
+    [assigned(other)],
+    publication(receipt),
+    request,
+  ]) fails :not_sent_again
+
+  // A worker that holds nothing needn't be answered.
+  audit([[asks(second.worker)]])
+  audit([[:timed_out(first)], request])
+  audit([publication(receipt), request, restart, request])
+  audit([[:timed_out(first)], [assigned(second)], restart, request])
+}
+
 test "the audit catches a bad answer" {
   new_receipt = sent(:answer(report, :accepted(receipt_for(report, 2))))
   expect audit([publication(receipt), [arrives(report), new_receipt]]) fails :answer_changed
