@@ -44,6 +44,7 @@ type Planner {
   rng: random.Rng,
   agenda: Heap<Appointment> = Heap(),
   booked: Int = 0,
+  latest_finish: Map<WorkerId, Int> = Map(),  // The `order` of each worker's last one booked.
   now: Duration = 0s,
   last_save: Duration = 0s,
 }
@@ -109,7 +110,7 @@ fn Planner.next_step(edit self, trial: Trial) -> Step? {
     return :wait(delay)
   }
 
-  action = next.action
+  Appointment { action, order, .. } = next
   @agenda.pop(is_earlier)
   match action {
     :step(step) => step
@@ -125,6 +126,9 @@ fn Planner.next_step(edit self, trial: Trial) -> Step? {
     }
     :finish(assignment) => {
       if trial.cluster.worker(assignment.worker)?.converting != assignment { return none }
+
+      // The worker may have restarted, and begun the same attempt again.
+      if @latest_finish[assignment.worker] != order { return none }
       :finish(assignment.worker, Output(@rng.between(1000, 9999)))
     }
   }
@@ -144,8 +148,10 @@ fn Planner.follow_up(edit self, event: Event) {
   match event {
     :sent(packet) => @book_message(packet.number, may_repeat: true)
     :duplicated(packet) => @book_message(packet.number, may_repeat: false)
-    :began(assignment) =>
+    :began(assignment) => {
       @book(if @strikes(@faults.stalls) { :stall } else { :conversion }, :finish(assignment))
+      @latest_finish[assignment.worker] = @booked
+    }
     :crashed(node) => @book(:downtime, :step(:restart(node)))
     :saved(_) => @last_save = @now
     :delivered(_) | :lost(_) | :missed(_) | :timed_out(_) | :restarted(_) => {}

@@ -173,3 +173,28 @@ test "once the faults stop, nothing new goes wrong" (
     }
   })
 }
+
+test "a worker that restarts and converts its file again takes a whole conversion's time" {
+  patient = Setup { ..setup, policy: Policy { ..setup.policy, timeout: 10s } }
+  faults = Faults { ..calm, stalls: 100, crashes: 10 }
+  var converted_again = 0
+  for seed in 1..=10 {
+    var began_at = Map<WorkerId, Duration>(), begun = Set<Assignment>()
+    trial = simulate(Trial.new(patient), faults, seed, (step, events, now) => {
+      if step is :finish(id, _) and began_at[id] < faults.until {
+        expect 1s <= now - began_at[id] <= 5s
+      }
+
+      for event in events {
+        :began(assignment) = event else continue
+        began_at[assignment.worker] = now
+        if begun.has(assignment) { converted_again += 1 }
+        begun.add(assignment)
+      }
+    })
+
+    expect trial.violation is none
+  }
+
+  expect converted_again > 0
+}
