@@ -2,6 +2,7 @@
 // Everything here is in memory, and is rebuilt from the journal after a crash.
 import ./journal {
   Entry, appended, attempts_at, count_is_recorded, is_current, is_numbered, is_sound, justifies,
+  latest_current,
 }
 import ./ledger { Ledger }
 import ./policy_rules { Timeline, is_whole_timeout, keeps_limit, keeps_timeouts }
@@ -60,6 +61,17 @@ pub type Coordinator {
 
 spec fn is_leased(leases: Map<WorkerId, Lease>, assignment: Assignment) -> Bool {
   leases.get(assignment.worker) is some(lease) and lease.assignment == assignment
+}
+
+pub spec fn Coordinator.held_by(self, worker: WorkerId) -> Assignment? {
+  @leases.get(worker)?.assignment
+}
+
+// A worker holds an attempt from its assignment until it's published or timed out.
+spec fn held_after(reaction: Reaction, worker: WorkerId, held: Assignment?) -> Assignment? {
+  if reaction.entry is some(:assigned(given)) and given.worker == worker { return given }
+  is_published = reaction.entry is some(:published(receipt)) and held == receipt.report.assignment
+  if is_published or held == reaction.timed_out { none } else { held }
 }
 
 // The attempts that are waiting for a retry, apart from those that have since been published.
@@ -124,6 +136,9 @@ pub fn Coordinator.recover(
   proved require timeline.now <= now
   claim result.policy == policy and result.ledger.history == saved and result.timeline == timeline
   claim every _, lease in result.leases { lease.since == now }
+  claim every worker: WorkerId {
+    result.held_by(worker) == latest_current(saved, worker, saved.size)
+  }
 
   ledger = Ledger.recover(saved)
   var leases = Map<WorkerId, Lease>(), open = List<Assignment>(), started_jobs = 0
@@ -142,6 +157,10 @@ pub fn Coordinator.recover(
 
     invariant every worker, lease in leases {
       lease.assignment.worker == worker and open.has(lease.assignment) and lease.since == now
+    }
+
+    invariant every worker: WorkerId {
+      leases.get(worker)?.assignment == latest_current(saved, worker, at)
     }
 
     // An attempt only loses its lease if it's due for a retry.
@@ -197,6 +216,16 @@ pub fn Coordinator.handle(edit self, input: Input, now: Duration) -> Reaction {
   claim every worker, lease in @leases {
     (old @leases).get(worker) == lease
       or (result.entry == :assigned(lease.assignment) and lease.since == now)
+  }
+
+  claim if input is :request(_) { result.timed_out is none }
+  claim every worker: WorkerId {
+    @held_by(worker) == held_after(result, worker, (old self).held_by(worker))
+  }
+
+  // Asking for an attempt that's held changes nothing at all.
+  claim if input is :request(:ready(worker)) and (old self).held_by(worker) is not none {
+    identical(self, Coordinator { ..old self, timeline: @timeline })
   }
 
   claim if input is :request(:ready(worker)) { is_right_offer(old self, worker, result) }

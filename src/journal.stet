@@ -1,6 +1,6 @@
 // What the coordinator saves, and which sequences of entries the spec allows. The journal is all
 // that survives a coordinator crash.
-import ./protocol { Answer, Assignment, JobId, Receipt, Report }
+import ./protocol { Answer, Assignment, JobId, Receipt, Report, WorkerId }
 
 pub type Entry = assigned(Assignment) | published(Receipt) | given_up(Assignment)
 
@@ -56,6 +56,18 @@ pub spec fn is_current(journal: [Entry], assignment: Assignment) -> Bool {
     and every entry in journal {
       if entry.assignment().job == assignment.job { entry is :assigned(_) }
     }
+}
+
+// The worker's latest attempt that's still current, among the journal's first `size` entries.
+pub spec fn latest_current(journal: [Entry], worker: WorkerId, size: Int) -> Assignment? {
+  if size <= 0 { return none }
+  if journal.get(size - 1) is some(:assigned(assignment))
+      and assignment.worker == worker
+      and is_current(journal, assignment) {
+    return assignment
+  }
+
+  latest_current(journal, worker, size - 1)
 }
 
 // Whether the journal shows that this is the right answer to the report.

@@ -7,7 +7,7 @@ import ./journal {
   justifies,
 }
 import ./policy_rules { Timeline, keeps_limit, keeps_timeouts }
-import ./protocol { Answer, Assignment, JobId, Receipt, Reply, Report }
+import ./protocol { Answer, Assignment, JobId, Receipt, Reply, Report, WorkerId }
 
 // A crash in the middle of a step. An entry is written whole or not at all.
 pub type CrashPoint = before_write | after_write
@@ -68,6 +68,8 @@ pub fn Machine.new(policy: Policy) -> Machine {
 
 pub fn Machine.is_up(self) -> Bool { @process is not none }
 
+spec fn Machine.held_by(self, worker: WorkerId) -> Assignment? { (try @process).held_by(worker) }
+
 pub fn Machine.crash(edit self) {
   claim not @is_up() and @disk == old @disk and @sent == old @sent and @timeline == old @timeline
 
@@ -113,6 +115,19 @@ pub fn Machine.handle(
       and answered == report
       and justifies(@disk, report, answer)
       and (answer is :accepted(_) or not is_current(old @disk, report.assignment))
+  }
+
+  // A worker that holds an attempt and asks is sent it, even if a crash is waiting for a write.
+  claim if input is :request(:ready(worker)) and (old self).held_by(worker) is some(held) {
+    result == Reaction { reply: :assign(held) } and @is_up()
+  }
+
+  // An assignment is only sent while it's current, to a worker that asks. It's new, or else held.
+  claim if result.reply is some(:assign(assignment)) {
+    is_current(@disk, assignment)
+      and input == :request(:ready(assignment.worker))
+      and (result.entry == :assigned(assignment)
+        or (old self).held_by(assignment.worker) == assignment)
   }
 
   // Only a report from the current attempt is published.
@@ -169,6 +184,23 @@ pub proof fn no_answer_changes(machine: Machine, report: Report, first: Answer, 
   require machine.sent.has(:answer(report, first)), first is not :refused(:not_assigned)
   require machine.disk.has(:assigned(report.assignment)), justifies(machine.disk, report, again)
   claim again == first
+}
+
+pub proof fn no_attempt_is_saved_twice(machine: Machine, one: Size, other: Size) {
+  require one < other < machine.disk.size
+  claim if machine.disk[one] is :assigned(first) and machine.disk[other] is :assigned(second) {
+    first.job != second.job or first.attempt != second.attempt
+  }
+}
+
+pub proof fn no_attempt_goes_to_another_worker(
+  machine: Machine,
+  sent: Assignment,
+  saved: Assignment,
+) {
+  require machine.sent.has(:assign(sent)), machine.disk.has(:assigned(saved))
+  require sent.job == saved.job, sent.attempt == saved.attempt
+  claim sent.worker == saved.worker
 }
 
 pub proof fn no_attempt_is_skipped(machine: Machine, at: Size, assignment: Assignment) {
