@@ -20,10 +20,17 @@ same answer.
 bad option or script, and 101 if the output couldn't be written. The same seed and options always
 give the same run.
 
+Runs with coordinator crashes throughout are meant for up to 100,000 jobs, which take about 10s.
+Larger ones aren't refused, but each restart reads the whole journal, so their time grows with the
+square of the jobs.
+
 ## How it works
 
 - An idle worker asks for work. The coordinator saves an assignment to its journal, and then sends
   it.
+- The worker holds that attempt until it's published or timed out. If it asks for work meanwhile,
+  because the assignment was lost or it has restarted, it's sent the same assignment again. That
+  isn't a new attempt, and the timeout runs on. examples/resend_*.script show the cases.
 - The worker reports its output, and repeats the report until it's answered. It saves nothing.
 - If the report is from the job's current attempt, the coordinator saves the publication, and then
   sends a receipt. Otherwise it sends the original receipt again, or a refusal.
@@ -68,7 +75,13 @@ coordinator's machine, so they're about what it saves and sends. See src/machine
   the coordinator is down or crashes first.
 - Once a worker has been assigned an attempt, each report that it makes for it gets the same answer
   every time, whether that's a receipt or a refusal.
-- Each assignment of a job has a higher attempt number than all that were sent before it.
+- An attempt number is saved once for its job, and is only ever addressed to the worker that it was
+  saved for. Of two assignments of a job that are sent, the later is an exact copy or has a higher
+  number.
+- An assignment is only sent while it's its job's current attempt, so never after the job is
+  published or given up. It's only sent when its worker asks, and is either new or held by it.
+- A worker that holds an attempt and asks a running coordinator for work is always sent it. Nothing
+  is saved, so a crash that's waiting for a write doesn't happen then.
 - Every receipt that's sent is on the disk, and nothing there is ever lost or changed.
 - A job's attempts are saved as 1, 2, 3 and so on. It never gets more than the limit, and is only
   given up once it has had them all. An attempt counts even if its worker never hears of it.
@@ -79,9 +92,11 @@ These are proved of the coordinator's single steps (src/coordinator.stet) and th
 
 - No job that has started is dropped, even by a restart. Until it ends, its timeout is running or
   it's in line for a retry.
-- A timeout starts when its attempt is assigned, and only a restart starts it again. Once it has
-  passed, a check always times the attempt out. Its job goes to the end of the line, or is given up
-  if that was its last attempt.
+- A worker holds an attempt from its assignment until it's published or a check times it out. After
+  a restart, it holds the latest of its attempts that are still current.
+- A timeout starts when its attempt is assigned, and only a restart starts it again, however often
+  its worker asks. Once it has passed, a check always times the attempt out. Its job goes to the end
+  of the line, or is given up if that was its last attempt.
 - A worker that holds no job and asks for one gets the first in line that's still open. If there's
   none, it gets the job after the highest that's been saved, while any are left.
 - A worker which stays up keeps a report, and repeats it at each tick, until it's answered.
@@ -97,6 +112,7 @@ And these of the checking (src/trial.stet, src/simulation.stet and src/main.stet
 - That the faults stop on time, and that every job is then published or given up.
 - The order of retries over a whole run, and which jobs are in line after a restart. src/model.tests
   compares the machine with a plain model, across crashes.
+- That a worker ignores a copy of an assignment that it has taken, unless it has restarted.
 - That the audit notices each kind of broken rule, that a stuck run is stopped, and that the totals
   are right.
 - That the options reach the run, and that `check` tries the seeds that it names.
@@ -107,4 +123,6 @@ And these of the checking (src/trial.stet, src/simulation.stet and src/main.stet
 
 Every run is checked as it goes by an audit (src/audit.stet), which sees only the events and shares
 no logic with the coordinator. It checks the publications, the answers, the attempts and that no
-timeout is cut short, but not the order of jobs. A random run also fails if its jobs stop ending.
+timeout is cut short. It checks that a worker which holds an attempt gets one copy for each request,
+and that no other copy is sent. It doesn't check the order of jobs, or that a timeout comes on time.
+A random run also fails if its jobs stop ending.
