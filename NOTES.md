@@ -17,6 +17,12 @@ None.
    published or given up.
 9. A worker that holds an attempt and asks a running coordinator for work is always sent it, and no
    amount of asking puts off its timeout.
+10. A worker is never told to stop an attempt that could still publish, whatever is delayed,
+    repeated or crashes.
+11. A held attempt is only timed out once a whole timeout has passed since its assignment or last
+    renewal, or a whole max-time since its assignment.
+12. No number of heartbeats keeps an attempt past the first coordinator tick after its max-time runs
+    out.
 
 ## Other rules
 The owner has settled these:
@@ -24,11 +30,19 @@ The owner has settled these:
 - The winning attempt's different output is refused. So if a worker restarts and converts its file
   again, the first output to be saved stands.
 - Jobs 1 to N are all waiting when a run begins.
-- A coordinator restart begins each held attempt's timeout again, and a job that had timed out
-  needn't keep its place in line. So a coordinator that restarts more often than the timeout may
-  retry nothing until its crashes stop.
+- A coordinator restart begins each held attempt's timeout and max-time again, and a job that had
+  timed out needn't keep its place in line. So a coordinator that restarts more often than the
+  timeout may retry nothing until its crashes stop.
 - An attempt that times out still counts, even if no copy of it reached its worker.
 - Runs of over 100,000 jobs with crashes throughout aren't needed.
+- Every heartbeat from an attempt's holder renews it, even a late or repeated one, and even if the
+  timeout or max-time has passed but no tick has seen that yet.
+- A heartbeat for an attempt that has timed out but is still current does nothing. Its job keeps its
+  place in line.
+- Each heartbeat for an attempt that's superseded, or whose job has ended, gets one stop.
+- A worker ignores a stop for anything but the very attempt that it's converting, so a report that
+  it has made is still repeated until it's answered.
+- A heartbeat saves nothing, so a crash that's waiting for a write keeps waiting.
 
 And the rest:
 - Jobs that timed out are retried in the order that they timed out, ahead of new jobs. Those that
@@ -47,6 +61,10 @@ And the rest:
 - A copy of an assignment saves nothing, so a crash that's waiting for a write keeps waiting. The
   totals count it as a message sent, and not as an attempt assigned.
 - A worker ignores an assignment if it's converting, or has taken that one since it last started.
+- An attempt that was stopped still counts as taken, so a late copy of it isn't converted.
+- An attempt only counts as having overrun if its timeout hadn't run out too.
+- A heartbeat for an attempt that its worker was never given renews nothing. It only gets a stop if
+  its job has ended or has had a higher attempt. No simulated worker sends one.
 - Receipts are numbered from 1 across all jobs, in the order of publication.
 - A report for an attempt that its worker was never given is refused. No simulated worker sends one,
   and it's the only kind of report whose answer may later change.
