@@ -11,7 +11,13 @@ import ./protocol { Assignment, JobId, Reply, Report, Request, WorkerId }
 pub type Count = Int where it >= 1, "must be at least 1"
 pub type Timeout = Duration where it > 0s, "must be more than 0s"
 
-pub data Policy { jobs: Count, timeout: Timeout, max_attempts: Count }
+// `max_time` is the longest that an attempt may be held. Heartbeats are on if there is one.
+pub data Policy { jobs: Count, timeout: Timeout, max_attempts: Count, max_time: Duration? = none }
+  where allows_whole_timeout(max_time, timeout)
+
+pub fn allows_whole_timeout(max_time: Duration?, timeout: Duration) -> Bool {
+  (max_time else timeout) >= timeout
+}
 
 pub type Input = request(Request) | check_deadline(WorkerId)
 

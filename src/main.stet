@@ -4,7 +4,7 @@ import io
 import system
 import ./audit { Audit }
 import ./cluster { Delay, Event, Setup }
-import ./coordinator { Count, Policy, Timeout }
+import ./coordinator { Count, Policy, Timeout, allows_whole_timeout }
 import ./narration
 import ./script
 import ./simulation { Faults, Percent, simulate }
@@ -18,18 +18,19 @@ type Command =
   | check(Scenario, CheckOptions)   // check many runs, with seeds from --seed up
 
 data Scenario {
-  seed: Int = 1,           // the same seed and options give the same run
-  jobs: Count = 10,        // how many files to convert
-  workers: Count = 3,      // how many workers
-  timeout: Timeout = 1s,   // how long an attempt has
-  attempts: Count = 5,     // give up on a job after this many
-  loss: Percent = 10,      // percent of messages that are lost
-  repeats: Percent = 10,   // percent of messages that arrive twice
-  delays: Percent = 10,    // percent of messages that are held up
-  stalls: Percent = 10,    // percent of conversions that stall
-  crashes: Percent = 2,    // percent chance that a node crashes, every 200ms
-  faults_for: Delay = 1m,  // simulated time after which the faults stop
-}
+  seed: Int = 1,               // the same seed and options give the same run
+  jobs: Count = 10,            // how many files to convert
+  workers: Count = 3,          // how many workers
+  timeout: Timeout = 1s,       // how long an attempt has
+  max_time: Duration? = none,  // turn heartbeats on, and hold an attempt for at most this long
+  attempts: Count = 5,         // give up on a job after this many
+  loss: Percent = 10,          // percent of messages that are lost
+  repeats: Percent = 10,       // percent of messages that arrive twice
+  delays: Percent = 10,        // percent of messages that are held up
+  stalls: Percent = 10,        // percent of conversions that stall
+  crashes: Percent = 2,        // percent chance that a node crashes, every 200ms
+  faults_for: Delay = 1m,      // simulated time after which the faults stop
+} where allows_whole_timeout(max_time, timeout), "--max-time is shorter than --timeout"
 
 data RunOptions {
   trace: Bool,  // print every event
@@ -42,7 +43,7 @@ data CheckOptions {
 Command is cli.Cli
 
 fn Scenario.setup(self) -> Setup {
-  policy = Policy { jobs: @jobs, timeout: @timeout, max_attempts: @attempts }
+  policy = Policy { jobs: @jobs, timeout: @timeout, max_attempts: @attempts, max_time: @max_time }
   Setup { workers: @workers, policy }
 }
 

@@ -147,6 +147,7 @@ test "each option sets what it names" (scenario: Scenario) {
   Setup { workers, policy } = scenario.setup()
   expect workers == scenario.workers and policy.jobs == scenario.jobs
   expect policy.timeout == scenario.timeout and policy.max_attempts == scenario.attempts
+  expect policy.max_time == scenario.max_time
 
   faults = scenario.faults()
   expect faults.loss == scenario.loss and faults.repeats == scenario.repeats
@@ -220,5 +221,25 @@ test "options out of range are refused" with scenarios {
     expect run_command("check --seed {Int.max_value()} --runs 2")
       == refusal("--seed is too large for that many runs (see --help)")
     expect run_command("check --seed {Int.max_value()} --runs 1").exit_code == 0
+  })
+}
+
+test "a max-time that's shorter than the timeout is refused" with scenarios {
+  command = each("run", "record", "check --runs 1")
+  short_setup = "setup jobs 1 workers 1 timeout 1s attempts 3 max-time 999ms\ntick w1\n"
+  with_tool(() => {
+    expect run_command("{command} --timeout 2s --max-time 1999ms")
+      == refusal("--max-time is shorter than --timeout (see --help)")
+    expect run_command("{command} --timeout 2s --max-time 2s").exit_code == 0
+    expect run_command("replay -", input: short_setup)
+      == refusal("line 1: max-time must be a time that's no shorter than the timeout")
+  })
+}
+
+test "record ends its setup line with the max-time, if there is one" with scenarios {
+  setup = "setup jobs 10 workers 3 timeout 1s attempts 5"
+  with_tool(() => {
+    expect run_command("record").stdout.starts_with("{setup}\n")
+    expect run_command("record --max-time 6s").stdout.starts_with("{setup} max-time 6s\n")
   })
 }

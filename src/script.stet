@@ -1,7 +1,7 @@
 // A run written as text: a setup line, and then one step on each line. README.md has the format.
 import time
 import ./cluster { Delay, Node, Setup, Step }
-import ./coordinator { Count, Policy, Timeout }
+import ./coordinator { Count, Policy, Timeout, allows_whole_timeout }
 import ./protocol { Output, WorkerId }
 
 pub data Line { number: Int, step: Step }
@@ -9,6 +9,7 @@ pub data Script { setup: Setup, lines: List<Line> }
 pub data BadLine { number: Int, message: Text }
 
 const expected_setup = "expected a line like `setup jobs 1 workers 2 timeout 1s attempts 3`"
+const expected_max_time = "max-time must be a time that's no shorter than the timeout"
 
 pub fn parse(text: Str) -> Script {
   var setup: Setup? = none, lines = List<Line>()
@@ -17,7 +18,7 @@ pub fn parse(text: Str) -> Script {
     words = line.cut('#').0.words().list()
     if words.is_empty() { continue }
     if setup is none {
-      setup = parse_setup(words) else fail BadLine { number, message: expected_setup }
+      setup = parse_setup_line(words, number)
     } else {
       step = parse_step(words) else fail BadLine { number, message: "that isn't a step" }
       lines.push(Line { number, step })
@@ -25,6 +26,21 @@ pub fn parse(text: Str) -> Script {
   }
 
   Script { setup: setup else fail BadLine { number: 1, message: expected_setup }, lines }
+}
+
+fn parse_setup_line(words: [Str], number: Int) -> Setup {
+  at = words.find("max-time") else words.size
+  setup = parse_setup(words[..at]) else fail BadLine { number, message: expected_setup }
+  if at == words.size { return setup }
+  max_time = parse_max_time(words[at..], setup.policy.timeout)
+    else fail BadLine { number, message: expected_max_time }
+  Setup { ..setup, policy: Policy { ..setup.policy, max_time } }
+}
+
+fn parse_max_time(words: [Str], timeout: Timeout) -> Duration? {
+  ["max-time", word] = words else return none
+  max_time = try time.parse_duration(word)
+  if allows_whole_timeout(max_time, timeout) { max_time } else { none }
 }
 
 fn parse_setup(words: [Str]) -> Setup? {
@@ -64,8 +80,9 @@ fn parse_node(word: Str) -> Node? {
 }
 
 pub fn format_setup(setup: Setup) -> Text {
-  Policy { jobs, timeout, max_attempts } = setup.policy
-  "setup jobs {jobs} workers {setup.workers} timeout {timeout} attempts {max_attempts}"
+  Policy { jobs, timeout, max_attempts, max_time } = setup.policy
+  ending = if max_time is some(limit) { " max-time {limit}" } else { "" }
+  "setup jobs {jobs} workers {setup.workers} timeout {timeout} attempts {max_attempts}{ending}"
 }
 
 pub fn format_step(step: Step) -> Text {

@@ -18,6 +18,16 @@ test "a script has to begin with a setup that makes sense" {
   expect parse(text) fails BadLine { number: 1, .. }
 }
 
+test "a setup may end with a max-time that's no shorter than the timeout" {
+  expect parse("{setup_line} max-time 1s").setup.policy.max_time == 1s
+  expect parse("{setup_line} max-time 5s").setup.policy.max_time == 5s
+  bad = each("999ms", "0s", "-1s", "5", "", "5s max-time 5s")
+  expect parse("{setup_line} max-time {bad}") fails BadLine {
+    number: 1,
+    message: "max-time must be a time that's no shorter than the timeout",
+  }
+}
+
 test "a line that isn't a step is refused" {
   line = each("wait -1s", "wait 5", "tick", "tick x1", "deliver 1", "finish w1 good", setup_line)
   expect parse("{setup_line}\n{line}") fails BadLine { number: 2, .. }
