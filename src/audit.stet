@@ -49,7 +49,7 @@ pub fn Audit.observe(edit self, events: [Event], now: Duration) {
       }
       :crashed(:coordinator) => awaiting = none
       :restarted(:coordinator) => @hold_latest_attempts()
-      :timed_out(assignment) => @release(assignment)
+      :timed_out(assignment) | :overran(assignment) => @release(assignment)
       :saved(:assigned(assignment)) => @check_assigned(assignment, now)
       :saved(:published(receipt)) => {
         if awaiting != receipt.report { fail Violation.not_reported }

@@ -41,7 +41,9 @@ pub type Event =
   | lost(Packet)
   | missed(Packet)  // It arrived while its node was down.
   | began(Assignment)
+  | renewed(Assignment)
   | timed_out(Assignment)
+  | overran(Assignment)  // It timed out, though only its max-time had run out.
   | saved(Entry)
   | crashed(Node)
   | restarted(Node)
@@ -59,6 +61,7 @@ pub fn Message.source(self) -> Node {
   match self {
     :request(:ready(id)) => :worker(id)
     :request(:report(report)) => :worker(report.assignment.worker)
+    :request(:heartbeat(assignment)) => :worker(assignment.worker)
     :reply(_) => :coordinator
   }
 }
@@ -139,7 +142,10 @@ fn Cluster.tick(edit self, node: Node) {
   @check_up(node)
   match node {
     :coordinator => for id in 1..=@workers.size { @run_coordinator(:check_deadline(WorkerId(id))) }
-    :worker(id) => for request in @running_worker(id).tick() { @send(:request(request)) }
+    :worker(id) => {
+      has_heartbeats = @machine.policy.has_heartbeats()
+      for request in @running_worker(id).tick(has_heartbeats) { @send(:request(request)) }
+    }
   }
 }
 
@@ -189,7 +195,11 @@ fn Cluster.deliver(edit self, packet: Packet) {
 fn Cluster.run_coordinator(edit self, input: Input) {
   if not @machine.is_up() { return }
   reaction = @machine.handle(input, @now, @crash_point)
-  if reaction.timed_out is some(assignment) { @events.push(:timed_out(assignment)) }
+  if reaction.renewed is some(assignment) { @events.push(:renewed(assignment)) }
+  if reaction.timed_out is some(assignment) {
+    @events.push(if reaction.overran { :overran(assignment) } else { :timed_out(assignment) })
+  }
+
   if reaction.entry is some(entry) { @events.push(:saved(entry)) }
   if reaction.reply is some(reply) { @send(:reply(reply)) }
   if not @machine.is_up() {

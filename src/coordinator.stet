@@ -5,7 +5,7 @@ import ./journal {
   latest_current,
 }
 import ./ledger { Ledger }
-import ./policy_rules { Timeline, is_whole_timeout, keeps_limit, keeps_timeouts }
+import ./policy_rules { Timeline, is_whole_max_time, is_whole_timeout, keeps_limit, keeps_timeouts }
 import ./protocol { Assignment, JobId, Reply, Report, Request, WorkerId }
 
 pub type Count = Int where it >= 1, "must be at least 1"
@@ -19,13 +19,25 @@ pub fn allows_whole_timeout(max_time: Duration?, timeout: Duration) -> Bool {
   (max_time else timeout) >= timeout
 }
 
+pub fn Policy.has_heartbeats(self) -> Bool { @max_time is not none }
+
 pub type Input = request(Request) | check_deadline(WorkerId)
 
 // The entry has to be saved before the reply is sent.
-pub data Reaction { entry: Entry? = none, reply: Reply? = none, timed_out: Assignment? = none }
+pub data Reaction {
+  entry: Entry? = none,
+  reply: Reply? = none,
+  renewed: Assignment? = none,
+  timed_out: Assignment? = none,
+  overran: Bool = false,  // The attempt timed out though only its max-time had run out.
+}
 
-// This holds the timeout's start and not its deadline, since a sum of times stops at the largest.
-type Lease { assignment: Assignment, since: Duration }
+// This holds starts and not deadlines, since a sum of times stops at the largest.
+type Lease { assignment: Assignment, timeout_start: Duration, max_time_start: Duration }
+
+fn Lease.new(assignment: Assignment, now: Duration) -> Lease {
+  Lease { assignment, timeout_start: now, max_time_start: now }
+}
 
 pub type Coordinator {
   pub readonly policy: Policy,
@@ -57,7 +69,8 @@ pub type Coordinator {
   claim every at, entry in @ledger.history {
     if entry is :assigned(assignment) and is_current(@ledger.history, assignment) {
       if is_leased(@leases, assignment) {
-        @timeline.saved_at[at] <= @leases[assignment.worker].since
+        @timeline.saved_at[at] <= @leases[assignment.worker].timeout_start
+          and @timeline.saved_at[at] <= @leases[assignment.worker].max_time_start
       } else {
         @retries.has(assignment)
           and is_whole_timeout(@policy, @timeline.saved_at[at], @timeline.now)
@@ -107,6 +120,11 @@ spec fn is_right_offer(before: Coordinator, worker: WorkerId, reaction: Reaction
     }
 }
 
+spec fn is_due(policy: Policy, lease: Lease, now: Duration) -> Bool {
+  is_whole_timeout(policy, lease.timeout_start, now)
+    or is_whole_max_time(policy, lease.max_time_start, now)
+}
+
 // An attempt that's due always times out. Its job joins the end of the line, or is given up.
 spec fn is_right_check(
   before: Coordinator,
@@ -115,9 +133,9 @@ spec fn is_right_check(
   now: Duration,
   reaction: Reaction,
 ) -> Bool {
-  if before.leases.get(worker) is some(lease)
-      and is_whole_timeout(before.policy, lease.since, now) {
+  if before.leases.get(worker) is some(lease) and is_due(before.policy, lease, now) {
     reaction.timed_out == lease.assignment
+      and reaction.overran == not is_whole_timeout(before.policy, lease.timeout_start, now)
       and not after.leases.has(worker)
       and if lease.assignment.attempt < before.policy.max_attempts {
         after.retries.into_list() == before.retries.into_list() + [lease.assignment]
@@ -130,7 +148,7 @@ spec fn is_right_check(
 }
 
 // Neither deadlines nor timeouts are saved, so each worker's latest open attempt gets a whole new
-// timeout.
+// timeout and max-time.
 pub fn Coordinator.recover(
   policy: Policy,
   saved: [Entry],
@@ -141,7 +159,10 @@ pub fn Coordinator.recover(
   proved require keeps_limit(policy, saved), keeps_timeouts(policy, saved, timeline)
   proved require timeline.now <= now
   claim result.policy == policy and result.ledger.history == saved and result.timeline == timeline
-  claim every _, lease in result.leases { lease.since == now }
+  claim every _, lease in result.leases {
+    lease.timeout_start == now and lease.max_time_start == now
+  }
+
   claim every worker: WorkerId {
     result.held_by(worker) == latest_current(saved, worker, saved.size)
   }
@@ -162,7 +183,10 @@ pub fn Coordinator.recover(
     }
 
     invariant every worker, lease in leases {
-      lease.assignment.worker == worker and open.has(lease.assignment) and lease.since == now
+      lease.assignment.worker == worker
+        and open.has(lease.assignment)
+        and lease.timeout_start == now
+        and lease.max_time_start == now
     }
 
     invariant every worker: WorkerId {
@@ -172,16 +196,16 @@ pub fn Coordinator.recover(
     // An attempt only loses its lease if it's due for a retry.
     invariant every earlier in 0..at {
       if saved[earlier] is :assigned(assignment) and is_current(saved, assignment) {
-        is_due = assignment.attempt < policy.max_attempts
+        is_retry_due = assignment.attempt < policy.max_attempts
           and is_whole_timeout(policy, timeline.saved_at[earlier], timeline.now)
-        open.has(assignment) and (is_leased(leases, assignment) or is_due)
+        open.has(assignment) and (is_leased(leases, assignment) or is_retry_due)
       }
     }
 
     :assigned(assignment) = entry else continue
     started_jobs = max(started_jobs, Int(assignment.job))
     if not ledger.is_open(assignment) { continue }
-    leases[assignment.worker] = Lease { assignment, since: now }
+    leases[assignment.worker] = Lease(assignment, now)
     open.push(assignment)
   }
 
@@ -218,10 +242,16 @@ pub fn Coordinator.handle(edit self, input: Input, now: Duration) -> Reaction {
   claim if result.entry is some(:given_up(last)) { last.attempt == @policy.max_attempts }
   claim @policy == old @policy
 
-  // A timeout starts when its attempt is assigned, and nothing puts it off.
+  // Both times start when an attempt is assigned. Only its own heartbeat puts off the timeout, and
+  // nothing puts off the max-time.
   claim every worker, lease in @leases {
     (old @leases).get(worker) == lease
-      or (result.entry == :assigned(lease.assignment) and lease.since == now)
+      or (result.entry == :assigned(lease.assignment)
+        and lease.timeout_start == now
+        and lease.max_time_start == now)
+      or (input == :request(:heartbeat(lease.assignment))
+        and (old @leases).get(worker) is some(before)
+        and lease == Lease { ..before, timeout_start: now })
   }
 
   claim if input is :request(_) { result.timed_out is none }
@@ -241,6 +271,7 @@ pub fn Coordinator.handle(edit self, input: Input, now: Duration) -> Reaction {
   match input {
     :request(:ready(worker)) => @offer_job(worker, now)
     :request(:report(report)) => @answer(report)
+    :request(:heartbeat(assignment)) => @hear_heartbeat(assignment, now)
     :check_deadline(worker) => @check_deadline(worker, now)
   }
 }
@@ -269,7 +300,7 @@ fn Coordinator.offer_job(edit self, worker: WorkerId, now: Duration) -> Reaction
   }
 
   assignment = @ledger.assign(job, worker) else panic("a job that had ended was offered")
-  @leases[worker] = Lease { assignment, since: now }
+  @leases[worker] = Lease(assignment, now)
   @timeline = proof_only(@timeline.after_step(:assigned(assignment), now))
   Reaction { entry: :assigned(assignment), reply: :assign(assignment) }
 }
@@ -291,19 +322,30 @@ fn Coordinator.answer(edit self, report: Report) -> Reaction {
   Reaction { entry: ruling.entry, reply: :answer(report, ruling.answer) }
 }
 
+fn Coordinator.hear_heartbeat(edit self, assignment: Assignment, now: Duration) -> Reaction {
+  if edit @leases.get(assignment.worker) is some(lease) and lease.assignment == assignment {
+    lease.timeout_start = now
+    return Reaction { renewed: assignment }
+  }
+
+  Reaction {}
+}
+
 fn Coordinator.check_deadline(edit self, worker: WorkerId, now: Duration) -> Reaction {
   proved require @timeline.now == now
   claim is_right_check(old self, self, worker, now, result)
 
-  Lease { assignment, since } = @leases.get(worker) else return Reaction {}
-  if now - since < @policy.timeout { return Reaction {} }
+  Lease { assignment, timeout_start, max_time_start } = @leases.get(worker) else return Reaction {}
+  is_silent = now - timeout_start >= @policy.timeout
+  overran = not is_silent and @policy.max_time is some(limit) and now - max_time_start >= limit
+  if not is_silent and not overran { return Reaction {} }
   _ = @leases.swap_remove(worker)
   if assignment.attempt >= @policy.max_attempts {
     entry = @ledger.give_up(assignment)
     @timeline = proof_only(@timeline.after_step(entry, now))
-    return Reaction { entry, timed_out: assignment }
+    return Reaction { entry, timed_out: assignment, overran }
   }
 
   @retries.push_back(assignment)
-  Reaction { timed_out: assignment }
+  Reaction { timed_out: assignment, overran }
 }

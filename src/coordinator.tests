@@ -126,3 +126,63 @@ test "an attempt isn't timed out early where the clock ends" {
   expect node.check(1, end_of_time) == Reaction { timed_out: first }
   expect node.check(2, end_of_time) == Reaction {}
 }
+
+const with_heartbeats = Policy { ..two_jobs, max_time: 3s }
+
+fn Coordinator.beat(edit self, assignment: Assignment, now: Duration) -> Reaction {
+  @handle(:request(:heartbeat(assignment)), now)
+}
+
+test "a heartbeat begins the timeout again, even if that has passed unseen" {
+  var node = recovered(with_heartbeats, [], 0s)
+  first = node.ask(1, 0s) else panic("a job is waiting")
+  at = each(0s, 999ms, 1s, 1500ms)
+  expect node.beat(first, at) == Reaction { renewed: first }
+  expect node.check(1, at + 999ms) == Reaction {}
+  expect node.check(1, at + 1s) == Reaction { timed_out: first }
+}
+
+test "an attempt overruns at its max-time, however many heartbeats come" {
+  var node = recovered(with_heartbeats, [], 0s)
+  first = node.ask(1, 5s) else panic("a job is waiting")
+  for now in [5900ms, 6800ms, 7700ms, 7999ms] {
+    expect node.beat(first, now) == Reaction { renewed: first }
+    expect node.check(1, now) == Reaction {}
+  }
+
+  expect node.beat(first, 8s) == Reaction { renewed: first }
+  expect node.check(1, 8s) == Reaction { timed_out: first, overran: true }
+}
+
+test "an attempt hasn't overrun if its timeout has run out too" {
+  var node = recovered(with_heartbeats, [], 0s)
+  first = node.ask(1, 0s) else panic("a job is waiting")
+  _ = node.beat(first, 2s)
+  expect node.check(1, 3s) == Reaction { timed_out: first }
+}
+
+test "a heartbeat doesn't take back an attempt that has timed out" {
+  var node = recovered(with_heartbeats, [], 0s)
+  first = node.ask(1, 0s) else panic("a job is waiting")
+  _ = node.check(1, 1s)
+  expect node.beat(first, 1s) == Reaction {}
+  expect node.ask(2, 1s) == attempt(job: 1, number: 2, worker: 2)
+}
+
+test "a restart begins the max-time again, and a last attempt that overruns is given up" {
+  last = attempt(job: 1, number: 2, worker: 1)
+  var node = recovered(with_heartbeats, [:assigned(attempt(1, 1, 1)), :assigned(last)], 10s)
+  _ = node.beat(last, 12999ms)
+  expect node.check(1, 12999ms) == Reaction {}
+  expect node.check(1, 13s) == Reaction { entry: :given_up(last), timed_out: last, overran: true }
+}
+
+test "an attempt doesn't overrun early where the clock ends" {
+  end_of_time = Duration.from_ms(Int.max_value())
+  var node = recovered(with_heartbeats, [], 0s)
+  first = node.ask(1, end_of_time - 3s) else panic("a job is waiting")
+  second = node.ask(2, end_of_time - 2999ms) else panic("a job is waiting")
+  for held in [first, second] { _ = node.beat(held, end_of_time) }
+  expect node.check(1, end_of_time) == Reaction { timed_out: first, overran: true }
+  expect node.check(2, end_of_time) == Reaction {}
+}

@@ -7,8 +7,9 @@ import ./machine { CrashPoint, Machine }
 import ./protocol { Answer, Assignment, JobId, Receipt, Report, WorkerId }
 import ./samples { attempt, report_of }
 
-// A job's current attempt. `since` is when its timeout began, or none once that has run out.
-type Current { assignment: Assignment, since: Duration? }
+// A job's current attempt. `since` is when its timeout began, or none once it has timed out.
+// `held_since` is when its max-time began.
+type Current { assignment: Assignment, since: Duration?, held_since: Duration }
 
 type Model {
   policy: Policy,
@@ -39,20 +40,30 @@ fn Model.offer_job(edit self, worker: WorkerId, now: Duration) -> Reaction {
 
   if Int(job) > @policy.jobs { return Reaction {} }
   assignment = Assignment { job, attempt: @attempts_at(job) + 1, worker }
-  @current.push(Current { assignment, since: now })
+  @current.push(Current { assignment, since: now, held_since: now })
   Reaction { entry: :assigned(assignment), reply: :assign(assignment) }
 }
 
 fn Model.check_deadline(edit self, worker: WorkerId, now: Duration) -> Reaction {
   at = @held_by(worker) else return Reaction {}
-  if @current[at].since is some(since) and now - since < @policy.timeout { return Reaction {} }
-  assignment = @current.remove(at).assignment
+  Current { assignment, since, held_since } = @current[at]
+  has_time_left = since is some(start) and now - start < @policy.timeout
+  is_past_max_time = @policy.max_time is some(max_time) and now - held_since >= max_time
+  if has_time_left and not is_past_max_time { return Reaction {} }
+  _ = @current.remove(at)
   if @attempts_at(assignment.job) == @policy.max_attempts {
-    return Reaction { entry: :given_up(assignment), timed_out: assignment }
+    return Reaction { entry: :given_up(assignment), timed_out: assignment, overran: has_time_left }
   }
 
-  @current.push(Current { assignment, since: none })
-  Reaction { timed_out: assignment }
+  @current.push(Current { assignment, since: none, held_since })
+  Reaction { timed_out: assignment, overran: has_time_left }
+}
+
+fn Model.hear_heartbeat(edit self, assignment: Assignment, now: Duration) -> Reaction {
+  at = @current.find_where(each => each.assignment == assignment) else return Reaction {}
+  if @current[at].since is none { return Reaction {} }
+  @current[at].since = now
+  Reaction { renewed: assignment }
 }
 
 fn Model.answer(edit self, report: Report) -> Reaction {
@@ -79,11 +90,12 @@ fn Model.handle(edit self, input: Input, now: Duration, crash_point: CrashPoint?
   reaction = match input {
     :request(:ready(worker)) => @offer_job(worker, now)
     :request(:report(report)) => @answer(report)
+    :request(:heartbeat(assignment)) => @hear_heartbeat(assignment, now)
     :check_deadline(worker) => @check_deadline(worker, now)
   }
 
   entry = reaction.entry else return reaction
-  if crash_point == :before_write { return Reaction { timed_out: reaction.timed_out } }
+  if crash_point == :before_write { return Reaction { ..reaction, entry: none, reply: none } }
   @saved.push(entry)
   if crash_point is none { reaction } else { Reaction { ..reaction, reply: none } }
 }
@@ -95,7 +107,7 @@ fn Model.restart(edit self, now: Duration) {
 
   @current = open.map(assignment => {
     is_latest = open.last_where(made => made.worker == assignment.worker) == assignment
-    Current { assignment, since: if is_latest { now } else { none } }
+    Current { assignment, since: if is_latest { now } else { none }, held_since: now }
   })
 }
 
@@ -103,18 +115,23 @@ fn Model.restart(edit self, now: Duration) {
 fn random_input(edit rng: random.Rng, model: Model) -> Input {
   worker = rng.between(1, 5)
   made_up = attempt(job: rng.between(1, 9), number: rng.between(1, 3), worker)
-  match rng.below(20) {
+  match rng.below(if model.policy.has_heartbeats() { 30 } else { 20 }) {
     0..=7 => :request(:ready(WorkerId(worker)))
     8..=16 => :check_deadline(WorkerId(worker))
     17 => :request(:report(report_of(made_up, 1)))
-    else => :request(:report(report_of(rng.choice(model.assignments()) else made_up, rng.below(2))))
+    18 | 19 =>
+      :request(:report(report_of(rng.choice(model.assignments()) else made_up, rng.below(2))))
+    20 => :request(:heartbeat(made_up))
+    21 | 22 => :request(:heartbeat(rng.choice(model.assignments()) else made_up))
+    else => :request(:heartbeat(rng.choice(model.current)?.assignment else made_up))
   }
 }
 
 type Few = Int where 1 <= it <= 4
 
 test "the machine agrees with the model, across crashes" (seed: u32, max_attempts: Few) {
-  policy = Policy { jobs: 8, timeout: 1s, max_attempts }
+  max_time: Duration? = each(none, 1s, 2s)
+  policy = Policy { jobs: 8, timeout: 1s, max_attempts, max_time }
   var machine = Machine.new(policy), model = Model { policy }
   var rng = random.new(seed), now = 0s
   for _ in 0..200 {

@@ -14,8 +14,9 @@ pub fn trace_line(event: Event, now: Duration) -> Text {
     :duplicated(packet) => ("network", "repeats m{packet.number}")
     :began(assignment) =>
       ("w{assignment.worker}", "starts converting {describe_attempt(assignment)}")
-    :timed_out(assignment) =>
-      ("coordinator", "times out w{assignment.worker} on {describe_attempt(assignment)}")
+    :renewed(assignment) => ("coordinator", "renews {describe_hold(assignment)}")
+    :timed_out(assignment) => ("coordinator", "times out {describe_hold(assignment)}")
+    :overran(assignment) => ("coordinator", "times out {describe_hold(assignment)} (overran)")
     :saved(entry) => ("coordinator", "saves job {entry.assignment().job}: {describe_entry(entry)}")
     :crashed(node) => ("{node}", "crashes")
     :restarted(node) => ("{node}", "restarts")
@@ -28,10 +29,15 @@ fn describe_attempt(assignment: Assignment) -> Text {
   "job {assignment.job} attempt {assignment.attempt}"
 }
 
+fn describe_hold(assignment: Assignment) -> Text {
+  "w{assignment.worker} on {describe_attempt(assignment)}"
+}
+
 fn describe_message(message: Message) -> Text {
   match message {
     :request(:ready(_)) => "ready"
     :request(:report(report)) => "{describe_attempt(report.assignment)} made {report.output}"
+    :request(:heartbeat(assignment)) => "{describe_attempt(assignment)} is under way"
     :reply(:assign(assignment)) => "w{assignment.worker}, convert {describe_attempt(assignment)}"
     :reply(:answer(Report { assignment, .. }, answer)) =>
       "w{assignment.worker}, {describe_attempt(assignment)} {describe_answer(answer)}"

@@ -23,6 +23,10 @@ pub spec fn is_whole_timeout(policy: Policy, from: Duration, to: Duration) -> Bo
   to.micros() - from.micros() >= policy.timeout.micros()
 }
 
+pub spec fn is_whole_max_time(policy: Policy, from: Duration, to: Duration) -> Bool {
+  policy.max_time is some(max_time) and to.micros() - from.micros() >= max_time.micros()
+}
+
 // Whether the later entry retries the attempt's job or gives it up.
 pub spec fn takes_away(later: Entry, attempt: Assignment) -> Bool {
   later.assignment().job == attempt.job and later is not :published(_)

@@ -20,7 +20,7 @@ pub type Refusal = superseded | given_up | different_output | not_assigned
 pub type Answer = accepted(Receipt) | refused(Refusal)
 
 // What a worker sends to the coordinator.
-pub type Request = ready(WorkerId) | report(Report)
+pub type Request = ready(WorkerId) | report(Report) | heartbeat(Assignment)
 
 // What the coordinator sends to a worker.
 pub type Reply = assign(Assignment) | answer(Report, Answer)

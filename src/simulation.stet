@@ -154,7 +154,8 @@ fn Planner.follow_up(edit self, event: Event) {
     }
     :crashed(node) => @book(:downtime, :step(:restart(node)))
     :saved(_) => @last_save = @now
-    :delivered(_) | :lost(_) | :missed(_) | :timed_out(_) | :restarted(_) => {}
+    :delivered(_) | :lost(_) | :missed(_) | :restarted(_) => {}
+    :renewed(_) | :timed_out(_) | :overran(_) => {}
   }
 }
 

@@ -94,7 +94,9 @@ test "only a save puts off being stuck" {
     :sent(packet),
     :delivered(packet),
     :began(assignment),
+    :renewed(assignment),
     :timed_out(assignment),
+    :overran(assignment),
     :restarted(:coordinator),
   ]
   for event in busywork { planner.follow_up(event) }
@@ -168,7 +170,7 @@ test "once the faults stop, nothing new goes wrong" (
         :lost(packet) | :duplicated(packet) => expect sent_at[packet.number] < until
         :delivered(packet) | :missed(packet) =>
           expect sent_at[packet.number] < until or now - sent_at[packet.number] <= 10ms
-        :timed_out(_) | :saved(_) => {}
+        :renewed(_) | :timed_out(_) | :overran(_) | :saved(_) => {}
       }
     }
   })

@@ -25,7 +25,7 @@ pub fn Tally.count(edit self, events: [Event]) {
       :saved(:published(_)) => @published += 1
       :saved(:given_up(_)) => @given_up += 1
       :saved(:assigned(_)) => @attempts += 1
-      :timed_out(_) => @timeouts += 1
+      :timed_out(_) | :overran(_) => @timeouts += 1
       :sent(packet) => {
         @sent += 1
         :reply(:answer(_, answer)) = packet.message else continue
@@ -38,7 +38,7 @@ pub fn Tally.count(edit self, events: [Event]) {
       :duplicated(_) => @duplicated += 1
       :crashed(:coordinator) => @coordinator_crashes += 1
       :crashed(:worker(_)) => @worker_crashes += 1
-      :delivered(_) | :began(_) | :restarted(_) => {}
+      :delivered(_) | :began(_) | :renewed(_) | :restarted(_) => {}
     }
   }
 }

@@ -14,10 +14,13 @@ pub fn Worker.is_idle(self) -> Bool { @converting is none and @unanswered.is_emp
 
 // Returns what to send when the worker's timer fires. Any message may be lost, so it keeps asking
 // for work until it has some, and keeps reporting until it's answered.
-pub fn Worker.tick(self) -> List<Request> {
+pub fn Worker.tick(self, has_heartbeats: Bool) -> List<Request> {
   claim every report in @unanswered { result.has(:report(report)) }
 
-  if @is_idle() { [:ready(@id)] } else { @unanswered.map(report => Request.report(report)) }
+  if @is_idle() { return [:ready(@id)] }
+  var requests = @unanswered.map(report => Request.report(report))
+  if has_heartbeats and @converting is some(assignment) { requests.push(:heartbeat(assignment)) }
+  requests
 }
 
 pub fn Worker.receive(edit self, reply: Reply) -> Request? {

@@ -6,16 +6,16 @@ const second = attempt(job: 2, number: 1, worker: 1)
 
 test "a worker asks for work, converts it, and reports until it's answered" {
   var worker = Worker.new(id)
-  expect worker.tick() == [:ready(id)]
+  expect worker.tick(has_heartbeats: false) == [:ready(id)]
   expect worker.finish(Output(7)) is none
   expect worker.receive(:assign(first)) is none
-  expect worker.tick() == []
+  expect worker.tick(has_heartbeats: false) == []
 
   report = report_of(first, 7)
   expect worker.finish(Output(7)) == report
-  expect worker.tick() == [:report(report)]
+  expect worker.tick(has_heartbeats: false) == [:report(report)]
   expect worker.receive(:answer(report_of(second, 7), :refused(:superseded))) is none
-  expect worker.tick() == [:report(report)]
+  expect worker.tick(has_heartbeats: false) == [:report(report)]
 
   answer: Reply = each(
     Reply.answer(report, :accepted(receipt_for(report, 1))),
@@ -23,7 +23,7 @@ test "a worker asks for work, converts it, and reports until it's answered" {
   )
   expect worker.receive(answer) == :ready(id)
   expect worker.receive(answer) is none
-  expect worker.tick() == [:ready(id)]
+  expect worker.tick(has_heartbeats: false) == [:ready(id)]
 }
 
 test "a repeated assignment isn't converted again" {
@@ -41,5 +41,16 @@ test "a worker takes a new job once it has finished converting, and keeps report
   expect worker.finish(Output(7)) == report_of(first, 7)
   _ = worker.receive(:assign(second))
   expect worker.converting == second
-  expect worker.tick() == [:report(report_of(first, 7))]
+  expect worker.tick(has_heartbeats: false) == [:report(report_of(first, 7))]
+}
+
+test "with heartbeats on, a converting worker sends one at each tick, after its reports" {
+  var worker = Worker.new(id)
+  expect worker.tick(has_heartbeats: true) == [:ready(id)]
+  _ = worker.receive(:assign(first))
+  expect worker.tick(has_heartbeats: true) == [:heartbeat(first)]
+  _ = worker.finish(Output(7))
+  expect worker.tick(has_heartbeats: true) == [:report(report_of(first, 7))]
+  _ = worker.receive(:assign(second))
+  expect worker.tick(has_heartbeats: true) == [:report(report_of(first, 7)), :heartbeat(second)]
 }
