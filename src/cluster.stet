@@ -41,6 +41,7 @@ pub type Event =
   | lost(Packet)
   | missed(Packet)  // It arrived while its node was down.
   | began(Assignment)
+  | stopped(Assignment)  // Its worker was told to stop, and dropped the conversion.
   | renewed(Assignment)
   | timed_out(Assignment)
   | overran(Assignment)  // It timed out, though only its max-time had run out.
@@ -210,8 +211,13 @@ fn Cluster.run_coordinator(edit self, input: Input) {
 
 fn Cluster.run_worker(edit self, reply: Reply) {
   edit running = @running_worker(reply.worker())
-  was_free = running.converting is none
+  before = running.converting
   request = running.receive(reply)
-  if was_free and running.converting is some(assignment) { @events.push(:began(assignment)) }
+  match (before, running.converting) {
+    (none, some(assignment)) => @events.push(:began(assignment))
+    (some(assignment), none) => @events.push(:stopped(assignment))
+    else => {}
+  }
+
   if request is some(next) { @send(:request(next)) }
 }

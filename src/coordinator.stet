@@ -328,7 +328,12 @@ fn Coordinator.hear_heartbeat(edit self, assignment: Assignment, now: Duration) 
     return Reaction { renewed: assignment }
   }
 
-  Reaction {}
+  // An attempt that has only timed out may still publish, so its worker is left to go on.
+  if @ledger.has_ruled_out(assignment) {
+    Reaction { reply: :stop(assignment) }
+  } else {
+    Reaction {}
+  }
 }
 
 fn Coordinator.check_deadline(edit self, worker: WorkerId, now: Duration) -> Reaction {

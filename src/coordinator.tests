@@ -186,3 +186,26 @@ test "an attempt doesn't overrun early where the clock ends" {
   expect node.check(1, end_of_time) == Reaction { timed_out: first, overran: true }
   expect node.check(2, end_of_time) == Reaction {}
 }
+
+test "each heartbeat for an attempt that's superseded or ended gets a stop" {
+  first = attempt(job: 1, number: 1, worker: 1)
+  last = attempt(job: 1, number: 2, worker: 1)
+  var node = recovered(with_heartbeats, [:assigned(first), :assigned(last)], 0s)
+  for _ in 0..2 {
+    expect node.beat(first, 500ms) == Reaction { reply: :stop(first) }
+  }
+
+  // Those didn't renew the same worker's later attempt.
+  if each(true, false) {
+    expect node.check(1, 1s).entry == :given_up(last)
+  } else {
+    expect node.publishes(last, 1s)
+  }
+
+  expect node.beat(last, 1s) == Reaction { reply: :stop(last) }
+}
+
+test "a heartbeat for an attempt that's still to come gets no stop" {
+  var node = recovered(with_heartbeats, [:assigned(attempt(1, 1, 1))], 0s)
+  expect node.beat(each(attempt(1, 2, 1), attempt(2, 1, 1)), 0s) == Reaction {}
+}

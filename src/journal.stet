@@ -49,6 +49,13 @@ pub spec fn is_superseded(journal: [Entry], assignment: Assignment) -> Bool {
   }
 }
 
+// Whether this attempt is superseded, or its job is published or given up.
+pub spec fn is_obsolete(journal: [Entry], assignment: Assignment) -> Bool {
+  is_superseded(journal, assignment) or any entry in journal {
+    entry.assignment().job == assignment.job and entry is not :assigned(_)
+  }
+}
+
 // Whether this attempt is the latest at a job that's neither published nor given up.
 pub spec fn is_current(journal: [Entry], assignment: Assignment) -> Bool {
   journal.has(:assigned(assignment))

@@ -1,7 +1,8 @@
 // The coordinator's record of every job, and the only code that decides who may publish. Each
 // change returns a journal entry, which has to be saved before anybody is told of the change.
 import ./journal {
-  Entry, appended, attempts_at, is_current, is_numbered, is_sound, justifies, may_follow,
+  Entry, appended, attempts_at, is_current, is_numbered, is_obsolete, is_sound, justifies,
+  may_follow,
 }
 import ./protocol { Answer, Assignment, JobId, Receipt, Report, WorkerId }
 
@@ -53,6 +54,15 @@ pub fn Ledger.is_open(self, assignment: Assignment) -> Bool {
   claim result == is_current(@history, assignment)
 
   @latest.get(assignment.job) is some(:assigned(current)) and current == assignment
+}
+
+// Whether this attempt can never publish. One that hasn't been assigned isn't open, but may be
+// later.
+pub fn Ledger.has_ruled_out(self, assignment: Assignment) -> Bool {
+  claim result == is_obsolete(@history, assignment)
+
+  last = @latest.get(assignment.job) else return false
+  last is not :assigned(_) or assignment.attempt < last.assignment().attempt
 }
 
 // Starts the job's next attempt, which supersedes the last. Returns none if the job has ended.

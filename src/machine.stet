@@ -3,8 +3,8 @@
 // about crashes are stated.
 import ./coordinator { Coordinator, Input, Policy, Reaction }
 import ./journal {
-  Entry, appended, attempts_at, count_is_recorded, is_current, is_numbered, is_sound, is_superseded,
-  justifies,
+  Entry, appended, attempts_at, count_is_recorded, is_current, is_numbered, is_obsolete, is_sound,
+  is_superseded, justifies,
 }
 import ./policy_rules { Timeline, keeps_limit, keeps_timeouts }
 import ./protocol { Answer, Assignment, JobId, Receipt, Reply, Report, WorkerId }
@@ -50,6 +50,7 @@ spec fn is_backed(disk: [Entry], reply: Reply) -> Bool {
   match reply {
     :assign(assignment) => disk.has(:assigned(assignment))
     :answer(report, answer) => answer is :refused(:not_assigned) or justifies(disk, report, answer)
+    :stop(assignment) => is_obsolete(disk, assignment)
   }
 }
 

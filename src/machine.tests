@@ -52,3 +52,20 @@ test "a job is published once, wherever the coordinator crashes" {
     == :answer(report, :accepted(receipt))
   expect machine.disk == [:assigned(report.assignment), :published(receipt)]
 }
+
+test "a worker is only stopped by an attempt that was saved, and with no write to crash at" {
+  first = report.assignment
+  var machine = Machine.new(Policy { ..one_job, max_time: 5s })
+  _ = machine.handle(ready(1), 0s, none)
+  _ = machine.handle(:check_deadline(first.worker), 1s, none)
+  crash_point = each(CrashPoint.all)
+  _ = machine.handle(ready(2), 1s, crash_point)
+  machine.restart(1s)
+  expect machine.handle(:request(:heartbeat(first)), 1s, each(CrashPoint.all))
+    == match crash_point {
+      :before_write => Reaction { renewed: first }
+      :after_write => Reaction { reply: :stop(first) }
+    }
+
+  expect machine.is_up()
+}

@@ -60,6 +60,12 @@ fn Model.check_deadline(edit self, worker: WorkerId, now: Duration) -> Reaction 
 }
 
 fn Model.hear_heartbeat(edit self, assignment: Assignment, now: Duration) -> Reaction {
+  has_ended =
+    @saved.any(entry => entry.assignment().job == assignment.job and entry is not :assigned(_))
+  if has_ended or assignment.attempt < @attempts_at(assignment.job) {
+    return Reaction { reply: :stop(assignment) }
+  }
+
   at = @current.find_where(each => each.assignment == assignment) else return Reaction {}
   if @current[at].since is none { return Reaction {} }
   @current[at].since = now

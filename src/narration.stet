@@ -14,6 +14,8 @@ pub fn trace_line(event: Event, now: Duration) -> Text {
     :duplicated(packet) => ("network", "repeats m{packet.number}")
     :began(assignment) =>
       ("w{assignment.worker}", "starts converting {describe_attempt(assignment)}")
+    :stopped(assignment) =>
+      ("w{assignment.worker}", "stops converting {describe_attempt(assignment)}")
     :renewed(assignment) => ("coordinator", "renews {describe_hold(assignment)}")
     :timed_out(assignment) => ("coordinator", "times out {describe_hold(assignment)}")
     :overran(assignment) => ("coordinator", "times out {describe_hold(assignment)} (overran)")
@@ -39,6 +41,7 @@ fn describe_message(message: Message) -> Text {
     :request(:report(report)) => "{describe_attempt(report.assignment)} made {report.output}"
     :request(:heartbeat(assignment)) => "{describe_attempt(assignment)} is under way"
     :reply(:assign(assignment)) => "w{assignment.worker}, convert {describe_attempt(assignment)}"
+    :reply(:stop(assignment)) => "w{assignment.worker}, stop {describe_attempt(assignment)}"
     :reply(:answer(Report { assignment, .. }, answer)) =>
       "w{assignment.worker}, {describe_attempt(assignment)} {describe_answer(answer)}"
   }

@@ -23,11 +23,11 @@ pub type Answer = accepted(Receipt) | refused(Refusal)
 pub type Request = ready(WorkerId) | report(Report) | heartbeat(Assignment)
 
 // What the coordinator sends to a worker.
-pub type Reply = assign(Assignment) | answer(Report, Answer)
+pub type Reply = assign(Assignment) | answer(Report, Answer) | stop(Assignment)
 
 pub fn Reply.worker(self) -> WorkerId {
   match self {
-    :assign(assignment) => assignment.worker
+    :assign(assignment) | :stop(assignment) => assignment.worker
     :answer(report, _) => report.assignment.worker
   }
 }

@@ -94,6 +94,7 @@ test "only a save puts off being stuck" {
     :sent(packet),
     :delivered(packet),
     :began(assignment),
+    :stopped(assignment),
     :renewed(assignment),
     :timed_out(assignment),
     :overran(assignment),
@@ -170,7 +171,7 @@ test "once the faults stop, nothing new goes wrong" (
         :lost(packet) | :duplicated(packet) => expect sent_at[packet.number] < until
         :delivered(packet) | :missed(packet) =>
           expect sent_at[packet.number] < until or now - sent_at[packet.number] <= 10ms
-        :renewed(_) | :timed_out(_) | :overran(_) | :saved(_) => {}
+        :stopped(_) | :renewed(_) | :timed_out(_) | :overran(_) | :saved(_) => {}
       }
     }
   })

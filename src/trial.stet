@@ -38,7 +38,7 @@ pub fn Tally.count(edit self, events: [Event]) {
       :duplicated(_) => @duplicated += 1
       :crashed(:coordinator) => @coordinator_crashes += 1
       :crashed(:worker(_)) => @worker_crashes += 1
-      :delivered(_) | :began(_) | :renewed(_) | :restarted(_) => {}
+      :delivered(_) | :began(_) | :stopped(_) | :renewed(_) | :restarted(_) => {}
     }
   }
 }

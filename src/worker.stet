@@ -44,6 +44,11 @@ pub fn Worker.receive(edit self, reply: Reply) -> Request? {
       @unanswered.retain(waiting => waiting != report)
       if @is_idle() { :ready(@id) } else { none }
     }
+    :stop(assignment) => {
+      if @converting != assignment { return none }
+      @converting = none
+      if @is_idle() { :ready(@id) } else { none }
+    }
   }
 }
 

@@ -54,3 +54,26 @@ test "with heartbeats on, a converting worker sends one at each tick, after its 
   _ = worker.receive(:assign(second))
   expect worker.tick(has_heartbeats: true) == [:report(report_of(first, 7)), :heartbeat(second)]
 }
+
+test "a worker that's told to stop drops its conversion for good, and asks for work" {
+  var worker = Worker.new(id)
+  _ = worker.receive(:assign(first))
+  expect worker.receive(:stop(first)) == :ready(id)
+  expect worker.receive(:stop(first)) is none
+  _ = worker.receive(:assign(first))
+  expect worker.finish(Output(7)) is none
+  expect worker.tick(has_heartbeats: true) == [:ready(id)]
+}
+
+test "a stop leaves other conversions alone, and every report" {
+  var worker = Worker.new(id)
+  _ = worker.receive(:assign(first))
+  _ = worker.finish(Output(7))
+  _ = worker.receive(:assign(second))
+  expect worker.receive(:stop(each(first, attempt(2, 2, 1)))) is none
+  expect worker.tick(has_heartbeats: true) == [:report(report_of(first, 7)), :heartbeat(second)]
+
+  // It isn't idle while a report is unanswered.
+  expect worker.receive(:stop(second)) is none
+  expect worker.tick(has_heartbeats: true) == [:report(report_of(first, 7))]
+}
