@@ -19,12 +19,20 @@ pub table Violation   | message: Str {
   wrong_answer        | "a report got the wrong answer"
   unanswered          | "a report wasn't answered"
   not_sent_again      | "a worker asked for work, and wasn't sent the attempt that it holds"
+  wrong_stop          | "a worker was stopped on an attempt that could still publish"
+  stop_unasked        | "a stop was sent that answered no heartbeat"
+  not_stopped         | "a heartbeat for an attempt that can't publish got no stop"
   timeout_cut_short   | "a worker didn't get its whole timeout"
   wrong_attempt_count | "a job got too many attempts or too few"
   stuck               | "the faults have stopped, but the work isn't ending"
 }
 
-type JobRecord { latest: Assignment, assigned_at: Duration, ending: Entry? = none }
+type JobRecord {
+  latest: Assignment,
+  held_since: Duration,  // Its assignment, or the last restart that left its worker holding it.
+  renewed_at: Duration,  // The same, or else the last heartbeat while it was held.
+  ending: Entry? = none,
+}
 
 pub type Audit {
   policy: Policy,
@@ -40,6 +48,7 @@ pub fn Audit.new(policy: Policy) -> Audit { Audit { policy } }
 // Checks the events of one step.
 pub fn Audit.observe(edit self, events: [Event], now: Duration) {
   var awaiting: Report? = none, asking: WorkerId? = none, owed: Assignment? = none
+  var to_stop: Assignment? = none
   for event in events {
     match event {
       :delivered(Packet { message: :request(:report(report)), .. }) => awaiting = report
@@ -47,9 +56,21 @@ pub fn Audit.observe(edit self, events: [Event], now: Duration) {
         asking = worker
         owed = @held.get(worker)
       }
+      :delivered(Packet { message: :request(:heartbeat(assignment)), .. }) => {
+        if @is_obsolete(assignment) {
+          to_stop = assignment
+        } else if @held.get(assignment.worker) == assignment {
+          @jobs[assignment.job].renewed_at = now
+        }
+      }
       :crashed(:coordinator) => awaiting = none
-      :restarted(:coordinator) => @hold_latest_attempts()
-      :timed_out(assignment) | :overran(assignment) => @release(assignment)
+      :restarted(:coordinator) => @hold_latest_attempts(now)
+      :timed_out(assignment) | :overran(assignment) => {
+        job = @jobs.get(assignment.job) else fail Violation.not_current
+        if not job.is_due(@policy, now) { fail Violation.timeout_cut_short }
+        @release(assignment)
+      }
+      :stopped(assignment) => if not @is_obsolete(assignment) { fail Violation.wrong_stop }
       :saved(:assigned(assignment)) => @check_assigned(assignment, now)
       :saved(:published(receipt)) => {
         if awaiting != receipt.report { fail Violation.not_reported }
@@ -65,19 +86,35 @@ pub fn Audit.observe(edit self, events: [Event], now: Duration) {
         @check_answer(report, answer)
         if awaiting == report { awaiting = none }
       }
+      :sent(Packet { message: :reply(:stop(assignment)), .. }) => {
+        if not @is_obsolete(assignment) { fail Violation.wrong_stop }
+        if to_stop.take() != assignment { fail Violation.stop_unasked }
+      }
       else => {}
     }
   }
 
   if awaiting is not none { fail Violation.unanswered }
   if owed is not none { fail Violation.not_sent_again }
+  if to_stop is not none { fail Violation.not_stopped }
+}
+
+// Whether the job's latest attempt may be taken away.
+fn JobRecord.is_due(self, policy: Policy, now: Duration) -> Bool {
+  now - @renewed_at >= policy.timeout
+    or (policy.max_time is some(max_time) and now - @held_since >= max_time)
+}
+
+fn Audit.is_obsolete(self, assignment: Assignment) -> Bool {
+  @jobs.get(assignment.job) is some(job)
+    and (job.ending is not none or assignment.attempt < job.latest.attempt)
 }
 
 fn Audit.check_assigned(edit self, assignment: Assignment, now: Duration) {
   if @jobs.get(assignment.job) is some(job) {
     if job.ending is not none { fail Violation.job_reopened }
     if assignment.attempt <= job.latest.attempt { fail Violation.attempt_reused }
-    if now - job.assigned_at < @policy.timeout { fail Violation.timeout_cut_short }
+    if not job.is_due(@policy, now) { fail Violation.timeout_cut_short }
   }
 
   attempts_so_far = @jobs.get(assignment.job)?.latest.attempt else 0
@@ -85,7 +122,7 @@ fn Audit.check_assigned(edit self, assignment: Assignment, now: Duration) {
     fail Violation.wrong_attempt_count
   }
 
-  @jobs[assignment.job] = JobRecord { latest: assignment, assigned_at: now }
+  @jobs[assignment.job] = JobRecord { latest: assignment, held_since: now, renewed_at: now }
   @held[assignment.worker] = assignment
   @maybe_current.push(assignment)
 }
@@ -106,7 +143,7 @@ fn Audit.check_given_up(edit self, assignment: Assignment, now: Duration) {
   if job.ending is not none { fail Violation.job_reopened }
   if job.latest != assignment { fail Violation.not_current }
   if assignment.attempt != @policy.max_attempts { fail Violation.wrong_attempt_count }
-  if now - job.assigned_at < @policy.timeout { fail Violation.timeout_cut_short }
+  if not job.is_due(@policy, now) { fail Violation.timeout_cut_short }
   job.ending = :given_up(assignment)
 }
 
@@ -115,12 +152,16 @@ fn Audit.release(edit self, assignment: Assignment) {
 }
 
 // After a restart, a worker holds the latest of its current attempts, even if that had timed out.
-fn Audit.hold_latest_attempts(edit self) {
+// Both of its times begin again.
+fn Audit.hold_latest_attempts(edit self, now: Duration) {
   @maybe_current.retain(assignment => {
     @jobs.get(assignment.job) is some(job) and job.latest == assignment and job.ending is none
   })
 
   @held = Map.of(@maybe_current, assignment => (assignment.worker, assignment))
+  for _, latest in @held {
+    @jobs[latest.job] = JobRecord { latest, held_since: now, renewed_at: now }
+  }
 }
 
 fn Audit.check_sent(self, assignment: Assignment) {

@@ -30,8 +30,8 @@ fn publication(of: Receipt) -> List<Event> {
 }
 
 // Audits the assignment of `first`, and then these steps, each `gap` after the one before.
-fn audit(steps: [List<Event>], gap: Duration = 1s) {
-  var auditor = Audit.new(policy)
+fn audit(steps: [List<Event>], gap: Duration = 1s, max_time: Duration? = none) {
+  var auditor = Audit.new(Policy { ..policy, max_time })
   auditor.observe([asks(first.worker), assigned(first), sent(:assign(first))], 0s)
   for index, events in steps { auditor.observe(events, gap * (index + 1)) }
 }
@@ -194,6 +194,66 @@ test "the audit catches a timeout that's cut short where the clock ends" {
   expect auditor.observe([early], end_of_time) fails :timeout_cut_short
 }
 
+fn beat(assignment: Assignment) -> Event {
+  :delivered(Packet { number: 1, message: :request(:heartbeat(assignment)) })
+}
+
+test "the audit catches a stop for an attempt that could still publish" {
+  history: List<Event> = each([], [:timed_out(first)], restart)
+  live = each(first, second, attempt(job: 2, number: 1, worker: 1))
+  stop = each(sent(:stop(live)), Event.stopped(live))
+  expect audit([history, [beat(live), stop]], max_time: 5s) fails :wrong_stop
+  audit([history, [beat(live)]], max_time: 5s)
+}
+
+test "the audit wants one stop for each heartbeat of an attempt that can't publish" {
+  (history, obsolete): (List<List<Event>>, Assignment) = match each(0..3) {
+    0 => ([[assigned(second)]], first)
+    1 => ([publication(receipt)], first)
+    else => ([[assigned(second)], [given_up(second)]], second)
+  }
+
+  before = history + [each([], restart)]
+  stop = sent(:stop(obsolete))
+  audit(
+    before + [[beat(obsolete), stop], [beat(obsolete), stop], [:stopped(obsolete)]],
+    max_time: 5s,
+  )
+  expect audit(before + [[beat(obsolete)]], max_time: 5s) fails :not_stopped
+  expect audit(before + [[stop]], max_time: 5s) fails :stop_unasked
+  expect audit(before + [[beat(obsolete), stop, stop]], max_time: 5s) fails :stop_unasked
+}
+
+test "the audit catches an attempt that's taken away before its timeout or its max-time" {
+  taken: List<Event> = [each(Event.timed_out(first), Event.overran(first), assigned(second))]
+  renewal = [beat(first)]
+  expect audit([taken], gap: 999ms) fails :timeout_cut_short
+  expect audit([renewal, taken], gap: 999ms, max_time: 5s) fails :timeout_cut_short
+  audit([renewal, taken], gap: 1s, max_time: 5s)
+  expect audit([renewal, renewal, taken], gap: 500ms, max_time: 1501ms) fails :timeout_cut_short
+  audit([renewal, renewal, taken], gap: 500ms, max_time: 1500ms)
+
+  // A restart begins both times again.
+  expect audit([restart, taken], gap: 999ms) fails :timeout_cut_short
+  expect audit([restart, renewal, taken], gap: 500ms, max_time: 1001ms) fails :timeout_cut_short
+  audit([restart, renewal, taken], gap: 500ms, max_time: 1s)
+}
+
+test "the audit catches a last attempt that's given up though it was renewed" {
+  steps: List<List<Event>> = [[], [assigned(second)], [], [beat(second)], [given_up(second)]]
+  expect audit(steps, gap: 500ms, max_time: 1501ms) fails :timeout_cut_short
+  audit(steps, gap: 500ms, max_time: 1500ms)
+}
+
+test "the audit only counts a heartbeat as a renewal if its attempt is held" {
+  audit([[], [:timed_out(first)], [beat(first)], [assigned(second)]], gap: 500ms, max_time: 5s)
+  audit(
+    [[], [assigned(second)], [beat(first), sent(:stop(first))], [given_up(second)]],
+    gap: 500ms,
+    max_time: 5s,
+  )
+}
+
 // Every step that the cluster might take next, though some will be impossible.
 fn choices(cluster: Cluster) -> List<Step> {
   var steps: List<Step> = [:wait(500ms), :crash_at(:before_write), :crash_at(:after_write)]
@@ -213,8 +273,9 @@ fn choices(cluster: Cluster) -> List<Step> {
 }
 
 test "the nodes pass the audit under any order of steps" (seed: u32) {
-  var cluster = Cluster.new(Setup { workers: 2, policy })
-  var auditor = Audit.new(policy), rng = random.new(seed)
+  max_time: Duration? = each(none, 1s, 1500ms)
+  var cluster = Cluster.new(Setup { workers: 2, policy: Policy { ..policy, max_time } })
+  var auditor = Audit.new(cluster.machine.policy), rng = random.new(seed)
   for _ in 0..400 {
     step = rng.choice(choices(cluster)) else panic("waiting is always a choice")
     events = cluster.apply(step) catch _ { continue }

@@ -11,15 +11,16 @@ const ask_for_work = Step.tick(:worker(WorkerId(1)))
 
 test "a trial keeps the first thing that its audit finds" {
   var trial = audited_by(Policy { ..policy, timeout: 2s }, Setup { workers: 1, policy })
-  for step in [ask_for_work, :deliver(1), :wait(1s), :tick(:coordinator), ask_for_work] {
+  for step in [ask_for_work, :deliver(1), :wait(1s)] {
     _ = trial.apply(step)
     expect trial.violation is none
   }
 
-  _ = trial.apply(:deliver(3))
+  _ = trial.apply(:tick(:coordinator))
   expect trial.violation == :timeout_cut_short
 
-  // The audit never accepted attempt 2, so it objects again when that's given up.
+  // The audit objects to attempt 2 as well, and in other words when that's given up.
+  for step in [ask_for_work, :deliver(3)] { _ = trial.apply(step) }
   _ = trial.apply(:wait(1s))
   expect trial.apply(:tick(:coordinator)).last() is some(:saved(:given_up(_)))
   expect trial.violation == :timeout_cut_short
