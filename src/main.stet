@@ -117,7 +117,7 @@ fn check(scenario: Scenario, options: CheckOptions, start: fn(Setup) -> Trial) -
     }
   }
 
-  for line in narration.totals(tally, jobs: scenario.jobs * options.runs) { Console.print(line) }
+  for line in narration.totals(tally, scenario.setup().policy, options.runs) { Console.print(line) }
   Console.print("every rule held for seeds {scenario.seed} to {last_seed}")
   0
 }

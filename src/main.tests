@@ -35,6 +35,12 @@ test "each example's script replays as the output beside it" with scenarios {
     "resend_restarted_worker",
     "resend_ignored",
     "resend_latest",
+    "beat_slow",
+    "beat_overran",
+    "beat_late",
+    "beat_restart",
+    "beat_published",
+    "beat_old_attempt",
   )
   with_tool(() => {
     expect run_command("replay -", input: example("{name}.script"))
@@ -114,7 +120,7 @@ test "check tries each of its seeds, and stops at the first that breaks a rule" 
 }
 
 test "a run repeats from its seed, and replays from its script" (seed: u8) with scenarios {
-  options = "--seed {seed} --jobs 3 --crashes 10"
+  options = "--seed {seed} --jobs 3 --crashes 10{each("", " --max-time 2s")}"
   with_tool(() => {
     traced = run_command("run --trace {options}")
     expect traced.exit_code == 0 and traced.stdout.contains("every rule held")
@@ -130,6 +136,7 @@ test "each option reaches the run" with scenarios {
     "--jobs 9",
     "--workers 2",
     "--timeout 2s",
+    "--max-time 6s",
     "--attempts 1",
     "--loss 0",
     "--repeats 0",
@@ -209,6 +216,25 @@ test "check adds up its runs" with scenarios {
     expect result.exit_code == 0
     expect result.stdout.starts_with("jobs      30 published, 0 given up, 0 unfinished\n")
     expect result.stdout.ends_with("every rule held for seeds 5 to 7\n")
+  })
+}
+
+// The four numbers on the line for heartbeats.
+fn beats(output: Str) -> List<Int> {
+  line = output.lines().first_where(each => each.starts_with("beats "))
+    else panic("there's no such line")
+  line.words().filter_map(word => word.to_int())
+}
+
+test "check adds up its heartbeats" with scenarios {
+  options = "--max-time 2s --stalls 50"
+  with_tool(() => {
+    first = beats(run_command("run --seed 1 {options}").stdout)
+    second = beats(run_command("run --seed 2 {options}").stdout)
+    expect first.size == 4 and (first + second).all(count => count > 0)
+    expect beats(run_command("check --runs 2 {options}").stdout)
+      == List.filled_by(4, at => first[at] + second[at])
+    expect not run_command("check --runs 2").stdout.contains("beats")
   })
 }
 

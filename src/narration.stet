@@ -1,5 +1,6 @@
 // Puts events and results into words.
 import ./cluster { Event, Message }
+import ./coordinator { Policy }
 import ./journal { Entry }
 import ./protocol { Answer, Assignment, JobId, Refusal, Report }
 import ./trial { Tally, Trial }
@@ -76,7 +77,7 @@ pub fn outcome(trial: Trial) -> List<Text> {
   var latest = Map<JobId, Entry>()
   for entry in trial.cluster.machine.disk { latest[entry.assignment().job] = entry }
   var lines = latest.map((job, entry) => "job {job}: {describe_entry(entry)}")
-  lines.append(totals(trial.tally, jobs: trial.setup.policy.jobs))
+  lines.append(totals(trial.tally, trial.setup.policy, runs: 1))
   lines.push(verdict(trial))
   lines
 }
@@ -88,14 +89,23 @@ pub fn verdict(trial: Trial) -> Text {
   }
 }
 
-pub fn totals(tally: Tally, jobs: Int) -> List<Text> {
-  unfinished = jobs - tally.published - tally.given_up
+pub fn totals(tally: Tally, policy: Policy, runs: Int) -> List<Text> {
+  unfinished = policy.jobs * runs - tally.published - tally.given_up
   refusals = Refusal.all.filter_map(
     refusal => "{try tally.refusals.get(refusal)} {describe_refusal(refusal)}"
   )
-  [
+  var lines: List<Text> = [
     "jobs      {tally.published} published, {tally.given_up} given up, {unfinished} unfinished",
     "attempts  {tally.attempts} assigned, {tally.timeouts} timed out",
+  ]
+  if policy.has_heartbeats() {
+    Tally { heartbeats, renewals, overruns, stopped, .. } = tally
+    lines.push(
+      "beats     {heartbeats} sent, {renewals} renewed, {overruns} overran, {stopped} stopped"
+    )
+  }
+
+  lines + [
     "receipts  {tally.repeated_receipts} for repeated reports",
     "refusals  {if refusals.is_empty() { "none" } else { refusals.join(", ") }}",
     "messages  {tally.sent} sent, {tally.lost} lost, {tally.duplicated} repeated",

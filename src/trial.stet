@@ -8,6 +8,10 @@ pub data Tally {
   given_up: Int = 0,
   attempts: Int = 0,
   timeouts: Int = 0,
+  heartbeats: Int = 0,
+  renewals: Int = 0,
+  overruns: Int = 0,  // These count as timeouts too.
+  stopped: Int = 0,   // Conversions that were dropped, and not stops that were sent.
   repeated_receipts: Int = 0,
   refusals: Map<Refusal, Int> = Map(),
   sent: Int = 0,
@@ -25,9 +29,16 @@ pub fn Tally.count(edit self, events: [Event]) {
       :saved(:published(_)) => @published += 1
       :saved(:given_up(_)) => @given_up += 1
       :saved(:assigned(_)) => @attempts += 1
-      :timed_out(_) | :overran(_) => @timeouts += 1
+      :timed_out(_) => @timeouts += 1
+      :overran(_) => {
+        @timeouts += 1
+        @overruns += 1
+      }
+      :renewed(_) => @renewals += 1
+      :stopped(_) => @stopped += 1
       :sent(packet) => {
         @sent += 1
+        if packet.message is :request(:heartbeat(_)) { @heartbeats += 1 }
         :reply(:answer(_, answer)) = packet.message else continue
         match answer {
           :accepted(_) => if not publishes { @repeated_receipts += 1 }
@@ -38,7 +49,7 @@ pub fn Tally.count(edit self, events: [Event]) {
       :duplicated(_) => @duplicated += 1
       :crashed(:coordinator) => @coordinator_crashes += 1
       :crashed(:worker(_)) => @worker_crashes += 1
-      :delivered(_) | :began(_) | :stopped(_) | :renewed(_) | :restarted(_) => {}
+      :delivered(_) | :began(_) | :restarted(_) => {}
     }
   }
 }
