@@ -238,6 +238,21 @@ test "check adds up its heartbeats" with scenarios {
   })
 }
 
+test "without a max-time, seeded runs go as they did before there were heartbeats" with scenarios {
+  totals = """
+    jobs      500 published, 0 given up, 0 unfinished
+    attempts  560 assigned, 66 timed out
+    receipts  257 for repeated reports
+    refusals  51 superseded
+    messages  4376 sent, 619 lost, 381 repeated
+    crashes   11 of the coordinator, 64 of workers
+    every rule held for seeds 1 to 50
+    """
+  with_tool(() => {
+    expect run_command("check --runs 50") == CommandResult { stdout: "{totals}\n" }
+  })
+}
+
 test "options out of range are refused" with scenarios {
   with_tool(() => {
     expect run_command("run --loss 101") == refusal("--loss: must be from 0 to 100 (see --help)")

@@ -31,7 +31,9 @@ test "whatever the faults, the rules hold and every job ends" (
   timeout: Few,
 ) {
   // The timeouts run from 20ms, which is less than any conversion, to 2.5s.
-  policy = Policy { jobs, timeout: 20ms * timeout.pow(3), max_attempts }
+  span = 20ms * timeout.pow(3)
+  max_time: Duration? = each(none, span, span * 3, 24h)
+  policy = Policy { jobs, timeout: span, max_attempts, max_time }
   trial = play(Setup { workers, policy }, Faults { ..faults, until: 3s * seconds }, seed)
   expect trial.violation is none
   expect trial.cluster.machine.disk.count(entry => entry is not :assigned(_)) == jobs
@@ -158,7 +160,8 @@ test "once the faults stop, nothing new goes wrong" (
   timeout: Few,
 ) {
   until = 1ms * length
-  trial = Trial.new(Setup { ..setup, policy: Policy { ..setup.policy, timeout: 500ms * timeout } })
+  policy = Policy { ..setup.policy, timeout: 500ms * timeout, max_time: each(none, 3s) }
+  trial = Trial.new(Setup { ..setup, policy })
   var sent_at = Map<Int, Duration>(), began_at = Map<WorkerId, Duration>()
   _ = simulate(trial, Faults { ..faults, until }, seed, (step, events, now) => {
     if step is :finish(id, _) { expect began_at[id] < until or now - began_at[id] <= 400ms }
@@ -200,4 +203,67 @@ test "a worker that restarts and converts its file again takes a whole conversio
   }
 
   expect converted_again > 0
+}
+
+fn with_max_time(max_time: Duration) -> Setup {
+  Setup { ..setup, policy: Policy { ..setup.policy, max_time } }
+}
+
+test "with heartbeats, conversions that stall are published on their first attempts" (seed: Int) {
+  trial = play(with_max_time(6s), Faults { ..calm, stalls: 100, until: 1h }, seed)
+  expect trial.violation is none
+  expect trial.tally is Tally { published: 10, attempts: 10, timeouts: 0, stopped: 0, .. }
+}
+
+test "a long max-time doesn't keep a dead worker's job waiting" (seed: Int) {
+  var trial = Trial.new(with_max_time(24h))
+  dead = Node.worker(WorkerId(1))
+  steps: List<Step> = [
+    :tick(dead),
+    :deliver(1),
+    :deliver(2),
+    :tick(dead),
+    :deliver(3),
+    :crash(dead),
+  ]
+  for step in steps { _ = trial.apply(step) }
+
+  // The planner only restarts a node that it saw crash.
+  var timed_out_at: Duration? = none
+  ended = simulate(trial, calm, seed, (_, events, now) => {
+    if events.has(:timed_out(attempt(job: 1, number: 1, worker: 1))) { timed_out_at = now }
+  })
+
+  expect timed_out_at is some(at) and 1s <= at < 1s + tick_interval
+  expect ended.violation is none and ended.tally.published == 10
+}
+
+test "no attempt is held past the first tick after its max-time, and no stopped one publishes" {
+  var tally = Tally {}
+  for seed in 1..=50 {
+    var held_since = Map<Assignment, Duration>(), told_to_stop = Set<Assignment>()
+    trial = simulate(Trial.new(with_max_time(2s)), rough, seed, (step, events, now) => {
+      tally.count(events)
+      for event in events {
+        match event {
+          :saved(:assigned(assignment)) => held_since[assignment] = now
+          :renewed(assignment) => _ = held_since.get_or_insert(assignment, now)
+          :timed_out(assignment) | :overran(assignment) => _ = held_since.swap_remove(assignment)
+          :crashed(:coordinator) => held_since.clear()
+          :sent(Packet { message: :reply(:stop(assignment)), .. }) => told_to_stop.add(assignment)
+          :saved(:published(receipt)) => {
+            expect not told_to_stop.has(receipt.report.assignment)
+            _ = held_since.swap_remove(receipt.report.assignment)
+          }
+          else => {}
+        }
+      }
+
+      if step is :tick(:coordinator) { expect held_since.all((_, since) => now - since < 2s) }
+    })
+
+    expect trial.violation is none
+  }
+
+  expect tally.renewals > 0 and tally.overruns > 0 and tally.stopped > 0
 }
