@@ -1,8 +1,8 @@
 // The coordinator's rules: which job a worker gets, when it has timed out, and when to give up.
 // Everything here is in memory, and is rebuilt from the journal after a crash.
 import ./journal {
-  Entry, appended, attempts_at, count_is_recorded, is_current, is_numbered, is_sound, justifies,
-  latest_current,
+  Entry, appended, attempts_at, count_is_recorded, is_current, is_numbered, is_obsolete, is_sound,
+  justifies, latest_current,
 }
 import ./ledger { Ledger }
 import ./policy_rules { Timeline, is_whole_max_time, is_whole_timeout, keeps_limit, keeps_timeouts }
@@ -147,6 +147,31 @@ spec fn is_right_check(
   }
 }
 
+// A holder's heartbeat begins its timeout again. Any other changes nothing, and gets a stop if its
+// attempt is obsolete.
+spec fn is_right_heartbeat(
+  before: Coordinator,
+  after: Coordinator,
+  assignment: Assignment,
+  now: Duration,
+  reaction: Reaction,
+) -> Bool {
+  if is_leased(before.leases, assignment) {
+    reaction == Reaction { renewed: assignment }
+      and after.leases.get(assignment.worker)?.timeout_start == now
+      and identical(after, Coordinator { ..before, leases: after.leases, timeline: after.timeline })
+  } else {
+    reply: Reply? = if is_obsolete(before.ledger.history, assignment) {
+      :stop(assignment)
+    } else {
+      none
+    }
+
+    reaction == Reaction { reply }
+      and identical(after, Coordinator { ..before, timeline: after.timeline })
+  }
+}
+
 // Neither deadlines nor timeouts are saved, so each worker's latest open attempt gets a whole new
 // timeout and max-time.
 pub fn Coordinator.recover(
@@ -229,6 +254,10 @@ pub fn Coordinator.handle(edit self, input: Input, now: Duration) -> Reaction {
     justifies(@ledger.history, report, answer)
   }
 
+  claim if result.reply is some(:stop(assignment)) {
+    input == :request(:heartbeat(assignment)) and is_obsolete(@ledger.history, assignment)
+  }
+
   // Every report is answered. It's published if it's the current attempt's, and nothing else is.
   claim if input is :request(:report(report)) {
     result.reply is some(:answer(answered, _)) and answered == report
@@ -254,6 +283,16 @@ pub fn Coordinator.handle(edit self, input: Input, now: Duration) -> Reaction {
         and lease == Lease { ..before, timeout_start: now })
   }
 
+  // No attempt is taken from a worker that still has time, and none outlasts a check of its
+  // max-time.
+  claim if result.timed_out is some(assignment) {
+    is_leased(old @leases, assignment) and is_due(@policy, (old @leases)[assignment.worker], now)
+  }
+
+  claim if input is :check_deadline(worker) and @leases.get(worker) is some(lease) {
+    not is_whole_max_time(@policy, lease.max_time_start, now)
+  }
+
   claim if input is :request(_) { result.timed_out is none }
   claim every worker: WorkerId {
     @held_by(worker) == held_after(result, worker, (old self).held_by(worker))
@@ -265,6 +304,10 @@ pub fn Coordinator.handle(edit self, input: Input, now: Duration) -> Reaction {
   }
 
   claim if input is :request(:ready(worker)) { is_right_offer(old self, worker, result) }
+  claim if input is :request(:heartbeat(assignment)) {
+    is_right_heartbeat(old self, self, assignment, now, result)
+  }
+
   claim if input is :check_deadline(worker) { is_right_check(old self, self, worker, now, result) }
 
   @timeline = proof_only(@timeline.after_step(none, now))
@@ -323,6 +366,8 @@ fn Coordinator.answer(edit self, report: Report) -> Reaction {
 }
 
 fn Coordinator.hear_heartbeat(edit self, assignment: Assignment, now: Duration) -> Reaction {
+  proved require @timeline.now == now
+
   if edit @leases.get(assignment.worker) is some(lease) and lease.assignment == assignment {
     lease.timeout_start = now
     return Reaction { renewed: assignment }

@@ -131,6 +131,13 @@ pub fn Machine.handle(
         or (old self).held_by(assignment.worker) == assignment)
   }
 
+  // A heartbeat saves nothing, so a crash that's waiting for a write keeps waiting.
+  claim if input is :request(:heartbeat(assignment)) and (old self).is_up() {
+    result.entry is none
+      and @is_up()
+      and (result.reply == :stop(assignment)) == is_obsolete(@disk, assignment)
+  }
+
   // Only a report from the current attempt is published.
   claim if result.entry is some(:published(receipt)) {
     input == :request(:report(receipt.report)) and is_current(old @disk, receipt.report.assignment)
@@ -178,6 +185,13 @@ pub proof fn no_superseded_worker_wins(machine: Machine, receipt: Receipt, rival
   require machine.disk.has(:published(receipt)), machine.sent.has(:assign(rival))
   require rival.job == receipt.report.assignment.job
   claim rival == receipt.report.assignment or rival.attempt < receipt.report.assignment.attempt
+}
+
+// Only a current attempt can publish, and a stop stays in `sent` for good. So this covers every
+// later moment at which the stop might arrive.
+pub proof fn no_live_attempt_is_stopped(machine: Machine, stopped: Assignment) {
+  require machine.sent.has(:stop(stopped))
+  claim not is_current(machine.disk, stopped)
 }
 
 // `again` is any answer that `handle` could give now to a report that was answered before.

@@ -17,6 +17,16 @@ pub fn Worker.is_idle(self) -> Bool { @converting is none and @unanswered.is_emp
 pub fn Worker.tick(self, has_heartbeats: Bool) -> List<Request> {
   claim every report in @unanswered { result.has(:report(report)) }
 
+  // A converting worker sends one heartbeat, last of all, if they're on. No other worker sends any.
+  claim every at, request in result {
+    (request is :heartbeat(_))
+      == (has_heartbeats and @converting is not none and at == result.size - 1)
+  }
+
+  claim if has_heartbeats and @converting is some(assignment) {
+    result.last() == :heartbeat(assignment)
+  }
+
   if @is_idle() { return [:ready(@id)] }
   var requests = @unanswered.map(report => Request.report(report))
   if has_heartbeats and @converting is some(assignment) { requests.push(:heartbeat(assignment)) }
@@ -27,6 +37,16 @@ pub fn Worker.receive(edit self, reply: Reply) -> Request? {
   // Only its own answer stops a report from being repeated.
   claim every report in old @unanswered {
     @unanswered.has(report) == not (reply is :answer(answered, _) and answered == report)
+  }
+
+  // A conversion is dropped by its own stop and by nothing else, and isn't reported.
+  claim if old @converting is some(assignment) {
+    @converting == if reply == :stop(assignment) { none } else { assignment }
+  }
+
+  claim if reply is :stop(assignment) {
+    @unanswered == old @unanswered
+      and result == if old @converting == assignment and @is_idle() { :ready(@id) } else { none }
   }
 
   match reply {
