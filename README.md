@@ -11,6 +11,7 @@ same answer.
 
     tmp/pubqueue run --seed 7                        # one run: each job's result, and the totals
     tmp/pubqueue run --seed 7 --jobs 2 --trace       # with every event
+    tmp/pubqueue run --stalls 100 --max-time 6s      # heartbeats keep slow conversions alive
     tmp/pubqueue check --runs 10000 --loss 30        # many seeds, until one breaks a rule
     tmp/pubqueue record --seed 7 > tmp/run.script    # a run's steps, which you can edit
     tmp/pubqueue replay tmp/run.script
@@ -45,18 +46,47 @@ it's delayed. A conversion takes up to 400ms, or up to 5s if it stalls. A node t
 for up to 2s. The faults stop after `--faults-for` (1m), so every run ends. From then on no node
 crashes, and only messages and conversions that were already under way can go wrong.
 
+## Heartbeats
+
+`--max-time TIME` turns heartbeats on, so that the coordinator can tell a slow worker from a dead
+one. It's the longest that an attempt may be held, and can't be shorter than the timeout.
+examples/beat_*.script show the cases.
+
+- A converting worker sends a heartbeat at each tick. If it holds that attempt, the timeout begins
+  again when the heartbeat arrives. Nothing is saved.
+- Once a whole max-time has passed since its assignment, the attempt times out anyway, and is said
+  to have overrun. A coordinator restart begins both times again.
+- If the attempt is superseded, or its job has ended, the coordinator tells the worker to stop. The
+  worker drops the conversion, and asks for work if it's idle. An attempt that has only timed out
+  isn't stopped, since it may still publish.
+- The totals gain a line, `beats`, which counts heartbeats sent, renewals, attempts that overran and
+  conversions dropped.
+
+### Choosing the two times
+
+**The timeout is how long a worker may be silent,** and so about how long a dead worker's job waits.
+Workers tick every 200ms, so it has to cover 200ms and a message each way: 220ms if nothing is lost
+or delayed. With less, healthy workers time out between heartbeats. Add 200ms for each heartbeat in
+a row that may be lost or late. The default of 1s survives three.
+
+**The max-time is how long a conversion may take,** and so how long a worker that hangs but still
+sends heartbeats keeps its job. Make it longer than the slowest conversion that you want to finish,
+with a few ticks to spare for a lost assignment or report. Stalls here take up to 5s, so 6s suits.
+If many attempts overran, it's too short. A longer one doesn't keep a dead worker's job waiting.
+
 ## Scripts
 
-A script begins with a line like `setup jobs 1 workers 2 timeout 1s attempts 3`, and then has one
-step on each line. `#` begins a comment. Nothing happens unless a step says so. A node is
-`coordinator`, `w1`, `w2` and so on, and messages are numbered as they're sent, which the replay
-shows. A script may stop anywhere, so a replay doesn't check that the jobs end: one that's cut short
-still says that every rule held, and its totals show the unfinished jobs.
+A script begins with a line like `setup jobs 1 workers 2 timeout 1s attempts 3`, which may end with
+`max-time 5s` to turn heartbeats on. It then has one step on each line. `#` begins a comment.
+Nothing happens unless a step says so. A node is `coordinator`, `w1`, `w2` and so on, and messages
+are numbered as they're sent, which the replay shows. A script may stop anywhere, so a replay
+doesn't check that the jobs end: one that's cut short still says that every rule held, and its
+totals show the unfinished jobs.
 
 | Step | What happens |
 |-|-|
 | `wait 500ms` | Time passes. |
-| `tick NODE` | A worker asks for work or repeats its reports. The coordinator checks its deadlines. |
+| `tick NODE` | A worker asks for work, or sends its reports and heartbeat. The coordinator checks its deadlines. |
 | `deliver m3`, `lose m3` | The message arrives, or never does. |
 | `repeat m3` | It arrives, and a copy stays in the network. |
 | `finish w1 4711` | The worker's conversion ends, and it reports this output. |
@@ -87,6 +117,9 @@ coordinator's machine, so they're about what it saves and sends. See src/machine
   given up once it has had them all. An attempt counts even if its worker never hears of it.
 - A job is only retried or given up a whole timeout after its last assignment was saved, by the
   times that the machine is given.
+- A worker is never told to stop an attempt that could still publish, then or later. A heartbeat
+  that reaches a running coordinator gets a stop exactly when the disk shows that its attempt is
+  superseded or its job has ended. No heartbeat saves anything, or sets off a crash that's waiting.
 
 These are proved of the coordinator's single steps (src/coordinator.stet) and the worker's:
 
@@ -94,12 +127,19 @@ These are proved of the coordinator's single steps (src/coordinator.stet) and th
   it's in line for a retry.
 - A worker holds an attempt from its assignment until it's published or a check times it out. After
   a restart, it holds the latest of its attempts that are still current.
-- A timeout starts when its attempt is assigned, and only a restart starts it again, however often
-  its worker asks. Once it has passed, a check always times the attempt out. Its job goes to the end
-  of the line, or is given up if that was its last attempt.
+- A timeout and a max-time start when their attempt is assigned, and a restart starts both again.
+  Every heartbeat for an attempt that's held starts its timeout again. Nothing else starts either
+  again, however often a worker asks or sends heartbeats.
+- A held attempt is only timed out once its timeout or its max-time has passed, and then a check
+  always times it out. It overran if only the max-time had passed. Its job goes to the end of the
+  line, or is given up if that was its last attempt.
+- A heartbeat for an attempt that isn't held changes nothing at the coordinator.
 - A worker that holds no job and asks for one gets the first in line that's still open. If there's
   none, it gets the job after the highest that's been saved, while any are left.
 - A worker which stays up keeps a report, and repeats it at each tick, until it's answered.
+- A converting worker ends each tick with one heartbeat, if they're on, and no other is sent. The
+  only message that makes it drop a conversion is a stop for that very attempt, which always does.
+  A stop leaves its reports as they were, and it asks for work if that stop made it idle.
 
 And these of the checking (src/trial.stet, src/simulation.stet and src/main.stet):
 
@@ -115,6 +155,8 @@ And these of the checking (src/trial.stet, src/simulation.stet and src/main.stet
 - That a worker ignores a copy of an assignment that it has taken, unless it has restarted.
 - That the audit notices each kind of broken rule, that a stuck run is stopped, and that the totals
   are right.
+- That a max-time turns the workers' heartbeats on, that runs without one are as they were before
+  heartbeats, and that slow conversions are published on their first attempts.
 - That the options reach the run, and that `check` tries the seeds that it names.
 - That the coordinator's tick checks every worker, and that a step's events are all that it did.
 - The simulated network and its clock, the scripts and their replay, and what's printed.
@@ -122,7 +164,10 @@ And these of the checking (src/trial.stet, src/simulation.stet and src/main.stet
 ## What's checked at run time
 
 Every run is checked as it goes by an audit (src/audit.stet), which sees only the events and shares
-no logic with the coordinator. It checks the publications, the answers, the attempts and that no
-timeout is cut short. It checks that a worker which holds an attempt gets one copy for each request,
-and that no other copy is sent. It doesn't check the order of jobs, or that a timeout comes on time.
-A random run also fails if its jobs stop ending.
+no logic with the coordinator. It checks the publications, the answers, the attempts and that none
+is taken away before its timeout or max-time, working out the renewals for itself. It checks that a
+worker which holds an attempt gets one copy for each request, and that no other copy is sent. It
+checks that each heartbeat for an attempt that can't publish gets one stop, that no other stop is
+sent, and that no worker drops a conversion that could still publish. It doesn't check the order of
+jobs, that a worker obeys a stop, or that a timeout or a max-time comes on time. A random run also
+fails if its jobs stop ending.
