@@ -1,7 +1,10 @@
 # Notes
 
 ## Open questions
-None.
+- Should a report from a cancelled job's earlier attempt be refused as `cancelled`? It's refused as
+  `superseded`, as it is once a job is published or given up. It may have had that answer before the
+  cancellation, and rule 3 keeps it the same. Refusals aren't saved, so the coordinator can't tell a
+  first report from a repeat. Only the attempt that the cancellation names gets `cancelled`.
 
 ## Rules that must always hold
 1. A job is never published twice.
@@ -10,11 +13,11 @@ None.
 4. An attempt number is saved once for its job, and only ever goes to the worker that it was saved
    for, whatever crashes.
 5. A publication is never forgotten, even after a coordinator crash.
-6. A worker gets its whole timeout, and a job gets all its attempts before it's given up, but no
-   more than the limit.
-7. Once the faults stop, every job ends up published or given up.
+6. A worker gets its whole timeout, unless its job is cancelled. A job gets all its attempts before
+   it's given up, but no more than the limit.
+7. Once the faults stop, every job that isn't cancelled ends up published or given up.
 8. An assignment is only sent while it's its job's current attempt, and never after the job is
-   published or given up.
+   published, given up or cancelled.
 9. A worker that holds an attempt and asks a running coordinator for work is always sent it, and no
    amount of asking puts off its timeout.
 10. A worker is never told to stop an attempt that could still publish, whatever is delayed,
@@ -23,10 +26,13 @@ None.
     renewal, or a whole max-time since its assignment.
 12. No number of heartbeats keeps an attempt past the first coordinator tick after its max-time runs
     out.
+13. Once its cancellation is saved, a job is never published or assigned again, whatever is delayed,
+    repeated or crashes.
+14. Cancelling one job never takes another from its worker, or out of line.
 
 ## Other rules
 The owner has settled these:
-- A worker that has timed out may still publish, until its job is reassigned or given up.
+- A worker that has timed out may still publish, until its job is reassigned, given up or cancelled.
 - The winning attempt's different output is refused. So if a worker restarts and converts its file
   again, the first output to be saved stands.
 - Jobs 1 to N are all waiting when a run begins.
@@ -52,9 +58,10 @@ And the rest:
   Meanwhile new jobs can go ahead of it, and its worker gets no other job. The worker's earlier ones
   must have timed out, so they're retried at once, ahead of new jobs, in the order that they were
   assigned.
-- A worker holds one attempt at a time, from its assignment until it's published or a coordinator
-  tick times it out. After a coordinator restart, it holds the latest of its attempts that are still
-  current.
+- A worker holds one attempt at a time, from its assignment until it's published, its job is
+  cancelled or a coordinator tick times it out. After a coordinator restart, it holds the latest of
+  its attempts that are still current. If its last job has ended, even by being cancelled, that may
+  be an earlier one that was in line.
 - Each request for work from a worker that holds an attempt gets that assignment again, even a late
   or repeated request, and even if the timeout has passed but no tick has seen that yet. A request
   from a worker that holds nothing goes unanswered while there's no work.
@@ -65,6 +72,9 @@ And the rest:
 - An attempt only counts as having overrun if its timeout hadn't run out too.
 - A heartbeat for an attempt that its worker was never given renews nothing. It only gets a stop if
   its job has ended or has had a higher attempt. No simulated worker sends one.
+- A cancellation that's lost in a crash before its write isn't tried again, so the job goes on.
+- An assignment that's in the network when its job is cancelled may still be converted. The worker
+  only learns of the cancellation from a stop or a refusal.
 - Receipts are numbered from 1 across all jobs, in the order of publication.
 - A report for an attempt that its worker was never given is refused. No simulated worker sends one,
   and it's the only kind of report whose answer may later change.
