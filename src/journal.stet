@@ -2,11 +2,15 @@
 // that survives a coordinator crash.
 import ./protocol { Answer, Assignment, JobId, Receipt, Report, WorkerId }
 
-pub type Entry = assigned(Assignment) | published(Receipt) | given_up(Assignment)
+pub type Entry =
+  | assigned(Assignment)
+  | published(Receipt)
+  | given_up(Assignment)
+  | cancelled(Assignment)
 
 pub fn Entry.assignment(self) -> Assignment {
   match self {
-    :assigned(assignment) | :given_up(assignment) => assignment
+    :assigned(assignment) | :given_up(assignment) | :cancelled(assignment) => assignment
     :published(receipt) => receipt.report.assignment
   }
 }
@@ -49,14 +53,14 @@ pub spec fn is_superseded(journal: [Entry], assignment: Assignment) -> Bool {
   }
 }
 
-// Whether this attempt is superseded, or its job is published or given up.
+// Whether this attempt is superseded, or its job has ended.
 pub spec fn is_obsolete(journal: [Entry], assignment: Assignment) -> Bool {
   is_superseded(journal, assignment) or any entry in journal {
     entry.assignment().job == assignment.job and entry is not :assigned(_)
   }
 }
 
-// Whether this attempt is the latest at a job that's neither published nor given up.
+// Whether this attempt is the latest at a job that hasn't ended.
 pub spec fn is_current(journal: [Entry], assignment: Assignment) -> Bool {
   journal.has(:assigned(assignment))
     and not is_superseded(journal, assignment)
@@ -83,6 +87,7 @@ pub spec fn justifies(journal: [Entry], report: Report, answer: Answer) -> Bool 
     :accepted(receipt) => receipt.report == report and journal.has(:published(receipt))
     :refused(:superseded) => is_superseded(journal, report.assignment)
     :refused(:given_up) => journal.has(:given_up(report.assignment))
+    :refused(:cancelled) => journal.has(:cancelled(report.assignment))
     :refused(:different_output) => any entry in journal {
       entry is :published(receipt)
         and receipt.report.assignment == report.assignment

@@ -80,7 +80,7 @@ pub fn Ledger.assign(edit self, job: JobId, worker: WorkerId) -> Assignment? {
   attempt = match @latest.get(job) {
     none => 1
     some(:assigned(last)) => last.attempt + 1
-    some(:published(_) | :given_up(_)) => return none
+    some(:published(_) | :given_up(_) | :cancelled(_)) => return none
   }
 
   assignment = Assignment { job, attempt, worker }
@@ -96,6 +96,13 @@ pub fn Ledger.give_up(edit self, assignment: Assignment) -> Entry? {
   if not @is_open(assignment) { return none }
   @record(:given_up(assignment))
   :given_up(assignment)
+}
+
+// Ends the job at its latest attempt. Returns none if it hasn't started, or has ended already.
+pub fn Ledger.cancel(edit self, job: JobId) -> Entry? {
+  some(:assigned(current)) = @latest.get(job) else return none
+  @record(:cancelled(current))
+  :cancelled(current)
 }
 
 pub data Ruling { answer: Answer, entry: Entry? = none }
@@ -126,6 +133,7 @@ fn Ledger.standing_answer(self, report: Report) -> Answer {
   last = @latest.get(report.assignment.job) else return :refused(:not_assigned)
   if report.assignment.attempt < last.assignment().attempt { return :refused(:superseded) }
   if report.assignment != last.assignment() { return :refused(:not_assigned) }
+  if last is :cancelled(_) { return :refused(:cancelled) }
   :published(receipt) = last else return :refused(:given_up)
   if receipt.report == report { :accepted(receipt) } else { :refused(:different_output) }
 }

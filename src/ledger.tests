@@ -39,6 +39,30 @@ test "a job that's given up stays that way" {
   expect ledger.assign(JobId(1), WorkerId(3)) is none
 }
 
+test "a job that's cancelled stays that way" {
+  var ledger = reassigned()
+  expect ledger.cancel(JobId(1)) == :cancelled(second)
+  expect ledger.rule_on(report_of(second, 7)) == Ruling { answer: :refused(:cancelled) }
+  expect ledger.assign(JobId(1), WorkerId(3)) is none
+  expect ledger.give_up(second) is none
+}
+
+test "a superseded report gets the same answer once its job is cancelled" {
+  var ledger = reassigned()
+  expect ledger.rule_on(report_of(first, 7)) == Ruling { answer: :refused(:superseded) }
+  _ = ledger.cancel(JobId(1))
+  expect ledger.rule_on(report_of(first, 7)) == Ruling { answer: :refused(:superseded) }
+}
+
+test "a job that has ended or hasn't started can't be cancelled" {
+  receipt = receipt_for(report_of(first, 7), 1)
+  ending = each(Entry.published(receipt), Entry.given_up(first), Entry.cancelled(first))
+  var ledger = Ledger.recover([:assigned(first), ending])
+  expect ledger.cancel(JobId(1)) is none
+  expect ledger.cancel(JobId(2)) is none
+  expect ledger.assign(JobId(2), WorkerId(1)) == attempt(2, 1, 1)
+}
+
 test "a report for an attempt that its worker was never given is refused" {
   var ledger = reassigned()
   forged = each(attempt(1, 2, worker: 1), attempt(1, 3, worker: 2), attempt(2, 1, worker: 1))

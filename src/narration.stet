@@ -60,6 +60,7 @@ table describe_refusal(refusal: Refusal) -> Str {
   :given_up         => "given up"
   :different_output => "different output"
   :not_assigned     => "not assigned"
+  :cancelled        => "cancelled"
 }
 
 fn describe_entry(entry: Entry) -> Text {
@@ -68,6 +69,7 @@ fn describe_entry(entry: Entry) -> Text {
     :assigned(_) => "assigned to w{worker} as attempt {attempt}"
     :published(receipt) => "published {receipt.report.output} from w{worker}, attempt {attempt}, receipt {receipt.number}"
     :given_up(_) => "given up after attempt {attempt}"
+    :cancelled(_) => "cancelled after attempt {attempt}"
   }
 }
 
@@ -90,12 +92,13 @@ pub fn verdict(trial: Trial) -> Text {
 }
 
 pub fn totals(tally: Tally, policy: Policy, runs: Int) -> List<Text> {
-  unfinished = policy.jobs * runs - tally.published - tally.given_up
+  unfinished = policy.jobs * runs - tally.published - tally.given_up - tally.cancelled
+  cancelled = if tally.cancelled > 0 { ", {tally.cancelled} cancelled" } else { "" }
   refusals = Refusal.all.filter_map(
     refusal => "{try tally.refusals.get(refusal)} {describe_refusal(refusal)}"
   )
   var lines: List<Text> = [
-    "jobs      {tally.published} published, {tally.given_up} given up, {unfinished} unfinished",
+    "jobs      {tally.published} published, {tally.given_up} given up{cancelled}, {unfinished} unfinished",
     "attempts  {tally.attempts} assigned, {tally.timeouts} timed out",
   ]
   if policy.has_heartbeats() {

@@ -15,7 +15,7 @@ pub data Report { assignment: Assignment, output: Output }
 pub data Receipt { number: Int, report: Report }
 
 // A refusal holds nothing about the job's present state, so that it's the same when it's repeated.
-pub type Refusal = superseded | given_up | different_output | not_assigned
+pub type Refusal = superseded | given_up | different_output | not_assigned | cancelled
 
 pub type Answer = accepted(Receipt) | refused(Refusal)
 

@@ -6,6 +6,7 @@ import ./protocol { Refusal }
 pub data Tally {
   published: Int = 0,
   given_up: Int = 0,
+  cancelled: Int = 0,
   attempts: Int = 0,
   timeouts: Int = 0,
   heartbeats: Int = 0,
@@ -28,6 +29,7 @@ pub fn Tally.count(edit self, events: [Event]) {
     match event {
       :saved(:published(_)) => @published += 1
       :saved(:given_up(_)) => @given_up += 1
+      :saved(:cancelled(_)) => @cancelled += 1
       :saved(:assigned(_)) => @attempts += 1
       :timed_out(_) => @timeouts += 1
       :overran(_) => {
