@@ -21,7 +21,7 @@ pub fn allows_whole_timeout(max_time: Duration?, timeout: Duration) -> Bool {
 
 pub fn Policy.has_heartbeats(self) -> Bool { @max_time is not none }
 
-pub type Input = request(Request) | check_deadline(WorkerId)
+pub type Input = request(Request) | check_deadline(WorkerId) | cancel(JobId)
 
 // The entry has to be saved before the reply is sent.
 pub data Reaction {
@@ -29,7 +29,8 @@ pub data Reaction {
   reply: Reply? = none,
   renewed: Assignment? = none,
   timed_out: Assignment? = none,
-  overran: Bool = false,  // The attempt timed out though only its max-time had run out.
+  overran: Bool = false,         // The attempt timed out though only its max-time had run out.
+  not_cancelled: JobId? = none,  // It wasn't under way.
 }
 
 // This holds starts and not deadlines, since a sum of times stops at the largest.
@@ -86,14 +87,15 @@ pub spec fn Coordinator.held_by(self, worker: WorkerId) -> Assignment? {
   @leases.get(worker)?.assignment
 }
 
-// A worker holds an attempt from its assignment until it's published or timed out.
+// A worker holds an attempt from its assignment until it's published, cancelled or timed out.
 spec fn held_after(reaction: Reaction, worker: WorkerId, held: Assignment?) -> Assignment? {
   if reaction.entry is some(:assigned(given)) and given.worker == worker { return given }
   is_published = reaction.entry is some(:published(receipt)) and held == receipt.report.assignment
-  if is_published or held == reaction.timed_out { none } else { held }
+  is_cancelled = reaction.entry is some(:cancelled(last)) and held == last
+  if is_published or is_cancelled or held == reaction.timed_out { none } else { held }
 }
 
-// The attempts that are waiting for a retry, apart from those that have since been published.
+// The attempts that are waiting for a retry, apart from those whose jobs have since ended.
 spec fn Coordinator.line(self) -> [Assignment] {
   @retries.into_list().filter(waiting => is_current(@ledger.history, waiting))
 }
@@ -316,6 +318,7 @@ pub fn Coordinator.handle(edit self, input: Input, now: Duration) -> Reaction {
     :request(:report(report)) => @answer(report)
     :request(:heartbeat(assignment)) => @hear_heartbeat(assignment, now)
     :check_deadline(worker) => @check_deadline(worker, now)
+    :cancel(job) => @cancel(job)
   }
 }
 
@@ -348,7 +351,7 @@ fn Coordinator.offer_job(edit self, worker: WorkerId, now: Duration) -> Reaction
   Reaction { entry: :assigned(assignment), reply: :assign(assignment) }
 }
 
-// A job that's waiting for a retry may have been published by a late report.
+// A job that's waiting for a retry may have been cancelled, or published by a late report.
 fn Coordinator.drop_ended_retries(edit self) {
   claim if @retries.first() is some(next) { is_current(@ledger.history, next) }
   claim identical(self, Coordinator { ..old self, retries: @retries })
@@ -358,11 +361,23 @@ fn Coordinator.drop_ended_retries(edit self) {
 }
 
 fn Coordinator.answer(edit self, report: Report) -> Reaction {
-  worker = report.assignment.worker
-  if @leases.get(worker)?.assignment == report.assignment { _ = @leases.swap_remove(worker) }
+  release(edit @leases, report.assignment)
   ruling = @ledger.rule_on(report)
   @timeline = proof_only(@timeline.after_step(ruling.entry, @timeline.now))
   Reaction { entry: ruling.entry, reply: :answer(report, ruling.answer) }
+}
+
+fn Coordinator.cancel(edit self, job: JobId) -> Reaction {
+  entry = @ledger.cancel(job) else return Reaction { not_cancelled: job }
+  release(edit @leases, entry.assignment())
+  @timeline = proof_only(@timeline.after_step(entry, @timeline.now))
+  Reaction { entry }
+}
+
+// The attempt's worker may have timed out and moved on to another, which it keeps.
+fn release(edit leases: Map<WorkerId, Lease>, assignment: Assignment) {
+  worker = assignment.worker
+  if leases.get(worker)?.assignment == assignment { _ = leases.swap_remove(worker) }
 }
 
 fn Coordinator.hear_heartbeat(edit self, assignment: Assignment, now: Duration) -> Reaction {

@@ -209,3 +209,42 @@ test "a heartbeat for an attempt that's still to come gets no stop" {
   var node = recovered(with_heartbeats, [:assigned(attempt(1, 1, 1))], 0s)
   expect node.beat(each(attempt(1, 2, 1), attempt(2, 1, 1)), 0s) == Reaction {}
 }
+
+test "a cancelled job ends at once, and its worker is free for the next" {
+  var node = recovered(with_heartbeats, [], 0s)
+  first = node.ask(1, 0s) else panic("a job is waiting")
+  expect node.handle(:cancel(first.job), 0s) == Reaction { entry: :cancelled(first) }
+  expect node.beat(first, 0s) == Reaction { reply: :stop(first) }
+  expect node.check(1, 1h) == Reaction {}
+  expect node.ask(1, 1h) == attempt(job: 2, number: 1, worker: 1)
+  expect not node.publishes(first, 1h)
+}
+
+test "a cancelled job leaves the line, and the others keep their order" {
+  var node = recovered(five_jobs, four_under_way, 0s)
+  line = [2, 3, 1]
+  for worker in line { _ = node.check(worker, 1s) }
+  cancelled = each(line)
+  _ = node.handle(:cancel(JobId(cancelled)), 1s)
+  for job in line.filter(waiting => waiting != cancelled) {
+    expect node.ask(job, 1s) == attempt(job, number: 2, worker: job)
+  }
+
+  expect node.ask(5, 1s) == attempt(job: 5, number: 1, worker: 5)
+}
+
+test "a worker that has moved on from a cancelled job keeps its new one, and its deadline" {
+  var node = recovered(five_jobs, four_under_way, 0s)
+  for worker in [1, 2] { _ = node.check(worker, 1s) }
+  held = attempt(job: 1, number: 2, worker: 2)
+  expect node.ask(2, 1s) == held
+  expect node.handle(:cancel(JobId(2)), 1500ms) == Reaction { entry: :cancelled(attempt(2, 1, 2)) }
+  expect node.ask(2, 1500ms) == held
+  expect node.check(2, 2s).timed_out == held
+}
+
+test "a job that couldn't be cancelled before it started still goes out" {
+  var node = recovered(two_jobs, [], 0s)
+  expect node.handle(:cancel(JobId(1)), 0s) == Reaction { not_cancelled: JobId(1) }
+  expect node.ask(1, 0s) == attempt(job: 1, number: 1, worker: 1)
+}

@@ -69,3 +69,19 @@ test "a worker is only stopped by an attempt that was saved, and with no write t
 
   expect machine.is_up()
 }
+
+test "a cancellation outlasts a crash just if it was saved" {
+  var machine = Machine.new(one_job)
+  _ = machine.handle(ready(1), 0s, none)
+  crash_point = each(CrashPoint.all)
+  _ = machine.handle(:cancel(JobId(1)), 0s, crash_point)
+  expect not machine.is_up()
+  machine.restart(1s)
+  (offer, answer): (Reply?, Answer) = match crash_point {
+    :before_write => (:assign(report.assignment), :accepted(receipt))
+    :after_write => (none, :refused(:cancelled))
+  }
+
+  expect machine.handle(ready(1), 1s, none).reply == offer
+  expect machine.handle(:request(:report(report)), 1s, none).reply == :answer(report, answer)
+}

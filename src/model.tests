@@ -89,7 +89,13 @@ fn Model.standing_answer(self, report: Report) -> Answer {
     if receipt.report.assignment == assignment { return :refused(:different_output) }
   }
 
-  :refused(:given_up)
+  if @saved.has(:cancelled(assignment)) { :refused(:cancelled) } else { :refused(:given_up) }
+}
+
+fn Model.cancel(edit self, job: JobId) -> Reaction {
+  at = @current.find_where(each => each.assignment.job == job)
+    else return Reaction { not_cancelled: job }
+  Reaction { entry: :cancelled(@current.remove(at).assignment) }
 }
 
 fn Model.handle(edit self, input: Input, now: Duration, crash_point: CrashPoint?) -> Reaction {
@@ -98,6 +104,7 @@ fn Model.handle(edit self, input: Input, now: Duration, crash_point: CrashPoint?
     :request(:report(report)) => @answer(report)
     :request(:heartbeat(assignment)) => @hear_heartbeat(assignment, now)
     :check_deadline(worker) => @check_deadline(worker, now)
+    :cancel(job) => @cancel(job)
   }
 
   entry = reaction.entry else return reaction
@@ -137,12 +144,18 @@ type Few = Int where 1 <= it <= 4
 
 test "the machine agrees with the model, across crashes" (seed: u32, max_attempts: Few) {
   max_time: Duration? = each(none, 1s, 2s)
+  has_cancellations = each(false, true)
   policy = Policy { jobs: 8, timeout: 1s, max_attempts, max_time }
   var machine = Machine.new(policy), model = Model { policy }
   var rng = random.new(seed), now = 0s
   for _ in 0..200 {
     if rng.below(8) == 0 { now += rng.choice([1us, 999_999us, 1s]) else 0s }
-    input = random_input(edit rng, model)
+    input: Input = if has_cancellations and rng.below(15) == 0 {
+      :cancel(JobId(rng.between(1, policy.jobs)))
+    } else {
+      random_input(edit rng, model)
+    }
+
     crash_point = CrashPoint.all.get(rng.below(30))
     expect machine.handle(input, now, crash_point) == model.handle(input, now, crash_point)
     expect machine.disk == model.saved

@@ -29,7 +29,7 @@ pub spec fn is_whole_max_time(policy: Policy, from: Duration, to: Duration) -> B
 
 // Whether the later entry retries the attempt's job or gives it up.
 pub spec fn takes_away(later: Entry, attempt: Assignment) -> Bool {
-  later.assignment().job == attempt.job and later is not :published(_)
+  later.assignment().job == attempt.job and later is :assigned(_) | :given_up(_)
 }
 
 // Whether the later entry gives the attempt's worker another job, though this one is still open.
