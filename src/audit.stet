@@ -67,6 +67,7 @@ pub fn Audit.observe(edit self, events: [Event], now: Duration) {
       :restarted(:coordinator) => @hold_latest_attempts(now)
       :timed_out(assignment) | :overran(assignment) => {
         job = @jobs.get(assignment.job) else fail Violation.not_current
+        if job.ending is not none { fail Violation.job_reopened }
         if not job.is_due(@policy, now) { fail Violation.timeout_cut_short }
         @release(assignment)
       }
@@ -77,6 +78,7 @@ pub fn Audit.observe(edit self, events: [Event], now: Duration) {
         @check_published(receipt)
       }
       :saved(:given_up(assignment)) => @check_given_up(assignment, now)
+      :saved(:cancelled(assignment)) => @check_cancelled(assignment)
       :sent(Packet { message: :reply(:assign(assignment)), .. }) => {
         @check_sent(assignment)
         if asking.take() != assignment.worker { fail Violation.sent_unasked }
@@ -147,6 +149,14 @@ fn Audit.check_given_up(edit self, assignment: Assignment, now: Duration) {
   job.ending = :given_up(assignment)
 }
 
+fn Audit.check_cancelled(edit self, assignment: Assignment) {
+  edit job = @jobs.get(assignment.job) else fail Violation.not_current
+  if job.ending is not none { fail Violation.job_reopened }
+  if job.latest != assignment { fail Violation.not_current }
+  job.ending = :cancelled(assignment)
+  @release(assignment)
+}
+
 fn Audit.release(edit self, assignment: Assignment) {
   if @held.get(assignment.worker) == assignment { _ = @held.swap_remove(assignment.worker) }
 }
@@ -180,6 +190,7 @@ fn Audit.check_answer(edit self, report: Report, answer: Answer) {
 fn Audit.right_answer(self, report: Report) -> Answer? {
   job = try @jobs.get(report.assignment.job)
   if report.assignment.attempt < job.latest.attempt { return :refused(:superseded) }
+  if job.ending is some(:cancelled(_)) { return :refused(:cancelled) }
   :published(receipt) = try job.ending else return :refused(:given_up)
   if receipt.report == report { :accepted(receipt) } else { :refused(:different_output) }
 }

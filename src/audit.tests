@@ -11,6 +11,7 @@ const receipt = receipt_for(report, 1)
 
 fn assigned(assignment: Assignment) -> Event { :saved(:assigned(assignment)) }
 fn given_up(assignment: Assignment) -> Event { :saved(:given_up(assignment)) }
+fn cancelled(assignment: Assignment) -> Event { :saved(:cancelled(assignment)) }
 fn sent(reply: Reply) -> Event { :sent(Packet { number: 1, message: :reply(reply) }) }
 
 fn arrives(arrived: Report) -> Event {
@@ -140,6 +141,7 @@ test "the audit catches an attempt that differs from the saved one in any way" {
   wrong = each(attempt(2, 1, 1), attempt(1, 2, 1), attempt(1, 1, 2))
   expect audit([publication(receipt_for(report_of(wrong, 7), 1))]) fails :not_current
   expect audit([[given_up(wrong)]]) fails :not_current
+  expect audit([[cancelled(wrong)]]) fails :not_current
   expect audit([[sent(:assign(wrong))]]) fails :sent_before_saved
 }
 
@@ -165,9 +167,11 @@ test "the audit catches receipt numbers that go down" {
 test "the audit only allows one answer to a report that can't publish" {
   late = report_of(first, 8)
   answer = each(Answer.accepted(receipt), Answer.refused(each(Refusal.all)))
-  (history, right): (List<List<Event>>, Answer) = match each(0..3) {
+  (history, right): (List<List<Event>>, Answer) = match each(0..5) {
     0 => ([[assigned(second)]], Answer.refused(:superseded))
     1 => ([publication(receipt)], Answer.refused(:different_output))
+    2 => ([[cancelled(first)]], Answer.refused(:cancelled))
+    3 => ([[assigned(second)], [cancelled(second)]], Answer.refused(:superseded))
     else => ([[assigned(second)], [given_up(second)]], Answer.refused(:given_up))
   }
 
@@ -207,9 +211,10 @@ test "the audit catches a stop for an attempt that could still publish" {
 }
 
 test "the audit wants one stop for each heartbeat of an attempt that can't publish" {
-  (history, obsolete): (List<List<Event>>, Assignment) = match each(0..3) {
+  (history, obsolete): (List<List<Event>>, Assignment) = match each(0..4) {
     0 => ([[assigned(second)]], first)
     1 => ([publication(receipt)], first)
+    2 => ([[cancelled(first)]], first)
     else => ([[assigned(second)], [given_up(second)]], second)
   }
 
@@ -252,6 +257,35 @@ test "the audit only counts a heartbeat as a renewal if its attempt is held" {
     gap: 500ms,
     max_time: 5s,
   )
+}
+
+test "the audit lets a cancellation end a job at once, and frees only that attempt's worker" {
+  request = [asks(first.worker)]
+  other = attempt(job: 2, number: 1, worker: 1)
+  audit([[cancelled(first)], request, restart, request], gap: 0s)
+
+  moved_on: List<List<Event>> = [[:timed_out(first)], [assigned(other)], [cancelled(first)]]
+  audit(moved_on + [copy_of(other)])
+  expect audit(moved_on + [request]) fails :not_sent_again
+}
+
+test "the audit catches a cancelled job that's taken up again" {
+  between: List<Event> = each([], restart)
+  again: List<Event> = each(
+    publication(receipt),
+    copy_of(first),
+    [assigned(second)],
+    [:timed_out(first)],
+    [given_up(first)],
+    [cancelled(first)],
+  )
+  expect audit([[cancelled(first)], between, again]) fails :job_reopened
+}
+
+test "the audit catches a cancellation that comes too late, or names an old attempt" {
+  expect audit([publication(receipt), [cancelled(first)]]) fails :job_reopened
+  expect audit([[assigned(second)], [given_up(second)], [cancelled(second)]]) fails :job_reopened
+  expect audit([[assigned(second)], [cancelled(first)]]) fails :not_current
 }
 
 // Every step that the cluster might take next, though some will be impossible.
