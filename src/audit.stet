@@ -22,6 +22,7 @@ pub table Violation   | message: Str {
   wrong_stop          | "a worker was stopped on an attempt that could still publish"
   stop_unasked        | "a stop was sent that answered no heartbeat"
   not_stopped         | "a heartbeat for an attempt that can't publish got no stop"
+  cancel_refused      | "a job that was under way couldn't be cancelled"
   timeout_cut_short   | "a worker didn't get its whole timeout"
   wrong_attempt_count | "a job got too many attempts or too few"
   stuck               | "the faults have stopped, but the work isn't ending"
@@ -79,6 +80,9 @@ pub fn Audit.observe(edit self, events: [Event], now: Duration) {
       }
       :saved(:given_up(assignment)) => @check_given_up(assignment, now)
       :saved(:cancelled(assignment)) => @check_cancelled(assignment)
+      :not_cancelled(id) => if @jobs.get(id) is some(job) and job.ending is none {
+        fail Violation.cancel_refused
+      }
       :sent(Packet { message: :reply(:assign(assignment)), .. }) => {
         @check_sent(assignment)
         if asking.take() != assignment.worker { fail Violation.sent_unasked }

@@ -288,9 +288,18 @@ test "the audit catches a cancellation that comes too late, or names an old atte
   expect audit([[assigned(second)], [cancelled(first)]]) fails :not_current
 }
 
+test "the audit catches a refusal to cancel a job that's under way" {
+  refusal: List<Event> = [:not_cancelled(first.job)]
+  history: List<Event> = each([], [:timed_out(first)], restart)
+  expect audit([history, refusal]) fails :cancel_refused
+  audit([history, each(publication(receipt), [cancelled(first)]), refusal])
+  audit([history, [:not_cancelled(JobId(2))]])
+}
+
 // Every step that the cluster might take next, though some will be impossible.
-fn choices(cluster: Cluster) -> List<Step> {
+fn choices(cluster: Cluster, may_cancel: Bool) -> List<Step> {
   var steps: List<Step> = [:wait(500ms), :crash_at(:before_write), :crash_at(:after_write)]
+  if may_cancel { steps.extend([:cancel(JobId(1)), :cancel(JobId(2))]) }
   nodes: List<Node> = [:coordinator, :worker(WorkerId(1)), :worker(WorkerId(2))]
   for node in nodes {
     steps.extend([:tick(node), :tick(node), :crash(node), :restart(node), :restart(node)])
@@ -310,8 +319,9 @@ test "the nodes pass the audit under any order of steps" (seed: u32) {
   max_time: Duration? = each(none, 1s, 1500ms)
   var cluster = Cluster.new(Setup { workers: 2, policy: Policy { ..policy, max_time } })
   var auditor = Audit.new(cluster.machine.policy), rng = random.new(seed)
-  for _ in 0..400 {
-    step = rng.choice(choices(cluster)) else panic("waiting is always a choice")
+  first_cancel = each(0, 100, 400)  // From the start, once jobs have had time to pile up, or never.
+  for at in 0..400 {
+    step = rng.choice(choices(cluster, at >= first_cancel)) else panic("waiting is always a choice")
     events = cluster.apply(step) catch _ { continue }
     auditor.observe(events, cluster.now)
   }

@@ -3,7 +3,7 @@
 import ./coordinator { Count, Input, Policy }
 import ./journal { Entry }
 import ./machine { CrashPoint, Machine }
-import ./protocol { Assignment, Output, Reply, Request, WorkerId }
+import ./protocol { Assignment, JobId, Output, Reply, Request, WorkerId }
 import ./worker { Worker }
 
 pub data Setup { workers: Count, policy: Policy }
@@ -33,6 +33,7 @@ pub type Step =
   | crash(Node)
   | crash_at(CrashPoint)  // Makes the coordinator crash at its next write.
   | restart(Node)
+  | cancel(JobId)  // Acts on the coordinator directly, with no message.
 
 pub type Event =
   | sent(Packet)
@@ -46,12 +47,14 @@ pub type Event =
   | timed_out(Assignment)
   | overran(Assignment)  // It timed out, though only its max-time had run out.
   | saved(Entry)
+  | not_cancelled(JobId)  // It wasn't under way.
   | crashed(Node)
   | restarted(Node)
 
 // Why a step is impossible. Such a step changes nothing.
 pub table BadStep | message: Str {
   no_such_worker  | "there's no such worker"
+  no_such_job     | "there's no such job"
   no_such_message | "that message isn't in the network"
   node_is_down    | "that node is down"
   node_is_up      | "that node is already up"
@@ -124,6 +127,11 @@ pub fn Cluster.apply(edit self, step: Step) -> List<Event> {
       @crash_point = point
     }
     :restart(node) => @restart(node)
+    :cancel(job) => {
+      if not (1 <= Int(job) <= @machine.policy.jobs) { fail BadStep.no_such_job }
+      @check_up(:coordinator)
+      @run_coordinator(:cancel(job))
+    }
   }
 
   replace(edit @events, [])
@@ -201,6 +209,7 @@ fn Cluster.run_coordinator(edit self, input: Input) {
     @events.push(if reaction.overran { :overran(assignment) } else { :timed_out(assignment) })
   }
 
+  if reaction.not_cancelled is some(job) { @events.push(:not_cancelled(job)) }
   if reaction.entry is some(entry) { @events.push(:saved(entry)) }
   if reaction.reply is some(reply) { @send(:reply(reply)) }
   if not @machine.is_up() {

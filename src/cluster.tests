@@ -107,3 +107,18 @@ test "a step that names no worker is refused" {
   step = each(Step.tick(:worker(id)), Step.restart(:worker(id)), Step.finish(id, Output(7)))
   expect cluster.apply(step) fails :no_such_worker
 }
+
+test "a crash that's waiting for a write only comes at a cancellation that has one" {
+  var cluster = Cluster.new(two_jobs)
+  steps: List<Step> = [:tick(first_worker), :deliver(1), :crash_at(:after_write)]
+  for step in steps { _ = cluster.apply(step) }
+  expect cluster.apply(:cancel(JobId(2))) == [:not_cancelled(JobId(2))]
+  expect cluster.apply(:cancel(JobId(1))) == [:saved(:cancelled(first)), :crashed(:coordinator)]
+  expect cluster.apply(:cancel(JobId(each(1, 2)))) fails :node_is_down
+}
+
+test "a step that names no job is refused for that, even if the coordinator is down" {
+  var cluster = Cluster.new(two_jobs)
+  if each(false, true) { _ = cluster.apply(:crash(:coordinator)) }
+  expect cluster.apply(:cancel(JobId(each(Int.min_value(), 0, 3)))) fails :no_such_job
+}

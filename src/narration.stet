@@ -21,6 +21,7 @@ pub fn trace_line(event: Event, now: Duration) -> Text {
     :timed_out(assignment) => ("coordinator", "times out {describe_hold(assignment)}")
     :overran(assignment) => ("coordinator", "times out {describe_hold(assignment)} (overran)")
     :saved(entry) => ("coordinator", "saves job {entry.assignment().job}: {describe_entry(entry)}")
+    :not_cancelled(job) => ("coordinator", "can't cancel job {job}: it isn't under way")
     :crashed(node) => ("{node}", "crashes")
     :restarted(node) => ("{node}", "restarts")
   }

@@ -2,7 +2,7 @@
 import time
 import ./cluster { Delay, Node, Setup, Step }
 import ./coordinator { Count, Policy, Timeout, allows_whole_timeout }
-import ./protocol { Output, WorkerId }
+import ./protocol { JobId, Output, WorkerId }
 
 pub data Line { number: Int, step: Step }
 pub data Script { setup: Setup, lines: List<Line> }
@@ -67,6 +67,7 @@ fn parse_step(words: [Str]) -> Step? {
     ["crash", "coordinator", "before", "write"] => :crash_at(:before_write)
     ["crash", "coordinator", "after", "write"] => :crash_at(:after_write)
     ["restart", node] => :restart(try parse_node(node))
+    ["cancel", "job", job] => :cancel(JobId(try job.to_int()))
     else => none
   }
 }
@@ -97,5 +98,6 @@ pub fn format_step(step: Step) -> Text {
     :crash_at(:before_write) => "crash coordinator before write"
     :crash_at(:after_write) => "crash coordinator after write"
     :restart(node) => "restart {node}"
+    :cancel(job) => "cancel job {job}"
   }
 }

@@ -32,3 +32,9 @@ test "a line that isn't a step is refused" {
   line = each("wait -1s", "wait 5", "tick", "tick x1", "deliver 1", "finish w1 good", setup_line)
   expect parse("{setup_line}\n{line}") fails BadLine { number: 2, .. }
 }
+
+test "a cancellation names one job by its number" {
+  expect parse("{setup_line}\ncancel job 2").lines == [Line { number: 2, step: :cancel(JobId(2)) }]
+  line = each("cancel 1", "cancel job", "cancel job w1", "cancel job 1 2")
+  expect parse("{setup_line}\n{line}") fails BadLine { number: 2, .. }
+}

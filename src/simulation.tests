@@ -174,6 +174,7 @@ test "once the faults stop, nothing new goes wrong" (
         :lost(packet) | :duplicated(packet) => expect sent_at[packet.number] < until
         :delivered(packet) | :missed(packet) =>
           expect sent_at[packet.number] < until or now - sent_at[packet.number] <= 10ms
+        :saved(:cancelled(_)) | :not_cancelled(_) => panic("a random run cancels nothing")
         :stopped(_) | :renewed(_) | :timed_out(_) | :overran(_) | :saved(_) => {}
       }
     }

@@ -51,7 +51,7 @@ pub fn Tally.count(edit self, events: [Event]) {
       :duplicated(_) => @duplicated += 1
       :crashed(:coordinator) => @coordinator_crashes += 1
       :crashed(:worker(_)) => @worker_crashes += 1
-      :delivered(_) | :began(_) | :restarted(_) => {}
+      :delivered(_) | :began(_) | :not_cancelled(_) | :restarted(_) => {}
     }
   }
 }
