@@ -42,6 +42,11 @@ test "each example's script replays as the output beside it" with scenarios {
     "beat_restart",
     "beat_published",
     "beat_old_attempt",
+    "cancel_held",
+    "cancel_beat",
+    "cancel_in_line",
+    "cancel_crashes",
+    "cancel_not_under_way",
   )
   with_tool(() => {
     expect run_command("replay -", input: example("{name}.script"))
@@ -66,6 +71,18 @@ test "a bad script is refused, with its line" with scenarios {
     expect run_command("replay -", input: "{setup_line}fly") == refusal("line 2: that isn't a step")
     expect run_command("replay -", input: "{setup_line}\ndeliver m1")
       == refusal("line 3: that message isn't in the network")
+  })
+}
+
+test "a cancellation is impossible without its job, or without the coordinator" with scenarios {
+  with_tool(() => {
+    expect run_command("replay -", input: "{setup_line}cancel job 3\n")
+      == refusal("line 2: there's no such job")
+    expect run_command("replay -", input: "{setup_line}crash coordinator\ncancel job 1\n")
+      == CommandResult {
+        ..refusal("line 3: that node is down"),
+        stdout: "   0.000  coordinator  crashes\n",
+      }
   })
 }
 

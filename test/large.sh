@@ -33,3 +33,14 @@ cmp traced replayed
   --faults-for 1h --max-time 6s > out
 grep -q '^jobs      10000 published, 0 given up, 0 unfinished$' out
 grep -q '^attempts  10000 assigned, 0 timed out$' out
+
+# A long line of jobs is cancelled from its far end, apart from the last, which is then retried.
+awk -v n=100000 'BEGIN {
+  print "setup jobs " n " workers " n " timeout 1s attempts 2"
+  for (i = 1; i <= n; i++) print "tick w" i "\ndeliver m" (2 * i - 1)
+  print "wait 1s\ntick coordinator"
+  for (i = n - 1; i >= 1; i--) print "cancel job " i
+  print "tick w1\ndeliver m" (2 * n + 1)
+}' | "$PROGRAM" replay - > out
+grep -q '^job 100000: assigned to w1 as attempt 2$' out
+grep -q '^jobs      0 published, 0 given up, 99999 cancelled, 1 unfinished$' out
