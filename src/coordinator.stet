@@ -2,7 +2,7 @@
 // Everything here is in memory, and is rebuilt from the journal after a crash.
 import ./journal {
   Entry, appended, attempts_at, count_is_recorded, is_current, is_numbered, is_obsolete, is_sound,
-  justifies, latest_current,
+  is_under_way, justifies, latest_current,
 }
 import ./ledger { Ledger }
 import ./policy_rules { Timeline, is_whole_max_time, is_whole_timeout, keeps_limit, keeps_timeouts }
@@ -174,6 +174,25 @@ spec fn is_right_heartbeat(
   }
 }
 
+// A job that's under way is cancelled at its current attempt, and nothing is sent or timed out. For
+// any other job, nothing changes.
+spec fn is_right_cancel(
+  before: Coordinator,
+  after: Coordinator,
+  job: JobId,
+  reaction: Reaction,
+) -> Bool {
+  if is_under_way(before.ledger.history, job) {
+    reaction.entry is some(:cancelled(last))
+      and last.job == job
+      and is_current(before.ledger.history, last)
+      and reaction == Reaction { entry: reaction.entry }
+  } else {
+    reaction == Reaction { not_cancelled: job }
+      and identical(after, Coordinator { ..before, timeline: after.timeline })
+  }
+}
+
 // Neither deadlines nor timeouts are saved, so each worker's latest open attempt gets a whole new
 // timeout and max-time.
 pub fn Coordinator.recover(
@@ -311,6 +330,17 @@ pub fn Coordinator.handle(edit self, input: Input, now: Duration) -> Reaction {
   }
 
   claim if input is :check_deadline(worker) { is_right_check(old self, self, worker, now, result) }
+  claim if input is :cancel(job) { is_right_cancel(old self, self, job, result) }
+  claim if result.entry is some(:cancelled(last)) { input == :cancel(last.job) }
+
+  // Cancelling one job never takes another from its worker, or out of line.
+  claim if input is :cancel(job) {
+    (every worker, lease in old @leases {
+      lease.assignment.job == job or @leases.get(worker) == lease
+    })
+      and @line() == (old self).line().filter(waiting => waiting.job != job)
+      and @started_jobs == old @started_jobs
+  }
 
   @timeline = proof_only(@timeline.after_step(none, now))
   match input {
@@ -368,10 +398,23 @@ fn Coordinator.answer(edit self, report: Report) -> Reaction {
 }
 
 fn Coordinator.cancel(edit self, job: JobId) -> Reaction {
+  claim @line() == (old self).line().filter(waiting => waiting.job != job) by {
+    line_loses_one_job(@retries.into_list(), old @ledger.history, @ledger.history, job)
+  }
+
   entry = @ledger.cancel(job) else return Reaction { not_cancelled: job }
   release(edit @leases, entry.assignment())
   @timeline = proof_only(@timeline.after_step(entry, @timeline.now))
   Reaction { entry }
+}
+
+proof fn line_loses_one_job(retries: [Assignment], before: [Entry], after: [Entry], job: JobId) {
+  require every waiting in retries {
+    is_current(after, waiting) == (is_current(before, waiting) and waiting.job != job)
+  }
+
+  claim retries.filter(waiting => is_current(after, waiting))
+    == retries.filter(waiting => is_current(before, waiting)).filter(waiting => waiting.job != job)
 }
 
 // The attempt's worker may have timed out and moved on to another, which it keeps.

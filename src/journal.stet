@@ -69,6 +69,13 @@ pub spec fn is_current(journal: [Entry], assignment: Assignment) -> Bool {
     }
 }
 
+// Whether the job has started, and hasn't ended.
+pub spec fn is_under_way(journal: [Entry], job: JobId) -> Bool {
+  (any entry in journal { entry.assignment().job == job }) and every entry in journal {
+    if entry.assignment().job == job { entry is :assigned(_) }
+  }
+}
+
 // The worker's latest attempt that's still current, among the journal's first `size` entries.
 pub spec fn latest_current(journal: [Entry], worker: WorkerId, size: Int) -> Assignment? {
   if size <= 0 { return none }

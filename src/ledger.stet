@@ -1,8 +1,8 @@
 // The coordinator's record of every job, and the only code that decides who may publish. Each
 // change returns a journal entry, which has to be saved before anybody is told of the change.
 import ./journal {
-  Entry, appended, attempts_at, is_current, is_numbered, is_obsolete, is_sound, justifies,
-  may_follow,
+  Entry, appended, attempts_at, is_current, is_numbered, is_obsolete, is_sound, is_under_way,
+  justifies, may_follow,
 }
 import ./protocol { Answer, Assignment, JobId, Receipt, Report, WorkerId }
 
@@ -100,6 +100,13 @@ pub fn Ledger.give_up(edit self, assignment: Assignment) -> Entry? {
 
 // Ends the job at its latest attempt. Returns none if it hasn't started, or has ended already.
 pub fn Ledger.cancel(edit self, job: JobId) -> Entry? {
+  claim (result is not none) == is_under_way(old @history, job)
+  claim if result is some(entry) {
+    entry is :cancelled(last) and last.job == job and is_current(old @history, last)
+  }
+
+  claim @history == appended(old @history, result)
+
   some(:assigned(current)) = @latest.get(job) else return none
   @record(:cancelled(current))
   :cancelled(current)

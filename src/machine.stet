@@ -4,7 +4,7 @@
 import ./coordinator { Coordinator, Input, Policy, Reaction }
 import ./journal {
   Entry, appended, attempts_at, count_is_recorded, is_current, is_numbered, is_obsolete, is_sound,
-  is_superseded, justifies,
+  is_superseded, is_under_way, justifies,
 }
 import ./policy_rules { Timeline, keeps_limit, keeps_timeouts }
 import ./protocol { Answer, Assignment, JobId, Receipt, Reply, Report, WorkerId }
@@ -143,6 +143,13 @@ pub fn Machine.handle(
     input == :request(:report(receipt.report)) and is_current(old @disk, receipt.report.assignment)
   }
 
+  // A job is only cancelled when that's asked for. It then is if it's under way, unless the write
+  // is lost.
+  claim if result.entry is some(:cancelled(last)) { input == :cancel(last.job) }
+  claim if input is :cancel(job) and (old self).is_up() and crash_point != :before_write {
+    (result.entry is some(:cancelled(_))) == is_under_way(old @disk, job)
+  }
+
   edit running = @process else return Reaction {}
   reaction = running.handle(input, now)
   @timeline = proof_only(
@@ -163,6 +170,8 @@ pub fn Machine.handle(
     }
   }
 
+  // An assignment that's sent is current, so none that was sent before has a higher number.
+  prove if reaction.reply is some(:assign(assignment)) { is_current(@disk, assignment) }
   if reaction.reply is some(reply) { @sent = proof_only(@sent + [reply]) }
   reaction
 }
@@ -192,6 +201,28 @@ pub proof fn no_superseded_worker_wins(machine: Machine, receipt: Receipt, rival
 pub proof fn no_live_attempt_is_stopped(machine: Machine, stopped: Assignment) {
   require machine.sent.has(:stop(stopped))
   claim not is_current(machine.disk, stopped)
+}
+
+// `cancelled` and `other` are places on the disk. All else that it holds of a cancelled job is
+// earlier assignments. None of them is current, so none is sent again.
+pub proof fn no_cancelled_job_comes_back(machine: Machine, cancelled: Size, other: Size) {
+  require cancelled < machine.disk.size, other < machine.disk.size, other != cancelled
+  require machine.disk[cancelled] is :cancelled(_)
+  require machine.disk[other].assignment().job == machine.disk[cancelled].assignment().job
+  claim other < cancelled
+  claim machine.disk[other] is :assigned(earlier) and not is_current(machine.disk, earlier)
+}
+
+// `answer` is any that `handle` could give now.
+pub proof fn no_cancelled_job_gets_a_receipt(
+  machine: Machine,
+  last: Assignment,
+  report: Report,
+  answer: Answer,
+) {
+  require machine.disk.has(:cancelled(last)), report.assignment.job == last.job
+  require justifies(machine.disk, report, answer)
+  claim answer is :refused(refusal) and (refusal is :cancelled) == (report.assignment == last)
 }
 
 // `again` is any answer that `handle` could give now to a report that was answered before.
