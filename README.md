@@ -29,9 +29,9 @@ square of the jobs.
 
 - An idle worker asks for work. The coordinator saves an assignment to its journal, and then sends
   it.
-- The worker holds that attempt until it's published or timed out. If it asks for work meanwhile,
-  because the assignment was lost or it has restarted, it's sent the same assignment again. That
-  isn't a new attempt, and the timeout runs on. examples/resend_*.script show the cases.
+- The worker holds that attempt until it's published, cancelled or timed out. If it asks for work
+  meanwhile, because the assignment was lost or it has restarted, it's sent the same assignment
+  again. That isn't a new attempt, and the timeout runs on. examples/resend_*.script show the cases.
 - The worker reports its output, and repeats the report until it's answered. It saves nothing.
 - If the report is from the job's current attempt, the coordinator saves the publication, and then
   sends a receipt. Otherwise it sends the original receipt again, or a refusal.
@@ -93,6 +93,22 @@ totals show the unfinished jobs.
 | `crash NODE`, `restart NODE` | The node loses its memory, or starts again. |
 | `crash coordinator before write` | It crashes at its next write, which is lost. |
 | `crash coordinator after write` | It crashes once its next write is saved, and sends nothing. |
+| `cancel job 2` | The coordinator calls the job off, if it's under way. |
+
+### Cancelling a job
+
+A job is under way from its first assignment until it ends, even while it's in line for a retry.
+Only a script can cancel one. examples/cancel_*.script show the cases.
+
+- The coordinator saves `job 2: cancelled after attempt 1`, naming the latest attempt, and sends
+  nothing. A crash that's waiting for a write happens at this one too.
+- The job ends at once, and counts as neither timed out nor given up. The totals count cancelled
+  jobs, if there are any. Its worker no longer holds it, and may be given other work.
+- A heartbeat for the job gets a stop, and a report is refused as `cancelled`. A report from an
+  earlier attempt is still refused as `superseded`, so that its answer never changes.
+- If the job hasn't started or has ended, nothing changes: the coordinator says that it
+  `can't cancel job 2`, and the replay goes on. If the setup has no such job, or the coordinator is
+  down, the step is impossible, and the exit code is 2.
 
 ## What's proved
 
@@ -109,7 +125,8 @@ coordinator's machine, so they're about what it saves and sends. See src/machine
   saved for. Of two assignments of a job that are sent, the later is an exact copy or has a higher
   number.
 - An assignment is only sent while it's its job's current attempt, so never after the job is
-  published or given up. It's only sent when its worker asks, and is either new or held by it.
+  published, given up or cancelled. It's only sent when its worker asks, and is either new or held
+  by it.
 - A worker that holds an attempt and asks a running coordinator for work is always sent it. Nothing
   is saved, so a crash that's waiting for a write doesn't happen then.
 - Every receipt that's sent is on the disk, and nothing there is ever lost or changed.
@@ -120,13 +137,18 @@ coordinator's machine, so they're about what it saves and sends. See src/machine
 - A worker is never told to stop an attempt that could still publish, then or later. A heartbeat
   that reaches a running coordinator gets a stop exactly when the disk shows that its attempt is
   superseded or its job has ended. No heartbeat saves anything, or sets off a crash that's waiting.
+- A job is only cancelled when that's asked for. If it's under way it then always is, unless the
+  coordinator is down or crashes first.
+- Once its cancellation is saved, a job is never published or assigned again, and nothing more is
+  saved of it. Each answer to a report for it is a refusal, which says `cancelled` just for its
+  latest attempt.
 
 These are proved of the coordinator's single steps (src/coordinator.stet) and the worker's:
 
 - No job that has started is dropped, even by a restart. Until it ends, its timeout is running or
   it's in line for a retry.
-- A worker holds an attempt from its assignment until it's published or a check times it out. After
-  a restart, it holds the latest of its attempts that are still current.
+- A worker holds an attempt from its assignment until it's published or cancelled, or a check times
+  it out. After a restart, it holds the latest of its attempts that are still current.
 - A timeout and a max-time start when their attempt is assigned, and a restart starts both again.
   Every heartbeat for an attempt that's held starts its timeout again. Nothing else starts either
   again, however often a worker asks or sends heartbeats.
@@ -134,6 +156,9 @@ These are proved of the coordinator's single steps (src/coordinator.stet) and th
   always times it out. It overran if only the max-time had passed. Its job goes to the end of the
   line, or is given up if that was its last attempt.
 - A heartbeat for an attempt that isn't held changes nothing at the coordinator.
+- Cancelling a job sends nothing and times nothing out. Every other job stays with its worker, with
+  both its times as they were, or keeps its order in line. If the job isn't under way, nothing
+  changes.
 - A worker that holds no job and asks for one gets the first in line that's still open. If there's
   none, it gets the job after the highest that's been saved, while any are left.
 - A worker which stays up keeps a report, and repeats it at each tick, until it's answered.
@@ -157,6 +182,7 @@ And these of the checking (src/trial.stet, src/simulation.stet and src/main.stet
   are right.
 - That a max-time turns the workers' heartbeats on, that runs without one are as they were before
   heartbeats, and that slow conversions are published on their first attempts.
+- That random runs cancel nothing.
 - That the options reach the run, and that `check` tries the seeds that it names.
 - That the coordinator's tick checks every worker, and that a step's events are all that it did.
 - The simulated network and its clock, the scripts and their replay, and what's printed.
@@ -165,9 +191,11 @@ And these of the checking (src/trial.stet, src/simulation.stet and src/main.stet
 
 Every run is checked as it goes by an audit (src/audit.stet), which sees only the events and shares
 no logic with the coordinator. It checks the publications, the answers, the attempts and that none
-is taken away before its timeout or max-time, working out the renewals for itself. It checks that a
+times out before its timeout or max-time, working out the renewals for itself. It checks that a
 worker which holds an attempt gets one copy for each request, and that no other copy is sent. It
 checks that each heartbeat for an attempt that can't publish gets one stop, that no other stop is
-sent, and that no worker drops a conversion that could still publish. It doesn't check the order of
-jobs, that a worker obeys a stop, or that a timeout or a max-time comes on time. A random run also
-fails if its jobs stop ending.
+sent, and that no worker drops a conversion that could still publish. It checks that a cancellation
+names the latest attempt of a job that's under way, that none is refused for such a job, and that a
+cancelled job is never published, assigned, timed out or ended again. It doesn't check the order of
+jobs, that a worker obeys a stop, that a cancellation was asked for, or that a timeout or a max-time
+comes on time. A random run also fails if its jobs stop ending.
