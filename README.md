@@ -113,27 +113,29 @@ Only a script can cancel one. examples/cancel_*.script show the cases.
 ## What's proved
 
 These hold for any messages that reach the coordinator, in any order, with any crashes. They assume
-that a journal entry is written whole or not at all, and that the disk keeps it. They stop at the
-coordinator's machine, so they're about what it saves and sends. See src/machine.stet.
+that a journal entry is written whole or not at all, and that the disk keeps it. They're about what
+the coordinator saves and sends, so a message may be out of date by the time it arrives. A job's
+*current* attempt is its latest, until the job ends, even if that attempt has timed out. See
+src/machine.stet.
 
 - No job is published twice, and no two publications share a receipt number.
 - A report is published only if it's from its job's current attempt, and then it always is, unless
   the coordinator is down or crashes first.
-- Once a worker has been assigned an attempt, each report that it makes for it gets the same answer
-  every time, whether that's a receipt or a refusal.
+- A worker that repeats a report, for an attempt that it was given and with the same output, gets
+  the same receipt or refusal every time.
 - An attempt number is saved once for its job, and is only ever addressed to the worker that it was
   saved for. Of two assignments of a job that are sent, the later is an exact copy or has a higher
   number.
 - An assignment is only sent while it's its job's current attempt, so never after the job is
-  published, given up or cancelled. It's only sent when its worker asks, and is either new or held
-  by it.
+  published, given up or cancelled. It's only sent when its worker asks, and is either a new attempt
+  or the one that the worker holds.
 - A worker that holds an attempt and asks a running coordinator for work is always sent it. Nothing
   is saved, so a crash that's waiting for a write doesn't happen then.
 - Every receipt that's sent is on the disk, and nothing there is ever lost or changed.
 - A job's attempts are saved as 1, 2, 3 and so on. It never gets more than the limit, and is only
   given up once it has had them all. An attempt counts even if its worker never hears of it.
-- A job is only retried or given up a whole timeout after its last assignment was saved, by the
-  times that the machine is given.
+- A job is never retried or given up until a whole timeout has passed since its last assignment was
+  saved, by the coordinator's clock.
 - A worker is never told to stop an attempt that could still publish, then or later. A heartbeat
   that reaches a running coordinator gets a stop exactly when the disk shows that its attempt is
   superseded or its job has ended. No heartbeat saves anything, or sets off a crash that's waiting.
@@ -143,7 +145,8 @@ coordinator's machine, so they're about what it saves and sends. See src/machine
   saved of it. Each answer to a report for it is a refusal, which says `cancelled` just for its
   latest attempt.
 
-These are proved of the coordinator's single steps (src/coordinator.stet) and the worker's:
+These are proved of one step at a time, in src/coordinator.stet and src/worker.stet. A *check* is
+the coordinator looking at one worker's deadlines, as it does at each tick.
 
 - No job that has started is dropped, even by a restart. Until it ends, its timeout is running or
   it's in line for a retry.
@@ -156,11 +159,11 @@ These are proved of the coordinator's single steps (src/coordinator.stet) and th
   always times it out. It overran if only the max-time had passed. Its job goes to the end of the
   line, or is given up if that was its last attempt.
 - A heartbeat for an attempt that isn't held changes nothing at the coordinator.
-- Cancelling a job sends nothing and times nothing out. Every other job stays with its worker, with
-  both its times as they were, or keeps its order in line. If the job isn't under way, nothing
-  changes.
-- A worker that holds no job and asks for one gets the first in line that's still open. If there's
-  none, it gets the job after the highest that's been saved, while any are left.
+- Cancelling a job sends nothing and times nothing out. If the job isn't under way, nothing changes.
+  Every other job keeps its worker and its deadlines, or its order in line. That doesn't cover a
+  restart afterward, when the freed worker's earlier job may leave the line and be held by it again.
+- A worker that holds no job and asks for one gets the first in line that hasn't ended. If there's
+  none, it gets the next new job, while any are left.
 - A worker which stays up keeps a report, and repeats it at each tick, until it's answered.
 - A converting worker ends each tick with one heartbeat, if they're on, and no other is sent. The
   only message that makes it drop a conversion is a stop for that very attempt, which always does.
@@ -168,7 +171,8 @@ These are proved of the coordinator's single steps (src/coordinator.stet) and th
 
 And these of the checking (src/trial.stet, src/simulation.stet and src/main.stet):
 
-- Each step of a trial is audited, and no command exits with 0 once the audit has found something.
+- Each step of a run or a replay goes to the audit, which is described below. No command exits with
+  0 once the audit has found a broken rule.
 - A random run only passes if its totals show that every job has ended. `check` only exits with 0
   after as many runs as it was asked for, all of which passed.
 
@@ -177,6 +181,8 @@ And these of the checking (src/trial.stet, src/simulation.stet and src/main.stet
 - That the faults stop on time, and that every job is then published or given up.
 - The order of retries over a whole run, and which jobs are in line after a restart. src/model.tests
   compares the machine with a plain model, across crashes.
+- That an idle worker asks for work at each tick, converts what it's assigned, and reports that
+  attempt with its output.
 - That a worker ignores a copy of an assignment that it has taken, unless it has restarted.
 - That the audit notices each kind of broken rule, that a stuck run is stopped, and that the totals
   are right.
