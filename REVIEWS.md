@@ -67,3 +67,51 @@ new line.
   range, a million jobs, 100,000 workers, and README.md's 220ms timeout with heartbeats.
 - Scripts that are empty, doubled, linked or piped, or have CR LF, tabs or a byte-order mark, and
   output to a full disk.
+
+## 2027-01-06, a second look, at 03236b9
+
+One small bug, at the edge of README.md's advice on timeouts. I found no double publication, lost
+data or panic. The code hasn't changed since the review above, so its bug is still open.
+
+### Bug: the 220ms timeout that README.md calls enough can time out a healthy worker
+
+    pubqueue run --seed 2207 --jobs 2000 --workers 1 --attempts 1 \
+      --timeout 220ms --max-time 6s --faults-for 0s
+
+- **The right answer** is 2,000 jobs published and no timeout. The run has no faults, and README.md
+  says that the timeout needs "220ms if nothing is lost or delayed".
+- **The program gave up job 1887,** and stopped its worker. `--trace` shows the assignment at
+  475.617, and both the timeout and the first heartbeat's arrival at 475.837.
+- It's rare, which is how the review above missed it. I picked 14 of the first 2,499 seeds by when
+  their nodes tick, and each gave up 11 to 23 of 500,000 jobs. With 221ms, the four that I ran again
+  had no timeout. With the default workers and attempts it cost just a retry, in
+  `run --seed 3 --jobs 100000 --timeout 220ms --max-time 6s --faults-for 0s`.
+
+### For the owner to decide
+
+1. **The totals can show more attempts timed out than were assigned.**
+   `run --stalls 100 --crashes 10` prints `attempts  30 assigned, 36 timed out`, though only 29
+   different attempts timed out. After a restart an attempt can time out again, and each time counts.
+   With the default options, 6 of 500 seeds counted one more than once. The total does match the
+   trace's lines, and neither the notes nor the given cases say which is meant. Should it count
+   attempts, or timeouts?
+2. **A recording that's cut short can replay as a pass,** as README.md warns.
+   `pubqueue record | head -100 | pubqueue replay -` keeps 100 of 418 lines, says that every rule
+   held, and exits with 0. Its totals show 7 unfinished jobs, but a caller that only reads the exit
+   code can't tell. Should a replay notice that a recording has lost its end?
+
+### What I tried
+
+- 2,000 traces over 200 mixes of options, read by a script written for this review. Each message,
+  conversion and downtime kept to README.md's times, and no fault began after `--faults-for`. For
+  each mix, `check`'s totals were the sum of its ten runs'.
+- 9,000 edits of 300 recordings: a step removed, doubled or swapped, a cancellation put in, or the
+  text cut at any byte. Each exited with 0 or 2, and none broke a rule.
+- Timeouts from 1us to 100,000h, in many spellings. Each that was accepted replayed from its
+  recording just as it ran. Also repeated, misspelled and malformed options.
+- Scripts with a NUL, a no-break space, Latin-1 or signed numbers, a folder as the script, closed
+  input and output, and a trace piped into `replay`. A script whose lines end in CR alone is read as
+  one line, so a comment on its setup line hides every step.
+- Time and memory: 300,000 seeds in one `check` (18s, 14 MB), a million jobs on one worker (3s,
+  589 MB), a million workers (6s), 1,000h of total loss or constant crashes (17s and 7s), and 100,000
+  jobs on 10,000 workers (under 8s). Recording and replaying 100,000 jobs took 29s in all.
