@@ -1,10 +1,7 @@
 # Notes
 
 ## Open questions
-- Should a report from a cancelled job's earlier attempt be refused as `cancelled`? It's refused as
-  `superseded`, as it is once a job is published or given up. It may have had that answer before the
-  cancellation, and rule 3 keeps it the same. Refusals aren't saved, so the coordinator can't tell a
-  first report from a repeat. Only the attempt that the cancellation names gets `cancelled`.
+None.
 
 ## Rules that must always hold
 1. A job is never published twice.
@@ -39,7 +36,8 @@ The owner has settled these:
 - A coordinator restart begins each held attempt's timeout and max-time again, and a job that had
   timed out needn't keep its place in line. So a coordinator that restarts more often than the
   timeout may retry nothing until its crashes stop.
-- An attempt that times out still counts, even if no copy of it reached its worker.
+- An attempt that times out still counts, even if no copy of it reached its worker, or its worker
+  was busy and ignored it.
 - Runs of over 100,000 jobs with crashes throughout aren't needed.
 - Every heartbeat from an attempt's holder renews it, even a late or repeated one, and even if the
   timeout or max-time has passed but no tick has seen that yet.
@@ -49,6 +47,9 @@ The owner has settled these:
 - A worker ignores a stop for anything but the very attempt that it's converting, so a report that
   it has made is still repeated until it's answered.
 - A heartbeat saves nothing, so a crash that's waiting for a write keeps waiting.
+- A report from a cancelled job's earlier attempt is refused as `superseded`.
+- After a cancellation or a publication, and then a coordinator restart, the freed worker may hold
+  an earlier job again, which was in line.
 
 And the rest:
 - Jobs that timed out are retried in the order that they timed out, ahead of new jobs. Those that
@@ -60,8 +61,7 @@ And the rest:
   assigned.
 - A worker holds one attempt at a time, from its assignment until it's published, its job is
   cancelled or a coordinator tick times it out. After a coordinator restart, it holds the latest of
-  its attempts that are still current. If its last job has ended, even by being cancelled, that may
-  be an earlier one that was in line.
+  its attempts that are still current.
 - Each request for work from a worker that holds an attempt gets that assignment again, even a late
   or repeated request, and even if the timeout has passed but no tick has seen that yet. A request
   from a worker that holds nothing goes unanswered while there's no work.

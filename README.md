@@ -79,9 +79,9 @@ If many attempts overran, it's too short. A longer one doesn't keep a dead worke
 A script begins with a line like `setup jobs 1 workers 2 timeout 1s attempts 3`, which may end with
 `max-time 5s` to turn heartbeats on. It then has one step on each line. `#` begins a comment.
 Nothing happens unless a step says so. A node is `coordinator`, `w1`, `w2` and so on, and messages
-are numbered as they're sent, which the replay shows. A script may stop anywhere, so a replay
-doesn't check that the jobs end: one that's cut short still says that every rule held, and its
-totals show the unfinished jobs.
+are numbered as they're sent, which the replay shows. A script may stop anywhere, even if it's a
+recording, so a replay doesn't check that the jobs end: one that's cut short still says that every
+rule held, and its totals show the unfinished jobs.
 
 | Step | What happens |
 |-|-|
@@ -106,6 +106,8 @@ Only a script can cancel one. examples/cancel_*.script show the cases.
   jobs, if there are any. Its worker no longer holds it, and may be given other work.
 - A heartbeat for the job gets a stop, and a report is refused as `cancelled`. A report from an
   earlier attempt is still refused as `superseded`, so that its answer never changes.
+- Without heartbeats, a cancellation doesn't stop a conversion. The worker carries on, and only
+  finds out when its report is refused.
 - If the job hasn't started or has ended, nothing changes: the coordinator says that it
   `can't cancel job 2`, and the replay goes on. If the setup has no such job, or the coordinator is
   down, the step is impossible, and the exit code is 2.
