@@ -310,3 +310,38 @@ test "record ends its setup line with the max-time, if there is one" with scenar
     expect run_command("record --max-time 6s").stdout.starts_with("{setup} max-time 6s\n")
   })
 }
+
+test "a lone CR ends a line, so a comment before it hides no step" with scenarios {
+  mixed = "setup jobs 1 workers 1 timeout 1s attempts 1 # one job\rtick w1\r"
+    + "deliver m1 # assigned\r\ndeliver m2\nfinish w1 7 # reported\rdeliver m3\r"
+  shown = """
+       0.000  w1           sends m1: ready
+       0.000  coordinator  gets m1
+       0.000  coordinator  saves job 1: assigned to w1 as attempt 1
+       0.000  coordinator  sends m2: w1, convert job 1 attempt 1
+       0.000  w1           gets m2
+       0.000  w1           starts converting job 1 attempt 1
+       0.000  w1           sends m3: job 1 attempt 1 made 7
+       0.000  coordinator  gets m3
+       0.000  coordinator  saves job 1: published 7 from w1, attempt 1, receipt 1
+       0.000  coordinator  sends m4: w1, job 1 attempt 1 has receipt 1
+    job 1: published 7 from w1, attempt 1, receipt 1
+    jobs      1 published, 0 given up, 0 unfinished
+    attempts  1 assigned, 0 timed out
+    receipts  0 for repeated reports
+    refusals  none
+    messages  4 sent, 0 lost, 0 repeated
+    crashes   0 of the coordinator, 0 of workers
+    every rule held for 0s
+    """
+  with_tool(() => {
+    expect run_command("replay -", input: mixed) == CommandResult { stdout: "{shown}\n" }
+  })
+}
+
+test "an error's line number counts a lone CR, and counts CR LF once" with scenarios {
+  mixed = "setup jobs 1 workers 1 timeout 1s attempts 1\r\n# asks\rtick w1 # now\r\rjump w1\n"
+  with_tool(() => {
+    expect run_command("replay -", input: mixed) == refusal("line 5: that isn't a step")
+  })
+}
