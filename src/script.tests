@@ -38,3 +38,35 @@ test "a cancellation names one job by its number" {
   line = each("cancel 1", "cancel job", "cancel job w1", "cancel job 1 2")
   expect parse("{setup_line}\n{line}") fails BadLine { number: 2, .. }
 }
+
+table Ending | bytes: Str {
+  lf         | "\n"
+  cr         | "\r"
+  cr_lf      | "\r\n"
+}
+
+type Layout { has_comment: Bool, ending: Ending }
+
+fn add_line(edit text: Text, content: Str, layout: Layout) {
+  line = "{content}{if layout.has_comment { "# a note" } else { "" }}{layout.ending.bytes}"
+
+  // With nothing between them, a CR and an LF would be one ending.
+  if text.ends_with("\r") and line == "\n" { text.add(" ") }
+  text.add(line)
+}
+
+test "each step is read with its line's number, in any mix of endings, comments and blank lines" (
+  first: Layout,
+  rest: List<(Step?, Layout)>,
+) {
+  var text: Text = each("", "\u{feff}"), written = List<Line>()
+  add_line(edit text, setup_line, first)
+  for at, (step, layout) in rest {
+    add_line(edit text, step.map(format_step) else "", layout)
+    if step is some(given) { written.push(Line { number: at + 2, step: given }) }
+  }
+
+  expect parse(text).lines == written
+  bad_number = rest.size + 2
+  expect parse("{text}fly") fails BadLine { number: bad_number, message: "that isn't a step" }
+}
