@@ -77,11 +77,11 @@ If many attempts overran, it's too short. A longer one doesn't keep a dead worke
 ## Scripts
 
 A script begins with a line like `setup jobs 1 workers 2 timeout 1s attempts 3`, which may end with
-`max-time 5s` to turn heartbeats on. It then has one step on each line. `#` begins a comment.
-Nothing happens unless a step says so. A node is `coordinator`, `w1`, `w2` and so on, and messages
-are numbered as they're sent, which the replay shows. A script may stop anywhere, even if it's a
-recording, so a replay doesn't check that the jobs end: one that's cut short still says that every
-rule held, and its totals show the unfinished jobs.
+`max-time 5s` to turn heartbeats on. It then has one step on each line. A line ends with LF, CR LF
+or a lone CR, in any mix, and `#` begins a comment. Nothing happens unless a step says so. A node is
+`coordinator`, `w1`, `w2` and so on, and messages are numbered as they're sent, which the replay
+shows. A script may stop anywhere, even if it's a recording, so a replay doesn't check that the jobs
+end: one that's cut short still says that every rule held, and its totals show the unfinished jobs.
 
 | Step | What happens |
 |-|-|

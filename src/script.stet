@@ -13,7 +13,7 @@ const expected_max_time = "max-time must be a time that's no shorter than the ti
 
 pub fn parse(text: Str) -> Script {
   var setup: Setup? = none, lines = List<Line>()
-  for index, line in text.lines() {
+  for index, line in split_lines(text) {
     number = index + 1
     words = line.cut('#').0.words().list()
     if words.is_empty() { continue }
@@ -26,6 +26,16 @@ pub fn parse(text: Str) -> Script {
   }
 
   Script { setup: setup else fail BadLine { number: 1, message: expected_setup }, lines }
+}
+
+// A line ends with LF, CR LF or a lone CR.
+fn split_lines(text: Str) -> List<Str> {
+  var lines = List<Str>()
+  for part in text.lines() {
+    for line in part.split('\r') { lines.push(line) }
+  }
+
+  lines
 }
 
 fn parse_setup_line(words: [Str], number: Int) -> Setup {
