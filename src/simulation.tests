@@ -1,3 +1,4 @@
+import time
 import ./cluster { Packet, Setup }
 import ./coordinator { Policy }
 import ./protocol { Refusal }
@@ -267,4 +268,21 @@ test "no attempt is held past the first tick after its max-time, and no stopped 
   }
 
   expect tally.renewals > 0 and tally.overruns > 0 and tally.stopped > 0
+}
+
+const readme: Str = embed "../README.md"
+
+// The shortest timeout that README.md calls enough with heartbeats.
+fn advised_timeout() -> Duration {
+  (before, some(_)) = readme.cut_text(" if nothing is lost") else panic("the advice was reworded")
+  time.parse_duration(before.words().last() else "") else panic("the advice gives no time")
+}
+
+test "README.md's shortest timeout is enough when a tick and a first heartbeat tie" {
+  policy = Policy { jobs: 2000, timeout: advised_timeout(), max_attempts: 1, max_time: 6s }
+  trial = play(Setup { workers: 1, policy }, Faults { ..calm, until: 0s }, 2207)
+  expect trial.violation is none
+  expect trial.tally is Tally { published: 2000, attempts: 2000, timeouts: 0, stopped: 0, .. }
+  expect trial.tally
+    is Tally { heartbeats: 2299, renewals: 2282, repeated_receipts: 118, sent: 10758, .. }
 }
