@@ -286,3 +286,34 @@ test "README.md's shortest timeout is enough when a tick and a first heartbeat t
   expect trial.tally
     is Tally { heartbeats: 2299, renewals: 2282, repeated_receipts: 118, sent: 10758, .. }
 }
+
+// An assignment arrives just after its worker's tick, and the next tick's heartbeat is slow too.
+const longest_silence = tick_interval + Duration.from_ms(2 * Span.delivery.longest)
+
+// A timeout runs out as soon as all of it has passed, so an equal one isn't enough.
+test "README.md's shortest timeout outlasts a healthy worker's longest silence" {
+  expect advised_timeout() > longest_silence
+}
+
+// This times every silence, since a tick seldom comes at just the moment to catch a long one.
+test "a healthy worker is never silent for longer, or timed out by README.md's shortest timeout" (
+  seed: Int,
+  workers: Few,
+  stalls: Percent,
+) {
+  policy = Policy { jobs: 100, timeout: advised_timeout(), max_attempts: 1, max_time: 6s }
+  faults = Faults { ..calm, stalls, until: 10s }
+  var heard_at = Map<Assignment, Duration>()
+  trial = simulate(Trial.new(Setup { workers, policy }), faults, seed, (_, events, now) => {
+    expect heard_at.all((_, at) => now - at <= longest_silence)
+    for event in events {
+      match event {
+        :saved(:assigned(assignment)) | :renewed(assignment) => heard_at[assignment] = now
+        :saved(:published(receipt)) => _ = heard_at.swap_remove(receipt.report.assignment)
+        else => {}
+      }
+    }
+  })
+
+  expect trial.tally is Tally { published: 100, timeouts: 0, .. }
+}
