@@ -26,6 +26,8 @@ None.
 13. Once its cancellation is saved, a job is never published or assigned again, whatever is delayed,
     repeated or crashes.
 14. Cancelling one job never takes another from its worker, or out of line.
+15. With heartbeats, no faults, a max-time that's long enough and README.md's shortest timeout, no
+    attempt times out.
 
 ## Other rules
 The owner has settled these:

@@ -65,9 +65,10 @@ examples/beat_*.script show the cases.
 ### Choosing the two times
 
 **The timeout is how long a worker may be silent,** and so about how long a dead worker's job waits.
-Workers tick every 200ms, so it has to cover 200ms and a message each way: 220ms if nothing is lost
-or delayed. With less, healthy workers time out between heartbeats. Add 200ms for each heartbeat in
-a row that may be lost or late. The default of 1s survives three.
+Workers tick every 200ms, so it has to be longer than 200ms and a message each way. That makes it
+221ms if nothing is lost or delayed, and no node crashes. With less, even 220ms, a healthy worker
+can time out. Add 200ms for each heartbeat in a row that may be lost or late. The default of 1s
+survives three.
 
 **The max-time is how long a conversion may take,** and so how long a worker that hangs but still
 sends heartbeats keeps its job. Make it longer than the slowest conversion that you want to finish,
@@ -190,6 +191,7 @@ And these of the checking (src/trial.stet, src/simulation.stet and src/main.stet
   are right.
 - That a max-time turns the workers' heartbeats on, that runs without one are as they were before
   heartbeats, and that slow conversions are published on their first attempts.
+- That the shortest timeout given above is enough. The tests read its figure from this page.
 - That random runs cancel nothing.
 - That the options reach the run, and that `check` tries the seeds that it names.
 - That the coordinator's tick checks every worker, and that a step's events are all that it did.
