@@ -47,6 +47,8 @@ test "each example's script replays as the output beside it" with scenarios {
     "cancel_in_line",
     "cancel_crashes",
     "cancel_not_under_way",
+    "totals_timed_out",
+    "totals_overran",
   )
   with_tool(() => {
     expect run_command("replay -", input: example("{name}.script"))
@@ -242,6 +244,48 @@ test "check adds up its runs" with scenarios {
     expect result.exit_code == 0
     expect result.stdout.starts_with("jobs      30 published, 0 given up, 0 unfinished\n")
     expect result.stdout.ends_with("every rule held for seeds 5 to 7\n")
+  })
+}
+
+test "a run with many restarts counts each attempt that timed out once" with scenarios {
+  shown = """
+    job 1: published 6031 from w1, attempt 4, receipt 2
+    job 2: published 3902 from w1, attempt 1, receipt 1
+    job 3: published 2638 from w3, attempt 4, receipt 3
+    job 4: given up after attempt 5
+    job 5: published 2436 from w3, attempt 2, receipt 4
+    job 6: published 4454 from w2, attempt 1, receipt 5
+    job 7: given up after attempt 5
+    job 8: published 3791 from w2, attempt 1, receipt 6
+    job 9: published 9030 from w2, attempt 4, receipt 7
+    job 10: published 9732 from w1, attempt 3, receipt 8
+    jobs      8 published, 2 given up, 0 unfinished
+    attempts  30 assigned, 29 timed out
+    receipts  3 for repeated reports
+    refusals  2 superseded
+    messages  264 sent, 121 lost, 25 repeated
+    crashes   14 of the coordinator, 53 of workers
+    every rule held for 52.94s
+    """
+  with_tool(() => {
+    expect run_command("run --stalls 100 --crashes 10") == CommandResult { stdout: "{shown}\n" }
+  })
+}
+
+test "check adds up the attempts that timed out or overran in each run" with scenarios {
+  shown = """
+    jobs      324 published, 176 given up, 0 unfinished
+    attempts  1608 assigned, 1530 timed out
+    beats     13714 sent, 6992 renewed, 1289 overran, 328 stopped
+    receipts  161 for repeated reports
+    refusals  53 superseded, 7 given up
+    messages  28067 sent, 10125 lost, 2503 repeated
+    crashes   704 of the coordinator, 2521 of workers
+    every rule held for seeds 1 to 50
+    """
+  with_tool(() => {
+    expect run_command("check --runs 50 --stalls 100 --crashes 10 --max-time 1s")
+      == CommandResult { stdout: "{shown}\n" }
   })
 }
 
