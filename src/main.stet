@@ -103,7 +103,7 @@ fn check(scenario: Scenario, options: CheckOptions, start: fn(Setup) -> Trial) -
   last_seed = scenario.seed.checked_add(options.runs - 1)
     else return cli.report(cli.invalid("pubqueue", "--seed is too large for that many runs"))
 
-  var tally = Tally {}
+  var tally = Tally.new()
   for seed in scenario.seed..=last_seed {
     trial = simulate(
       start(scenario.setup()),

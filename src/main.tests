@@ -231,8 +231,10 @@ test "refusals, missed messages and crashes are shown and counted" with scenario
 }
 
 test "the totals count cancelled jobs as ended, and put their refusals last" {
-  refusals = Map.of_pairs([(Refusal.cancelled, 2), (Refusal.not_assigned, 1)])
-  tally = Tally { published: 1, cancelled: 1, refusals }
+  var tally = Tally.new()
+  tally.published = 1
+  tally.cancelled = 1
+  tally.refusals = Map.of_pairs([(Refusal.cancelled, 2), (Refusal.not_assigned, 1)])
   lines = narration.totals(tally, script.parse(setup_line).setup.policy, runs: 1)
   expect lines.has("jobs      1 published, 0 given up, 1 cancelled, 0 unfinished")
   expect lines.has("refusals  1 not assigned, 2 cancelled")

@@ -63,7 +63,7 @@ test "a job whose workers always stall is given up" {
 }
 
 test "random runs reach the cases that the rules are about" {
-  var tally = Tally {}, steps = List<Step>()
+  var tally = Tally.new(), steps = List<Step>()
   short_of_attempts = Setup { ..setup, policy: Policy { ..setup.policy, max_attempts: 2 } }
   for seed in 0..200 {
     trial = simulate(Trial.new(short_of_attempts), rough, seed, (step, events, _) => {
@@ -241,7 +241,7 @@ test "a long max-time doesn't keep a dead worker's job waiting" (seed: Int) {
 }
 
 test "no attempt is held past the first tick after its max-time, and no stopped one publishes" {
-  var tally = Tally {}
+  var tally = Tally.new()
   for seed in 1..=50 {
     var held_since = Map<Assignment, Duration>(), told_to_stop = Set<Assignment>()
     trial = simulate(Trial.new(with_max_time(2s)), rough, seed, (step, events, now) => {
@@ -268,6 +268,33 @@ test "no attempt is held past the first tick after its max-time, and no stopped 
   }
 
   expect tally.renewals > 0 and tally.overruns > 0 and tally.stopped > 0
+}
+
+test "the totals count the different attempts that timed out or overran, run by run" (
+  seed: u32,
+  faults: Faults,
+  workers: Few,
+  max_attempts: Few,
+) {
+  policy = Policy { jobs: 5, timeout: 300ms, max_attempts, max_time: each(none, 600ms) }
+  var total = Tally.new(), timeouts = 0, overruns = 0
+  for run in 0..2 {
+    var timed_out = Set<Assignment>(), overran = Set<Assignment>()
+    start = Trial.new(Setup { workers, policy })
+    trial = simulate(start, Faults { ..faults, until: 30s }, Int(seed) + run, (_, events, _) => {
+      total.count(events)
+      for event in events {
+        if event is :timed_out(assignment) | :overran(assignment) { timed_out.add(assignment) }
+        if event is :overran(assignment) { overran.add(assignment) }
+      }
+    })
+
+    expect trial.tally.timeouts == timed_out.size and trial.tally.overruns == overran.size
+    timeouts += timed_out.size
+    overruns += overran.size
+  }
+
+  expect total.timeouts == timeouts and total.overruns == overruns
 }
 
 const readme: Str = embed "../README.md"

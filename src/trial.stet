@@ -3,24 +3,27 @@ import ./audit { Audit, Violation }
 import ./cluster { Cluster, Event, Packet, Setup, Step }
 import ./protocol { Refusal }
 
-pub data Tally {
-  published: Int = 0,
-  given_up: Int = 0,
-  cancelled: Int = 0,
-  attempts: Int = 0,
-  timeouts: Int = 0,
-  heartbeats: Int = 0,
-  renewals: Int = 0,
-  overruns: Int = 0,  // These count as timeouts too.
-  stopped: Int = 0,   // Conversions that were dropped, and not stops that were sent.
-  repeated_receipts: Int = 0,
-  refusals: Map<Refusal, Int> = Map(),
-  sent: Int = 0,
-  lost: Int = 0,  // This includes the messages that reached a node while it was down.
-  duplicated: Int = 0,
-  coordinator_crashes: Int = 0,
-  worker_crashes: Int = 0,
+pub type Tally {
+  pub published: Int = 0,
+  pub given_up: Int = 0,
+  pub cancelled: Int = 0,
+  pub readonly attempts: Int = 0,
+  pub readonly timeouts: Int = 0,
+  pub heartbeats: Int = 0,
+  pub renewals: Int = 0,
+  pub readonly overruns: Int = 0,  // These count as timeouts too.
+  pub stopped: Int = 0,            // Conversions that were dropped, and not stops that were sent.
+  pub repeated_receipts: Int = 0,
+  pub refusals: Map<Refusal, Int> = Map(),
+  pub sent: Int = 0,
+  pub lost: Int = 0,  // This includes the messages that reached a node while it was down.
+  pub duplicated: Int = 0,
+  pub coordinator_crashes: Int = 0,
+  pub worker_crashes: Int = 0,
 }
+  claim @overruns <= @timeouts <= @attempts
+
+pub fn Tally.new() -> Tally { Tally {} }
 
 // Counts the events of one step.
 pub fn Tally.count(edit self, events: [Event]) {
