@@ -28,6 +28,8 @@ None.
 14. Cancelling one job never takes another from its worker, or out of line.
 15. With heartbeats, no faults, a max-time that's long enough and README.md's shortest timeout, no
     attempt times out.
+16. The totals count each attempt at most once as timed out and once as having overrun, so no more
+    overran than timed out, and no more timed out than were assigned.
 
 ## Other rules
 The owner has settled these:

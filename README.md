@@ -21,6 +21,10 @@ same answer.
 bad option or script, and 101 if the output couldn't be written. The same seed and options always
 give the same run.
 
+In the totals, `timed out` counts the attempts that timed out at least once, and `overran` those
+that overran at least once. An attempt can time out again after a restart, and the trace shows every
+timeout.
+
 Runs with coordinator crashes throughout are meant for up to 100,000 jobs, which take about 10s.
 Larger ones aren't refused, but each restart reads the whole journal, so their time grows with the
 square of the jobs.
@@ -178,6 +182,8 @@ And these of the checking (src/trial.stet, src/simulation.stet and src/main.stet
   0 once the audit has found a broken rule.
 - A random run only passes if its totals show that every job has ended. `check` only exits with 0
   after as many runs as it was asked for, all of which passed.
+- The totals never count more attempts as having overrun than as timed out, or more as timed out
+  than as assigned. That each counts exactly once is only tested.
 
 ## What's only tested
 

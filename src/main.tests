@@ -313,7 +313,7 @@ test "check adds up its heartbeats" with scenarios {
 test "without a max-time, seeded runs go as they did before there were heartbeats" with scenarios {
   totals = """
     jobs      500 published, 0 given up, 0 unfinished
-    attempts  560 assigned, 66 timed out
+    attempts  560 assigned, 65 timed out
     receipts  257 for repeated reports
     refusals  51 superseded
     messages  4376 sent, 619 lost, 381 repeated

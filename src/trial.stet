@@ -1,17 +1,21 @@
 // One run of a cluster, with every step audited and counted.
 import ./audit { Audit, Violation }
 import ./cluster { Cluster, Event, Packet, Setup, Step }
-import ./protocol { Refusal }
+import ./journal { Entry }
+import ./protocol { JobId, Refusal }
+
+// The worst that an attempt has been counted as.
+type Standing = on_time | timed_out | overran
 
 pub type Tally {
   pub published: Int = 0,
   pub given_up: Int = 0,
   pub cancelled: Int = 0,
   pub readonly attempts: Int = 0,
-  pub readonly timeouts: Int = 0,
+  pub readonly timeouts: Int = 0,  // Attempts that timed out, however often.
   pub heartbeats: Int = 0,
   pub renewals: Int = 0,
-  pub readonly overruns: Int = 0,  // These count as timeouts too.
+  pub readonly overruns: Int = 0,  // Those of them that ever overran.
   pub stopped: Int = 0,            // Conversions that were dropped, and not stops that were sent.
   pub repeated_receipts: Int = 0,
   pub refusals: Map<Refusal, Int> = Map(),
@@ -20,8 +24,13 @@ pub type Tally {
   pub duplicated: Int = 0,
   pub coordinator_crashes: Int = 0,
   pub worker_crashes: Int = 0,
+  standings: Map<JobId, Standing> = Map(),  // Of each job's current attempt.
 }
   claim @overruns <= @timeouts <= @attempts
+
+  // There's room in each total for the attempts that it may yet count.
+  claim @timeouts + @standings.values().count(each => each is :on_time) <= @attempts
+  claim @overruns + @standings.values().count(each => each is :timed_out) <= @timeouts
 
 pub fn Tally.new() -> Tally { Tally {} }
 
@@ -30,15 +39,9 @@ pub fn Tally.count(edit self, events: [Event]) {
   publishes = events.any(event => event is :saved(:published(_)))
   for event in events {
     match event {
-      :saved(:published(_)) => @published += 1
-      :saved(:given_up(_)) => @given_up += 1
-      :saved(:cancelled(_)) => @cancelled += 1
-      :saved(:assigned(_)) => @attempts += 1
-      :timed_out(_) => @timeouts += 1
-      :overran(_) => {
-        @timeouts += 1
-        @overruns += 1
-      }
+      :saved(entry) => @count_entry(entry)
+      :timed_out(assignment) => @count_timeout(assignment.job, overran: false)
+      :overran(assignment) => @count_timeout(assignment.job, overran: true)
       :renewed(_) => @renewals += 1
       :stopped(_) => @stopped += 1
       :sent(packet) => {
@@ -57,6 +60,28 @@ pub fn Tally.count(edit self, events: [Event]) {
       :delivered(_) | :began(_) | :not_cancelled(_) | :restarted(_) => {}
     }
   }
+}
+
+fn Tally.count_entry(edit self, entry: Entry) {
+  match entry {
+    :assigned(_) => @attempts += 1
+    :published(_) => @published += 1
+    :given_up(_) => @given_up += 1
+    :cancelled(_) => @cancelled += 1
+  }
+
+  job = entry.assignment().job
+  if entry is :assigned(_) { @standings[job] = :on_time } else { _ = @standings.swap_remove(job) }
+}
+
+// A restart gives an attempt a new timeout, so it may time out again. It only counts once.
+fn Tally.count_timeout(edit self, job: JobId, overran: Bool) {
+  // A job that isn't under way has no attempt to count, and the audit reports its timeout.
+  standing = @standings.get(job) else return
+  if standing is :overran { return }
+  if standing is :on_time { @timeouts += 1 }
+  if overran { @overruns += 1 }
+  @standings[job] = if overran { :overran } else { :timed_out }
 }
 
 pub type Trial {
