@@ -30,6 +30,8 @@ None.
     attempt times out.
 16. The totals count each attempt at most once as timed out and once as having overrun, so no more
     overran than timed out, and no more timed out than were assigned.
+17. A restarted coordinator knows all that was saved and nothing that wasn't, whichever side of a
+    write it crashed on.
 
 ## Other rules
 The owner has settled these:
@@ -42,6 +44,7 @@ The owner has settled these:
   timeout may retry nothing until its crashes stop.
 - An attempt that times out still counts, even if no copy of it reached its worker, or its worker
   was busy and ignored it.
+- A seed or a recording keeps giving the same events, since people keep them.
 - Runs of over 100,000 jobs with crashes throughout aren't needed.
 - Every heartbeat from an attempt's holder renews it, even a late or repeated one, and even if the
   timeout or max-time has passed but no tick has seen that yet.

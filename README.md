@@ -25,9 +25,14 @@ In the totals, `timed out` counts the attempts that timed out at least once, and
 that overran at least once. An attempt can time out again after a restart, and the trace shows every
 timeout.
 
-Runs with coordinator crashes throughout are meant for up to 100,000 jobs, which take about 10s.
-Larger ones aren't refused, but each restart reads the whole journal, so their time grows with the
-square of the jobs.
+A run's time grows in step with its jobs, even with crashes throughout. These times are for
+`run --faults-for 1000h`, and each is the best of three. 100,000 jobs take about 70 MB.
+
+| With | 100,000 jobs | 200,000 | 1,000,000 |
+|-|-:|-:|-:|
+| the default faults | 0.3s | 0.6s | 3.2s |
+| `--stalls 100 --max-time 6s` | 1.1s | 2.2s | 12s |
+| `--loss 30 --repeats 50 --delays 40 --stalls 30 --crashes 10` | 1.3s | 2.8s | 16s |
 
 ## How it works
 
@@ -44,6 +49,7 @@ square of the jobs.
 - A restarted coordinator rebuilds itself from the journal, and gives each attempt that was under
   way a whole new timeout. Timeouts aren't saved, so one that had timed out may get a new one too.
   NOTES.md has the order of retries.
+- What a restart has read of the journal is kept as a checkpoint, so the next only reads the rest.
 
 In a random run, each node's timer ticks every 200ms. A message takes up to 10ms, or up to 2s if
 it's delayed. A conversion takes up to 400ms, or up to 5s if it stalls. A node that crashes is down
@@ -120,10 +126,10 @@ Only a script can cancel one. examples/cancel_*.script show the cases.
 ## What's proved
 
 These hold for any messages that reach the coordinator, in any order, with any crashes. They assume
-that a journal entry is written whole or not at all, and that the disk keeps it. They're about what
-the coordinator saves and sends, so a message may be out of date by the time it arrives. A job's
-*current* attempt is its latest, until the job ends, even if that attempt has timed out. See
-src/machine.stet.
+that a journal entry is written whole or not at all, and that the disk keeps it and the checkpoint.
+They're about what the coordinator saves and sends, so a message may be out of date by the time it
+arrives. A job's *current* attempt is its latest, until the job ends, even if that attempt has timed
+out. See src/machine.stet.
 
 - No job is published twice, and no two publications share a receipt number.
 - A report is published only if it's from its job's current attempt, and then it always is, unless
@@ -139,6 +145,8 @@ src/machine.stet.
 - A worker that holds an attempt and asks a running coordinator for work is always sent it. Nothing
   is saved, so a crash that's waiting for a write doesn't happen then.
 - Every receipt that's sent is on the disk, and nothing there is ever lost or changed.
+- A restarted coordinator knows each job's last saved entry, and no entry that wasn't saved,
+  whichever side of a write it crashed on.
 - A job's attempts are saved as 1, 2, 3 and so on. It never gets more than the limit, and is only
   given up once it has had them all. An attempt counts even if its worker never hears of it.
 - A job is never retried or given up until a whole timeout has passed since its last assignment was
@@ -199,6 +207,7 @@ And these of the checking (src/trial.stet, src/simulation.stet and src/main.stet
   heartbeats, and that slow conversions are published on their first attempts.
 - That the shortest timeout given above is enough. The tests read its figure from this page.
 - That random runs cancel nothing.
+- That a run's time grows in step with its jobs, in test/speed.sh.
 - That the options reach the run, and that `check` tries the seeds that it names.
 - That the coordinator's tick checks every worker, and that a step's events are all that it did.
 - The simulated network and its clock, the scripts and their replay, and what's printed.

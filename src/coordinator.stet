@@ -1,8 +1,10 @@
 // The coordinator's rules: which job a worker gets, when it has timed out, and when to give up.
-// Everything here is in memory, and is rebuilt from the journal after a crash.
+// Everything here is in memory, and is rebuilt from the journal's checkpoint after a crash.
+import ./checkpoint { Checkpoint }
 import ./journal {
-  Entry, appended, attempts_at, count_is_recorded, is_current, is_numbered, is_obsolete, is_sound,
-  is_under_way, justifies, latest_current,
+  Entry, appended, attempts_at, count_is_recorded, is_current, is_highest_job,
+  is_latest_or_followed, is_obsolete, is_under_way, justifies, latest_current,
+  latest_current_comes_last,
 }
 import ./ledger { Ledger }
 import ./policy_rules { Timeline, is_whole_max_time, is_whole_timeout, keeps_limit, keeps_timeouts }
@@ -52,9 +54,7 @@ pub type Coordinator {
   claim keeps_timeouts(@policy, @ledger.history, @timeline)
 
   // The next new job comes right after the highest in the journal, so none is skipped.
-  claim every entry in @ledger.history { Int(entry.assignment().job) <= @started_jobs }
-  claim @started_jobs == 0
-    or any entry in @ledger.history { Int(entry.assignment().job) == @started_jobs }
+  claim is_highest_job(@ledger.history, @started_jobs)
 
   claim every worker, lease in @leases {
     lease.assignment.worker == worker and is_current(@ledger.history, lease.assignment)
@@ -197,67 +197,70 @@ spec fn is_right_cancel(
 // timeout and max-time.
 pub fn Coordinator.recover(
   policy: Policy,
-  saved: [Entry],
+  saved: Frozen<Checkpoint>,
   now: Duration,
   timeline: ProofOnly<Timeline>,
 ) -> Coordinator {
-  proved require is_sound(saved), is_numbered(saved)
-  proved require keeps_limit(policy, saved), keeps_timeouts(policy, saved, timeline)
+  proved require keeps_limit(policy, saved.history), keeps_timeouts(policy, saved.history, timeline)
   proved require timeline.now <= now
-  claim result.policy == policy and result.ledger.history == saved and result.timeline == timeline
+  claim result.policy == policy and result.timeline == timeline
+  claim result.ledger.history == saved.history
   claim every _, lease in result.leases {
     lease.timeout_start == now and lease.max_time_start == now
   }
 
   claim every worker: WorkerId {
-    result.held_by(worker) == latest_current(saved, worker, saved.size)
+    result.held_by(worker) == latest_current(saved.history, worker, saved.history.size)
   }
 
-  ledger = Ledger.recover(saved)
-  var leases = Map<WorkerId, Lease>(), open = List<Assignment>(), started_jobs = 0
-  for at, entry in saved {
-    // No job that's been read will be started again, and no other is counted as started.
-    invariant every done in saved[..at] {
-      if done is :assigned(assignment) { Int(assignment.job) <= started_jobs }
-    }
-
-    invariant started_jobs == 0 or any done in saved { Int(done.assignment().job) == started_jobs }
-
-    // `open` has the current attempts so far, and each lease is one of them.
-    invariant every assignment in open {
-      saved[..at].has(:assigned(assignment)) and is_current(saved, assignment)
-    }
-
+  var leases = Map<WorkerId, Lease>()
+  for at, assignment in saved.open {
     invariant every worker, lease in leases {
       lease.assignment.worker == worker
-        and open.has(lease.assignment)
+        and is_current(saved.history, lease.assignment)
         and lease.timeout_start == now
         and lease.max_time_start == now
     }
 
     invariant every worker: WorkerId {
-      leases.get(worker)?.assignment == latest_current(saved, worker, at)
+      leases.get(worker)?.assignment
+        == saved.open[..at].filter(each => each.worker == worker).last()
     }
 
-    // An attempt only loses its lease if it's due for a retry.
-    invariant every earlier in 0..at {
-      if saved[earlier] is :assigned(assignment) and is_current(saved, assignment) {
-        is_retry_due = assignment.attempt < policy.max_attempts
-          and is_whole_timeout(policy, timeline.saved_at[earlier], timeline.now)
-        open.has(assignment) and (is_leased(leases, assignment) or is_retry_due)
-      }
-    }
-
-    :assigned(assignment) = entry else continue
-    started_jobs = max(started_jobs, Int(assignment.job))
-    if not ledger.is_open(assignment) { continue }
     leases[assignment.worker] = Lease(assignment, now)
-    open.push(assignment)
+  }
+
+  spec journal = saved.history
+  prove every worker: WorkerId {
+    leases.get(worker)?.assignment == latest_current(journal, worker, journal.size)
+  } by {
+    latest_current_comes_last(journal, worker, journal.size)
   }
 
   // A worker only gets a second open job once it has timed out on the first.
-  open.retain(assignment => leases.get(assignment.worker)?.assignment != assignment)
-  Coordinator { policy, ledger, leases, retries: Deque.of(open), started_jobs, timeline }
+  prove every at, entry in journal {
+    if entry is :assigned(open) and is_current(journal, open) and not is_leased(leases, open) {
+      open.attempt < policy.max_attempts
+        and is_whole_timeout(policy, timeline.saved_at[at], timeline.now)
+    }
+  } by {
+    is_latest_or_followed(journal, at, journal.size)
+  }
+
+  line = saved.open.filter(assignment => leases.get(assignment.worker)?.assignment != assignment)
+  prove every open in saved.open { is_leased(leases, open) or line.has(open) }
+  prove every entry in journal {
+    if entry is :assigned(open) and is_current(journal, open) { saved.open.has(open) }
+  }
+
+  Coordinator {
+    policy,
+    ledger: Ledger.recover(saved),
+    leases,
+    retries: Deque.of(line),
+    started_jobs: saved.started_jobs,
+    timeline,
+  }
 }
 
 pub fn Coordinator.handle(edit self, input: Input, now: Duration) -> Reaction {

@@ -1,10 +1,11 @@
+import ./checkpoint { checkpoint_of }
 import ./samples { attempt, report_of }
 
 const two_jobs = Policy { jobs: 2, timeout: 1s, max_attempts: 2 }
 
 fn recovered(policy: Policy, saved: [Entry], now: Duration) -> Coordinator {
   timeline: ProofOnly<Timeline> = proof_only(Timeline { saved_at: saved.map(_ => 0s), now })
-  Coordinator.recover(policy, saved, now, timeline)
+  Coordinator.recover(policy, checkpoint_of(saved), now, timeline)
 }
 
 fn Coordinator.ask(edit self, worker: Int, now: Duration) -> Assignment? {

@@ -88,6 +88,46 @@ pub spec fn latest_current(journal: [Entry], worker: WorkerId, size: Int) -> Ass
   latest_current(journal, worker, size - 1)
 }
 
+// The attempts that are still current, among the journal's first `size` entries, oldest first.
+pub spec fn current_attempts(journal: [Entry], size: Int) -> [Assignment] {
+  claim every assignment in result { is_current(journal, assignment) }
+  claim every at, entry in journal {
+    if at < size and entry is :assigned(assignment) and is_current(journal, assignment) {
+      result.has(assignment)
+    }
+  }
+
+  if size <= 0 { return [] }
+  earlier = current_attempts(journal, size - 1)
+  if journal.get(size - 1) is some(:assigned(assignment)) and is_current(journal, assignment) {
+    return earlier + [assignment]
+  }
+
+  earlier
+}
+
+// Whether `last` is the job's last entry, or is none because the job has none.
+pub spec fn is_last_entry(journal: [Entry], job: JobId, last: Entry?) -> Bool {
+  (if last is some(found) { found.assignment().job == job and journal.has(found) })
+    and every entry in journal {
+      if entry.assignment().job == job {
+        last is some(found) and (found == entry or may_follow(entry, found))
+      }
+    }
+}
+
+pub spec fn covers_receipts(journal: [Entry], last_receipt: Int) -> Bool {
+  every entry in journal {
+    if entry is :published(receipt) { receipt.number <= last_receipt }
+  }
+}
+
+// It's 0 if no job has started.
+pub spec fn is_highest_job(journal: [Entry], job: Int) -> Bool {
+  (every entry in journal { Int(entry.assignment().job) <= job })
+    and (job == 0 or any entry in journal { Int(entry.assignment().job) == job })
+}
+
 // Whether the journal shows that this is the right answer to the report.
 pub spec fn justifies(journal: [Entry], report: Report, answer: Answer) -> Bool {
   match answer {
@@ -114,4 +154,42 @@ pub proof fn count_is_recorded(journal: [Entry], job: JobId) {
   claim attempts_at(journal, job) == 0 or any entry in journal {
     entry.assignment().job == job and entry.assignment().attempt == attempts_at(journal, job)
   }
+}
+
+pub proof fn last_entry_has_the_count(journal: [Entry], job: JobId, last: Entry?) {
+  require is_numbered(journal), is_last_entry(journal, job, last)
+  claim attempts_at(journal, job) == (last?.assignment().attempt else 0)
+
+  count_is_recorded(journal, job)
+  if last is some(found) and journal.find(found) is some(at) {
+    prove attempts_at(journal[..at + 1], job) == found.assignment().attempt
+  }
+}
+
+// More entries can end an attempt, but can't bring one back.
+pub proof fn current_attempts_only_end(before: [Entry], after: [Entry], size: Int) {
+  require size <= before.size <= after.size, after[..before.size] == before
+  claim current_attempts(after, size)
+    == current_attempts(before, size).filter(assignment => is_current(after, assignment))
+
+  if size > 0 { current_attempts_only_end(before, after, size - 1) }
+}
+
+pub proof fn latest_current_comes_last(journal: [Entry], worker: WorkerId, size: Int) {
+  claim latest_current(journal, worker, size)
+    == current_attempts(journal, size).filter(assignment => assignment.worker == worker).last()
+
+  if size > 0 { latest_current_comes_last(journal, worker, size - 1) }
+}
+
+// A current attempt is its worker's latest, unless that worker has been given another since.
+pub proof fn is_latest_or_followed(journal: [Entry], at: Int, size: Int) {
+  require 0 <= at < size <= journal.size
+  claim if journal[at] is :assigned(assignment) and is_current(journal, assignment) {
+    latest_current(journal, assignment.worker, size) == assignment or any later in at + 1..size {
+      journal[later] is :assigned(next) and next.worker == assignment.worker
+    }
+  }
+
+  if at < size - 1 { is_latest_or_followed(journal, at, size - 1) }
 }

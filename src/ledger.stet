@@ -1,59 +1,48 @@
 // The coordinator's record of every job, and the only code that decides who may publish. Each
 // change returns a journal entry, which has to be saved before anybody is told of the change.
+import ./checkpoint { Checkpoint }
 import ./journal {
-  Entry, appended, attempts_at, is_current, is_numbered, is_obsolete, is_sound, is_under_way,
-  justifies, may_follow,
+  Entry, appended, attempts_at, covers_receipts, is_current, is_last_entry, is_numbered,
+  is_obsolete, is_sound, is_under_way, justifies, last_entry_has_the_count, may_follow,
 }
 import ./protocol { Answer, Assignment, JobId, Receipt, Report, WorkerId }
 
 pub type Ledger {
-  latest: Map<JobId, Entry> = Map(),
-  last_receipt: Int = 0,
-  pub readonly history: ProofOnly<List<Entry>> = proof_only([]),  // Every entry so far.
+  checkpoint: Frozen<Checkpoint>,
+  recent: Map<JobId, Entry> = Map(),  // The last entry of each job that has changed since.
+  last_receipt: Int,
+  pub readonly history: ProofOnly<List<Entry>>,  // Every entry so far.
 }
-  claim is_sound(@history) and is_numbered(@history)
-  claim summarizes(@latest, @last_receipt, @history)
-  claim counts_attempts(@latest, @history)
-
-spec fn summarizes(latest: Map<JobId, Entry>, last_receipt: Int, history: [Entry]) -> Bool {
-  (every job, entry in latest { entry.assignment().job == job and history.has(entry) })
-    and (every entry in history {
-      latest.get(entry.assignment().job) is some(last)
-        and (last == entry or may_follow(entry, last))
-    })
-    and every entry in history {
-      if entry is :published(receipt) { receipt.number <= last_receipt }
-    }
-}
-
-spec fn counts_attempts(latest: Map<JobId, Entry>, history: [Entry]) -> Bool {
-  every job: JobId {
-    attempts_at(history, job) == (latest.get(job)?.assignment().attempt else 0)
-  }
-}
-
-// Rebuilds the ledger after a crash. An empty journal gives a new one.
-pub fn Ledger.recover(saved: [Entry]) -> Ledger {
-  proved require is_sound(saved), is_numbered(saved)
-  claim result.history == saved
-
-  var latest = Map<JobId, Entry>(), last_receipt = 0
-  for at, entry in saved {
-    // Replaying part of the journal gives the state that the ledger had at that point.
-    invariant summarizes(latest, last_receipt, saved[..at])
-
-    latest[entry.assignment().job] = entry
-    if entry is :published(receipt) { last_receipt = max(last_receipt, receipt.number) }
+  claim is_sound(@history) and is_numbered(@history) and covers_receipts(@history, @last_receipt)
+  claim every job: JobId {
+    summarizes(@history, job, @recent.get(job) else @checkpoint.latest.get(job))
   }
 
-  Ledger { latest, last_receipt, history: proof_only(saved) }
+spec fn summarizes(history: [Entry], job: JobId, last: Entry?) -> Bool {
+  is_last_entry(history, job, last)
+    and attempts_at(history, job) == (last?.assignment().attempt else 0)
 }
+
+// Rebuilds the ledger after a crash. An empty checkpoint gives a new one.
+pub fn Ledger.recover(checkpoint: Frozen<Checkpoint>) -> Ledger {
+  claim result.history == checkpoint.history
+
+  prove every job: JobId {
+    summarizes(checkpoint.history, job, checkpoint.latest.get(job))
+  } by {
+    last_entry_has_the_count(checkpoint.history, job, checkpoint.latest.get(job))
+  }
+
+  Ledger { checkpoint, last_receipt: checkpoint.last_receipt, history: checkpoint.history }
+}
+
+fn Ledger.latest(self, job: JobId) -> Entry? { @recent.get(job) else @checkpoint.latest.get(job) }
 
 // Whether this attempt is the one that may publish.
 pub fn Ledger.is_open(self, assignment: Assignment) -> Bool {
   claim result == is_current(@history, assignment)
 
-  @latest.get(assignment.job) is some(:assigned(current)) and current == assignment
+  @latest(assignment.job) is some(:assigned(current)) and current == assignment
 }
 
 // Whether this attempt can never publish. One that hasn't been assigned isn't open, but may be
@@ -61,7 +50,7 @@ pub fn Ledger.is_open(self, assignment: Assignment) -> Bool {
 pub fn Ledger.has_ruled_out(self, assignment: Assignment) -> Bool {
   claim result == is_obsolete(@history, assignment)
 
-  last = @latest.get(assignment.job) else return false
+  last = @latest(assignment.job) else return false
   last is not :assigned(_) or assignment.attempt < last.assignment().attempt
 }
 
@@ -77,7 +66,7 @@ pub fn Ledger.assign(edit self, job: JobId, worker: WorkerId) -> Assignment? {
       and any entry in @history { entry.assignment().job == job and entry is not :assigned(_) }
   }
 
-  attempt = match @latest.get(job) {
+  attempt = match @latest(job) {
     none => 1
     some(:assigned(last)) => last.attempt + 1
     some(:published(_) | :given_up(_) | :cancelled(_)) => return none
@@ -107,7 +96,7 @@ pub fn Ledger.cancel(edit self, job: JobId) -> Entry? {
 
   claim @history == appended(old @history, result)
 
-  some(:assigned(current)) = @latest.get(job) else return none
+  some(:assigned(current)) = @latest(job) else return none
   @record(:cancelled(current))
   :cancelled(current)
 }
@@ -137,7 +126,7 @@ fn Ledger.standing_answer(self, report: Report) -> Answer {
   proved require not is_current(@history, report.assignment)
   claim justifies(@history, report, result)
 
-  last = @latest.get(report.assignment.job) else return :refused(:not_assigned)
+  last = @latest(report.assignment.job) else return :refused(:not_assigned)
   if report.assignment.attempt < last.assignment().attempt { return :refused(:superseded) }
   if report.assignment != last.assignment() { return :refused(:not_assigned) }
   if last is :cancelled(_) { return :refused(:cancelled) }
@@ -152,7 +141,7 @@ fn Ledger.record(edit self, entry: Entry) {
     == attempts_at(@history + [entry], entry.assignment().job)
   claim @history == old @history + [entry]
 
-  @latest[entry.assignment().job] = entry
+  @recent[entry.assignment().job] = entry
   if entry is :published(receipt) { @last_receipt = max(@last_receipt, receipt.number) }
   @history = proof_only(@history + [entry])
 }

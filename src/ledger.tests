@@ -1,12 +1,14 @@
+import ./checkpoint { checkpoint_of }
 import ./samples { attempt, receipt_for, report_of }
 
 const first = attempt(job: 1, number: 1, worker: 1)
 const second = attempt(job: 1, number: 2, worker: 2)
 
-fn reassigned() -> Ledger { Ledger.recover([:assigned(first), :assigned(second)]) }
+fn recovered(saved: [Entry]) -> Ledger { Ledger.recover(checkpoint_of(saved)) }
+fn reassigned() -> Ledger { recovered([:assigned(first), :assigned(second)]) }
 
 test "each job counts its own attempts from 1" {
-  var ledger = Ledger.recover([])
+  var ledger = recovered([])
   expect ledger.assign(JobId(1), WorkerId(1)) == first
   expect ledger.assign(JobId(1), WorkerId(2)) == second
   expect ledger.assign(JobId(2), WorkerId(2)) == attempt(job: 2, number: 1, worker: 2)
@@ -57,7 +59,7 @@ test "a superseded report gets the same answer once its job is cancelled" {
 test "a job that has ended or hasn't started can't be cancelled" {
   receipt = receipt_for(report_of(first, 7), 1)
   ending = each(Entry.published(receipt), Entry.given_up(first), Entry.cancelled(first))
-  var ledger = Ledger.recover([:assigned(first), ending])
+  var ledger = recovered([:assigned(first), ending])
   expect ledger.cancel(JobId(1)) is none
   expect ledger.cancel(JobId(2)) is none
   expect ledger.assign(JobId(2), WorkerId(1)) == attempt(2, 1, 1)
@@ -71,7 +73,7 @@ test "a report for an attempt that its worker was never given is refused" {
 
 test "a recovered ledger carries on its attempts and its receipts" {
   receipt = receipt_for(report_of(first, 7), 1)
-  var ledger = Ledger.recover([:assigned(first), :published(receipt), :assigned(attempt(2, 1, 1))])
+  var ledger = recovered([:assigned(first), :published(receipt), :assigned(attempt(2, 1, 1))])
   expect ledger.rule_on(receipt.report) == Ruling { answer: :accepted(receipt) }
   expect ledger.assign(JobId(2), WorkerId(2)) == attempt(2, 2, 2)
   next = report_of(attempt(2, 2, 2), 9)

@@ -1,6 +1,7 @@
 // The machine that the coordinator runs on: a disk that survives a crash, and a process that
 // doesn't. All that the coordinator saves or sends passes through here, so this is where the rules
 // about crashes are stated.
+import ./checkpoint { Checkpoint }
 import ./coordinator { Coordinator, Input, Policy, Reaction }
 import ./journal {
   Entry, appended, attempts_at, count_is_recorded, is_current, is_numbered, is_obsolete, is_sound,
@@ -15,12 +16,15 @@ pub type CrashPoint = before_write | after_write
 pub type Machine {
   pub readonly policy: Policy,
   pub readonly disk: List<Entry>,
+  checkpoint: Frozen<Checkpoint>,  // It survives a crash too, and the process can only read it.
   process: Coordinator?,
   pub readonly sent: ProofOnly<List<Reply>>,  // Every reply so far, across all crashes.
   pub readonly timeline: ProofOnly<Timeline>,
 }
   claim is_sound(@disk) and is_numbered(@disk)
   claim keeps_limit(@policy, @disk) and keeps_timeouts(@policy, @disk, @timeline)
+  claim @checkpoint.history.size <= @disk.size
+    and @disk[..@checkpoint.history.size] == @checkpoint.history
   claim if @process is some(running) {
     running.policy == @policy and running.ledger.history == @disk and running.timeline == @timeline
   }
@@ -58,10 +62,12 @@ pub fn Machine.new(policy: Policy) -> Machine {
   claim result.policy == policy and result.disk == [] and result.timeline.now == 0s
 
   timeline: ProofOnly<Timeline> = proof_only(Timeline { saved_at: [], now: 0s })
+  checkpoint = Frozen.of(Checkpoint.new())
   Machine {
     policy,
     disk: [],
-    process: Coordinator.recover(policy, [], 0s, timeline),
+    checkpoint,
+    process: Coordinator.recover(policy, checkpoint, 0s, timeline),
     sent: proof_only([]),
     timeline,
   }
@@ -82,7 +88,9 @@ pub fn Machine.restart(edit self, now: Duration) {
   claim @is_up() and @disk == old @disk and @sent == old @sent and @timeline == old @timeline
   claim last Coordinator.recover(now: now) returned started and identical(@process, started)
 
-  @process = Coordinator.recover(@policy, @disk, now, @timeline)
+  // The process that shared the checkpoint has crashed, so this doesn't copy it.
+  @checkpoint.edit_value(checkpoint => checkpoint.catch_up(@disk))
+  @process = Coordinator.recover(@policy, @checkpoint, now, @timeline)
 }
 
 // Runs one step of the coordinator, and returns what it got done. If the step writes to the disk,

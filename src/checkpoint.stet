@@ -1,0 +1,60 @@
+// What the journal held at the coordinator's last restart, so that the next only has to read what
+// was saved since. It's built from the disk alone, so it never holds a write that was lost.
+import ./journal {
+  Entry, covers_receipts, current_attempts, current_attempts_only_end, is_current, is_highest_job,
+  is_last_entry, is_numbered, is_sound,
+}
+import ./protocol { Assignment, JobId }
+
+pub type Checkpoint {
+  pub readonly latest: Map<JobId, Entry> = Map(),
+  pub readonly last_receipt: Int = 0,
+  pub readonly started_jobs: Int = 0,
+  pub readonly open: List<Assignment> = [],  // The attempts that are current, oldest first.
+  entries_read: Size = 0,
+  pub readonly history: ProofOnly<List<Entry>> = proof_only([]),  // The entries that were read.
+}
+  claim @entries_read == @history.size and is_sound(@history) and is_numbered(@history)
+  claim every job: JobId { is_last_entry(@history, job, @latest.get(job)) }
+  claim covers_receipts(@history, @last_receipt) and is_highest_job(@history, @started_jobs)
+  claim @open == current_attempts(@history, @history.size)
+
+pub fn Checkpoint.new() -> Checkpoint {
+  claim result.history == []
+
+  Checkpoint {}
+}
+
+// Reads the entries that the journal has gained.
+pub fn Checkpoint.catch_up(edit self, saved: [Entry]) {
+  proved require is_sound(saved), is_numbered(saved)
+  proved require @history.size <= saved.size, saved[..@history.size] == @history
+  claim @history == saved
+
+  for at in @entries_read..saved.size {
+    invariant every job: JobId { is_last_entry(saved[..at], job, @latest.get(job)) }
+    invariant covers_receipts(saved[..at], @last_receipt)
+    invariant is_highest_job(saved[..at], @started_jobs)
+
+    entry = saved[at]
+    @latest[entry.assignment().job] = entry
+    @started_jobs = max(@started_jobs, Int(entry.assignment().job))
+    if entry is :published(receipt) { @last_receipt = max(@last_receipt, receipt.number) }
+  }
+
+  prove every assignment: Assignment {
+    (@latest.get(assignment.job) == :assigned(assignment)) == is_current(saved, assignment)
+  }
+
+  proof current_attempts_only_end(@history, saved, @entries_read)
+  @open.retain(assignment => @latest.get(assignment.job) == :assigned(assignment))
+  for at in @entries_read..saved.size {
+    invariant @open == current_attempts(saved, at)
+
+    :assigned(assignment) = saved[at] else continue
+    if @latest.get(assignment.job) == :assigned(assignment) { @open.push(assignment) }
+  }
+
+  @entries_read = saved.size
+  @history = proof_only(saved)
+}
