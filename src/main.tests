@@ -28,31 +28,20 @@ test "the spec's story replays from a file as it's shown" with scenarios {
 }
 
 test "each example's script replays as the output beside it" with scenarios {
-  name = each(
-    "crashes",
-    "resend_lost",
-    "resend_timed_out",
-    "resend_unsent",
-    "resend_restarted_worker",
-    "resend_ignored",
-    "resend_latest",
-    "beat_slow",
-    "beat_overran",
-    "beat_late",
-    "beat_restart",
-    "beat_published",
-    "beat_old_attempt",
-    "cancel_held",
-    "cancel_beat",
-    "cancel_in_line",
-    "cancel_crashes",
-    "cancel_not_under_way",
-    "totals_timed_out",
-    "totals_overran",
-  )
+  // This takes the name of every file, so a script or an output that lacks the other fails too.
+  name = each(Set.of(examples.map(file => Text(file.0.cut_last('.').0))).keys())
   with_tool(() => {
     expect run_command("replay -", input: example("{name}.script"))
       == CommandResult { stdout: example("{name}.out") }
+  })
+}
+
+// People keep seeds and recordings.
+test "seed 23 gives the recording and the trace in examples/" with scenarios {
+  options = "--seed 23 --jobs 1 --workers 1 --max-time 2s --crashes 20"
+  with_tool(() => {
+    expect run_command("record {options}") == CommandResult { stdout: example("seed_23.script") }
+    expect run_command("run --trace {options}") == CommandResult { stdout: example("seed_23.out") }
   })
 }
 
@@ -345,6 +334,16 @@ test "a max-time that's shorter than the timeout is refused" with scenarios {
       == refusal("--max-time is shorter than --timeout (see --help)")
     expect run_command("{command} --timeout 2s --max-time 2s").exit_code == 0
     expect run_command("replay -", input: short_setup)
+      == refusal("line 1: max-time must be a time that's no shorter than the timeout")
+  })
+}
+
+test "a max-time has to end the setup line, and give a time" with scenarios {
+  start = "setup jobs 1 workers 1 timeout 1s"
+  with_tool(() => {
+    expect run_command("replay -", input: "# It comes last.\n{start} max-time 5s attempts 3\n")
+      == refusal("line 2: expected a line like `setup jobs 1 workers 2 timeout 1s attempts 3`")
+    expect run_command("replay -", input: "{start} attempts 3 max-time\ntick w1\n")
       == refusal("line 1: max-time must be a time that's no shorter than the timeout")
   })
 }
