@@ -10,14 +10,14 @@ pub type Checkpoint {
   pub readonly latest: Map<JobId, Entry> = Map(),
   pub readonly last_receipt: Int = 0,
   pub readonly started_jobs: Int = 0,
-  pub readonly open: List<Assignment> = [],  // The attempts that are current, oldest first.
+  pub readonly current: List<Assignment> = [],  // The attempts that are current, oldest first.
   entries_read: Size = 0,
   pub readonly history: ProofOnly<List<Entry>> = proof_only([]),  // The entries that were read.
 }
   claim @entries_read == @history.size and is_sound(@history) and is_numbered(@history)
   claim every job: JobId { is_last_entry(@history, job, @latest.get(job)) }
   claim covers_receipts(@history, @last_receipt) and is_highest_job(@history, @started_jobs)
-  claim @open == current_attempts(@history, @history.size)
+  claim @current == current_attempts(@history, @history.size)
 
 pub fn Checkpoint.new() -> Checkpoint {
   claim result.history == []
@@ -47,12 +47,12 @@ pub fn Checkpoint.catch_up(edit self, saved: [Entry]) {
   }
 
   proof current_attempts_only_end(@history, saved, @entries_read)
-  @open.retain(assignment => @latest.get(assignment.job) == :assigned(assignment))
+  @current.retain(assignment => @latest.get(assignment.job) == :assigned(assignment))
   for at in @entries_read..saved.size {
-    invariant @open == current_attempts(saved, at)
+    invariant @current == current_attempts(saved, at)
 
     :assigned(assignment) = saved[at] else continue
-    if @latest.get(assignment.job) == :assigned(assignment) { @open.push(assignment) }
+    if @latest.get(assignment.job) == :assigned(assignment) { @current.push(assignment) }
   }
 
   @entries_read = saved.size

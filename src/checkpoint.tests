@@ -23,6 +23,6 @@ test "a checkpoint comes out the same, wherever it stopped on the way" {
   var checkpoint = Checkpoint.new()
   for size in [first, second, saved.size] { checkpoint.catch_up(saved[..size]) }
   expect checkpoint.latest.values() == [saved[5], saved[3], saved[2], saved[6], saved[8]]
-  expect checkpoint.open == [attempt(3, 1, 3), attempt(1, 2, 3)]
+  expect checkpoint.current == [attempt(3, 1, 3), attempt(1, 2, 3)]
   expect checkpoint.last_receipt == 1 and checkpoint.started_jobs == 5
 }

@@ -35,17 +35,18 @@ pub data Reaction {
   not_cancelled: JobId? = none,  // It wasn't under way.
 }
 
-// This holds starts and not deadlines, since a sum of times stops at the largest.
-type Lease { assignment: Assignment, timeout_start: Duration, max_time_start: Duration }
+// A worker's hold on an attempt. It has starts and not deadlines, since a sum of times stops at the
+// largest.
+type Hold { assignment: Assignment, timeout_start: Duration, max_time_start: Duration }
 
-fn Lease.new(assignment: Assignment, now: Duration) -> Lease {
-  Lease { assignment, timeout_start: now, max_time_start: now }
+fn Hold.new(assignment: Assignment, now: Duration) -> Hold {
+  Hold { assignment, timeout_start: now, max_time_start: now }
 }
 
 pub type Coordinator {
   pub readonly policy: Policy,
   pub readonly ledger: Ledger,
-  leases: Map<WorkerId, Lease> = Map(),
+  holds: Map<WorkerId, Hold> = Map(),
   retries: Deque<Assignment> = Deque(),  // Attempts that timed out, oldest first.
   started_jobs: Int = 0,  // Jobs start in order, so every later one is still waiting.
   pub readonly timeline: ProofOnly<Timeline>,
@@ -56,22 +57,22 @@ pub type Coordinator {
   // The next new job comes right after the highest in the journal, so none is skipped.
   claim is_highest_job(@ledger.history, @started_jobs)
 
-  claim every worker, lease in @leases {
-    lease.assignment.worker == worker and is_current(@ledger.history, lease.assignment)
+  claim every worker, hold in @holds {
+    hold.assignment.worker == worker and is_current(@ledger.history, hold.assignment)
   }
 
   claim every assignment in @retries {
     @ledger.history.has(:assigned(assignment))
       and assignment.attempt < @policy.max_attempts
-      and not is_leased(@leases, assignment)
+      and not is_held(@holds, assignment)
   }
 
-  // No job is dropped: an open attempt either has its timeout running, or is in line for a retry.
+  // No job is dropped: a current attempt is either held, or in line for a retry.
   claim every at, entry in @ledger.history {
     if entry is :assigned(assignment) and is_current(@ledger.history, assignment) {
-      if is_leased(@leases, assignment) {
-        @timeline.saved_at[at] <= @leases[assignment.worker].timeout_start
-          and @timeline.saved_at[at] <= @leases[assignment.worker].max_time_start
+      if is_held(@holds, assignment) {
+        @timeline.saved_at[at] <= @holds[assignment.worker].timeout_start
+          and @timeline.saved_at[at] <= @holds[assignment.worker].max_time_start
       } else {
         @retries.has(assignment)
           and is_whole_timeout(@policy, @timeline.saved_at[at], @timeline.now)
@@ -79,12 +80,12 @@ pub type Coordinator {
     }
   }
 
-spec fn is_leased(leases: Map<WorkerId, Lease>, assignment: Assignment) -> Bool {
-  leases.get(assignment.worker) is some(lease) and lease.assignment == assignment
+spec fn is_held(holds: Map<WorkerId, Hold>, assignment: Assignment) -> Bool {
+  holds.get(assignment.worker) is some(hold) and hold.assignment == assignment
 }
 
 pub spec fn Coordinator.held_by(self, worker: WorkerId) -> Assignment? {
-  @leases.get(worker)?.assignment
+  @holds.get(worker)?.assignment
 }
 
 // A worker holds an attempt from its assignment until it's published, cancelled or timed out.
@@ -101,10 +102,10 @@ spec fn Coordinator.line(self) -> [Assignment] {
 }
 
 // A worker that holds an attempt gets it again, and nothing is saved. A free worker gets a new
-// attempt at the first open job in line, or else at the next new one.
+// attempt at the first job in line, or else at the next new one.
 spec fn is_right_offer(before: Coordinator, worker: WorkerId, reaction: Reaction) -> Bool {
-  if before.leases.get(worker) is some(lease) {
-    return reaction == Reaction { reply: :assign(lease.assignment) }
+  if before.holds.get(worker) is some(hold) {
+    return reaction == Reaction { reply: :assign(hold.assignment) }
   }
 
   line = before.line()
@@ -122,9 +123,9 @@ spec fn is_right_offer(before: Coordinator, worker: WorkerId, reaction: Reaction
     }
 }
 
-spec fn is_due(policy: Policy, lease: Lease, now: Duration) -> Bool {
-  is_whole_timeout(policy, lease.timeout_start, now)
-    or is_whole_max_time(policy, lease.max_time_start, now)
+spec fn is_due(policy: Policy, hold: Hold, now: Duration) -> Bool {
+  is_whole_timeout(policy, hold.timeout_start, now)
+    or is_whole_max_time(policy, hold.max_time_start, now)
 }
 
 // An attempt that's due always times out. Its job joins the end of the line, or is given up.
@@ -135,14 +136,14 @@ spec fn is_right_check(
   now: Duration,
   reaction: Reaction,
 ) -> Bool {
-  if before.leases.get(worker) is some(lease) and is_due(before.policy, lease, now) {
-    reaction.timed_out == lease.assignment
-      and reaction.overran == not is_whole_timeout(before.policy, lease.timeout_start, now)
-      and not after.leases.has(worker)
-      and if lease.assignment.attempt < before.policy.max_attempts {
-        after.retries.into_list() == before.retries.into_list() + [lease.assignment]
+  if before.holds.get(worker) is some(hold) and is_due(before.policy, hold, now) {
+    reaction.timed_out == hold.assignment
+      and reaction.overran == not is_whole_timeout(before.policy, hold.timeout_start, now)
+      and not after.holds.has(worker)
+      and if hold.assignment.attempt < before.policy.max_attempts {
+        after.retries.into_list() == before.retries.into_list() + [hold.assignment]
       } else {
-        reaction.entry == :given_up(lease.assignment)
+        reaction.entry == :given_up(hold.assignment)
       }
   } else {
     reaction == Reaction {} and identical(after, Coordinator { ..before, timeline: after.timeline })
@@ -158,10 +159,10 @@ spec fn is_right_heartbeat(
   now: Duration,
   reaction: Reaction,
 ) -> Bool {
-  if is_leased(before.leases, assignment) {
+  if is_held(before.holds, assignment) {
     reaction == Reaction { renewed: assignment }
-      and after.leases.get(assignment.worker)?.timeout_start == now
-      and identical(after, Coordinator { ..before, leases: after.leases, timeline: after.timeline })
+      and after.holds.get(assignment.worker)?.timeout_start == now
+      and identical(after, Coordinator { ..before, holds: after.holds, timeline: after.timeline })
   } else {
     reply: Reply? = if is_obsolete(before.ledger.history, assignment) {
       :stop(assignment)
@@ -193,8 +194,8 @@ spec fn is_right_cancel(
   }
 }
 
-// Neither deadlines nor timeouts are saved, so each worker's latest open attempt gets a whole new
-// timeout and max-time.
+// Neither deadlines nor timeouts are saved, so each worker's latest current attempt gets a whole
+// new timeout and max-time.
 pub fn Coordinator.recover(
   policy: Policy,
   saved: Frozen<Checkpoint>,
@@ -205,58 +206,60 @@ pub fn Coordinator.recover(
   proved require timeline.now <= now
   claim result.policy == policy and result.timeline == timeline
   claim result.ledger.history == saved.history
-  claim every _, lease in result.leases {
-    lease.timeout_start == now and lease.max_time_start == now
-  }
+  claim every _, hold in result.holds { hold.timeout_start == now and hold.max_time_start == now }
 
   claim every worker: WorkerId {
     result.held_by(worker) == latest_current(saved.history, worker, saved.history.size)
   }
 
-  var leases = Map<WorkerId, Lease>()
-  for at, assignment in saved.open {
-    invariant every worker, lease in leases {
-      lease.assignment.worker == worker
-        and is_current(saved.history, lease.assignment)
-        and lease.timeout_start == now
-        and lease.max_time_start == now
+  var holds = Map<WorkerId, Hold>()
+  for at, assignment in saved.current {
+    invariant every worker, hold in holds {
+      hold.assignment.worker == worker
+        and is_current(saved.history, hold.assignment)
+        and hold.timeout_start == now
+        and hold.max_time_start == now
     }
 
     invariant every worker: WorkerId {
-      leases.get(worker)?.assignment
-        == saved.open[..at].filter(each => each.worker == worker).last()
+      holds.get(worker)?.assignment
+        == saved.current[..at].filter(each => each.worker == worker).last()
     }
 
-    leases[assignment.worker] = Lease(assignment, now)
+    holds[assignment.worker] = Hold(assignment, now)
   }
 
   spec journal = saved.history
   prove every worker: WorkerId {
-    leases.get(worker)?.assignment == latest_current(journal, worker, journal.size)
+    holds.get(worker)?.assignment == latest_current(journal, worker, journal.size)
   } by {
     latest_current_comes_last(journal, worker, journal.size)
   }
 
-  // A worker only gets a second open job once it has timed out on the first.
+  // A worker only gets a second current attempt once it has timed out on the first.
   prove every at, entry in journal {
-    if entry is :assigned(open) and is_current(journal, open) and not is_leased(leases, open) {
-      open.attempt < policy.max_attempts
+    if entry is :assigned(assignment)
+        and is_current(journal, assignment)
+        and not is_held(holds, assignment) {
+      assignment.attempt < policy.max_attempts
         and is_whole_timeout(policy, timeline.saved_at[at], timeline.now)
     }
   } by {
     is_latest_or_followed(journal, at, journal.size)
   }
 
-  line = saved.open.filter(assignment => leases.get(assignment.worker)?.assignment != assignment)
-  prove every open in saved.open { is_leased(leases, open) or line.has(open) }
+  line = saved.current.filter(assignment => holds.get(assignment.worker)?.assignment != assignment)
+  prove every assignment in saved.current { is_held(holds, assignment) or line.has(assignment) }
   prove every entry in journal {
-    if entry is :assigned(open) and is_current(journal, open) { saved.open.has(open) }
+    if entry is :assigned(assignment) and is_current(journal, assignment) {
+      saved.current.has(assignment)
+    }
   }
 
   Coordinator {
     policy,
     ledger: Ledger.recover(saved),
-    leases,
+    holds,
     retries: Deque.of(line),
     started_jobs: saved.started_jobs,
     timeline,
@@ -271,7 +274,7 @@ pub fn Coordinator.handle(edit self, input: Input, now: Duration) -> Reaction {
   // An assignment is only sent to a worker that asks, when it's made or while the worker holds it.
   claim if result.reply is some(:assign(assignment)) {
     input == :request(:ready(assignment.worker))
-      and (result.entry == :assigned(assignment) or is_leased(old @leases, assignment))
+      and (result.entry == :assigned(assignment) or is_held(old @holds, assignment))
   }
 
   claim if result.reply is some(:answer(report, answer)) {
@@ -297,24 +300,24 @@ pub fn Coordinator.handle(edit self, input: Input, now: Duration) -> Reaction {
 
   // Both times start when an attempt is assigned. Only its own heartbeat puts off the timeout, and
   // nothing puts off the max-time.
-  claim every worker, lease in @leases {
-    (old @leases).get(worker) == lease
-      or (result.entry == :assigned(lease.assignment)
-        and lease.timeout_start == now
-        and lease.max_time_start == now)
-      or (input == :request(:heartbeat(lease.assignment))
-        and (old @leases).get(worker) is some(before)
-        and lease == Lease { ..before, timeout_start: now })
+  claim every worker, hold in @holds {
+    (old @holds).get(worker) == hold
+      or (result.entry == :assigned(hold.assignment)
+        and hold.timeout_start == now
+        and hold.max_time_start == now)
+      or (input == :request(:heartbeat(hold.assignment))
+        and (old @holds).get(worker) is some(before)
+        and hold == Hold { ..before, timeout_start: now })
   }
 
   // No attempt is taken from a worker that still has time, and none outlasts a check of its
   // max-time.
   claim if result.timed_out is some(assignment) {
-    is_leased(old @leases, assignment) and is_due(@policy, (old @leases)[assignment.worker], now)
+    is_held(old @holds, assignment) and is_due(@policy, (old @holds)[assignment.worker], now)
   }
 
-  claim if input is :check_deadline(worker) and @leases.get(worker) is some(lease) {
-    not is_whole_max_time(@policy, lease.max_time_start, now)
+  claim if input is :check_deadline(worker) and @holds.get(worker) is some(hold) {
+    not is_whole_max_time(@policy, hold.max_time_start, now)
   }
 
   claim if input is :request(_) { result.timed_out is none }
@@ -338,9 +341,7 @@ pub fn Coordinator.handle(edit self, input: Input, now: Duration) -> Reaction {
 
   // Cancelling one job never takes another from its worker, or out of line.
   claim if input is :cancel(job) {
-    (every worker, lease in old @leases {
-      lease.assignment.job == job or @leases.get(worker) == lease
-    })
+    (every worker, hold in old @holds { hold.assignment.job == job or @holds.get(worker) == hold })
       and @line() == (old self).line().filter(waiting => waiting.job != job)
       and @started_jobs == old @started_jobs
   }
@@ -360,7 +361,7 @@ fn Coordinator.offer_job(edit self, worker: WorkerId, now: Duration) -> Reaction
   claim is_right_offer(old self, worker, result)
 
   // The worker may have missed its assignment, or lost it in a crash.
-  if @leases.get(worker) is some(lease) { return Reaction { reply: :assign(lease.assignment) } }
+  if @holds.get(worker) is some(hold) { return Reaction { reply: :assign(hold.assignment) } }
   @drop_ended_retries()
   job = if @retries.pop_front() is some(timed_out) {
     timed_out.job
@@ -379,7 +380,7 @@ fn Coordinator.offer_job(edit self, worker: WorkerId, now: Duration) -> Reaction
   }
 
   assignment = @ledger.assign(job, worker) else panic("a job that had ended was offered")
-  @leases[worker] = Lease(assignment, now)
+  @holds[worker] = Hold(assignment, now)
   @timeline = proof_only(@timeline.after_step(:assigned(assignment), now))
   Reaction { entry: :assigned(assignment), reply: :assign(assignment) }
 }
@@ -390,11 +391,11 @@ fn Coordinator.drop_ended_retries(edit self) {
   claim identical(self, Coordinator { ..old self, retries: @retries })
   claim @line() == (old self).line()
 
-  while @retries.first() is some(next) and not @ledger.is_open(next) { @retries.pop_front() }
+  while @retries.first() is some(next) and not @ledger.is_current(next) { @retries.pop_front() }
 }
 
 fn Coordinator.answer(edit self, report: Report) -> Reaction {
-  release(edit @leases, report.assignment)
+  release(edit @holds, report.assignment)
   ruling = @ledger.rule_on(report)
   @timeline = proof_only(@timeline.after_step(ruling.entry, @timeline.now))
   Reaction { entry: ruling.entry, reply: :answer(report, ruling.answer) }
@@ -406,7 +407,7 @@ fn Coordinator.cancel(edit self, job: JobId) -> Reaction {
   }
 
   entry = @ledger.cancel(job) else return Reaction { not_cancelled: job }
-  release(edit @leases, entry.assignment())
+  release(edit @holds, entry.assignment())
   @timeline = proof_only(@timeline.after_step(entry, @timeline.now))
   Reaction { entry }
 }
@@ -421,36 +422,32 @@ proof fn line_loses_one_job(retries: [Assignment], before: [Entry], after: [Entr
 }
 
 // The attempt's worker may have timed out and moved on to another, which it keeps.
-fn release(edit leases: Map<WorkerId, Lease>, assignment: Assignment) {
+fn release(edit holds: Map<WorkerId, Hold>, assignment: Assignment) {
   worker = assignment.worker
-  if leases.get(worker)?.assignment == assignment { _ = leases.swap_remove(worker) }
+  if holds.get(worker)?.assignment == assignment { _ = holds.swap_remove(worker) }
 }
 
 fn Coordinator.hear_heartbeat(edit self, assignment: Assignment, now: Duration) -> Reaction {
   proved require @timeline.now == now
 
-  if edit @leases.get(assignment.worker) is some(lease) and lease.assignment == assignment {
-    lease.timeout_start = now
+  if edit @holds.get(assignment.worker) is some(hold) and hold.assignment == assignment {
+    hold.timeout_start = now
     return Reaction { renewed: assignment }
   }
 
   // An attempt that has only timed out may still publish, so its worker is left to go on.
-  if @ledger.has_ruled_out(assignment) {
-    Reaction { reply: :stop(assignment) }
-  } else {
-    Reaction {}
-  }
+  if @ledger.is_obsolete(assignment) { Reaction { reply: :stop(assignment) } } else { Reaction {} }
 }
 
 fn Coordinator.check_deadline(edit self, worker: WorkerId, now: Duration) -> Reaction {
   proved require @timeline.now == now
   claim is_right_check(old self, self, worker, now, result)
 
-  Lease { assignment, timeout_start, max_time_start } = @leases.get(worker) else return Reaction {}
+  Hold { assignment, timeout_start, max_time_start } = @holds.get(worker) else return Reaction {}
   is_silent = now - timeout_start >= @policy.timeout
   overran = not is_silent and @policy.max_time is some(limit) and now - max_time_start >= limit
   if not is_silent and not overran { return Reaction {} }
-  _ = @leases.swap_remove(worker)
+  _ = @holds.swap_remove(worker)
   if assignment.attempt >= @policy.max_attempts {
     entry = @ledger.give_up(assignment)
     @timeline = proof_only(@timeline.after_step(entry, now))

@@ -39,15 +39,15 @@ pub fn Ledger.recover(checkpoint: Frozen<Checkpoint>) -> Ledger {
 fn Ledger.latest(self, job: JobId) -> Entry? { @recent.get(job) else @checkpoint.latest.get(job) }
 
 // Whether this attempt is the one that may publish.
-pub fn Ledger.is_open(self, assignment: Assignment) -> Bool {
+pub fn Ledger.is_current(self, assignment: Assignment) -> Bool {
   claim result == is_current(@history, assignment)
 
   @latest(assignment.job) is some(:assigned(current)) and current == assignment
 }
 
-// Whether this attempt can never publish. One that hasn't been assigned isn't open, but may be
+// Whether this attempt can never publish. One that hasn't been assigned isn't current, but may be
 // later.
-pub fn Ledger.has_ruled_out(self, assignment: Assignment) -> Bool {
+pub fn Ledger.is_obsolete(self, assignment: Assignment) -> Bool {
   claim result == is_obsolete(@history, assignment)
 
   last = @latest(assignment.job) else return false
@@ -82,7 +82,7 @@ pub fn Ledger.give_up(edit self, assignment: Assignment) -> Entry? {
   claim result == if is_current(old @history, assignment) { :given_up(assignment) } else { none }
   claim @history == appended(old @history, result)
 
-  if not @is_open(assignment) { return none }
+  if not @is_current(assignment) { return none }
   @record(:given_up(assignment))
   :given_up(assignment)
 }
@@ -114,7 +114,7 @@ pub fn Ledger.rule_on(edit self, report: Report) -> Ruling {
   claim @history == appended(old @history, result.entry)
   claim justifies(@history, report, result.answer)
 
-  if not @is_open(report.assignment) { return Ruling { answer: @standing_answer(report) } }
+  if not @is_current(report.assignment) { return Ruling { answer: @standing_answer(report) } }
   receipt = Receipt { number: @last_receipt + 1, report }
   @record(:published(receipt))
   Ruling { answer: :accepted(receipt), entry: :published(receipt) }

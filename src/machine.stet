@@ -206,7 +206,7 @@ pub proof fn no_superseded_worker_wins(machine: Machine, receipt: Receipt, rival
 
 // Only a current attempt can publish, and a stop stays in `sent` for good. So this covers every
 // later moment at which the stop might arrive.
-pub proof fn no_live_attempt_is_stopped(machine: Machine, stopped: Assignment) {
+pub proof fn no_current_attempt_is_stopped(machine: Machine, stopped: Assignment) {
   require machine.sent.has(:stop(stopped))
   claim not is_current(machine.disk, stopped)
 }

@@ -114,12 +114,12 @@ fn Model.handle(edit self, input: Input, now: Duration, crash_point: CrashPoint?
 }
 
 fn Model.restart(edit self, now: Duration) {
-  open = @assignments().filter(made => {
+  current = @assignments().filter(made => {
     @saved.last_where(entry => entry.assignment().job == made.job) == :assigned(made)
   })
 
-  @current = open.map(assignment => {
-    is_latest = open.last_where(made => made.worker == assignment.worker) == assignment
+  @current = current.map(assignment => {
+    is_latest = current.last_where(made => made.worker == assignment.worker) == assignment
     Current { assignment, since: if is_latest { now } else { none }, held_since: now }
   })
 }

@@ -32,7 +32,7 @@ pub spec fn takes_away(later: Entry, attempt: Assignment) -> Bool {
   later.assignment().job == attempt.job and later is :assigned(_) | :given_up(_)
 }
 
-// Whether the later entry gives the attempt's worker another job, though this one is still open.
+// Whether the later entry gives the attempt's worker another job while this one is current.
 spec fn moves_on(journal: [Entry], later: Entry, attempt: Assignment) -> Bool {
   later is :assigned(next) and next.worker == attempt.worker and is_current(journal, attempt)
 }
