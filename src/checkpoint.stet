@@ -26,35 +26,35 @@ pub fn Checkpoint.new() -> Checkpoint {
 }
 
 // Reads the entries that the journal has gained.
-pub fn Checkpoint.catch_up(edit self, saved: [Entry]) {
-  proved require is_sound(saved), is_numbered(saved)
-  proved require @history.size <= saved.size, saved[..@history.size] == @history
-  claim @history == saved
+pub fn Checkpoint.catch_up(edit self, journal: [Entry]) {
+  proved require is_sound(journal), is_numbered(journal)
+  proved require @history.size <= journal.size, journal[..@history.size] == @history
+  claim @history == journal
 
-  for at in @entries_read..saved.size {
-    invariant every job: JobId { is_last_entry(saved[..at], job, @latest.get(job)) }
-    invariant covers_receipts(saved[..at], @last_receipt)
-    invariant is_highest_job(saved[..at], @started_jobs)
+  for at in @entries_read..journal.size {
+    invariant every job: JobId { is_last_entry(journal[..at], job, @latest.get(job)) }
+    invariant covers_receipts(journal[..at], @last_receipt)
+    invariant is_highest_job(journal[..at], @started_jobs)
 
-    entry = saved[at]
+    entry = journal[at]
     @latest[entry.assignment().job] = entry
     @started_jobs = max(@started_jobs, Int(entry.assignment().job))
     if entry is :published(receipt) { @last_receipt = max(@last_receipt, receipt.number) }
   }
 
   prove every assignment: Assignment {
-    (@latest.get(assignment.job) == :assigned(assignment)) == is_current(saved, assignment)
+    (@latest.get(assignment.job) == :assigned(assignment)) == is_current(journal, assignment)
   }
 
-  proof current_attempts_only_end(@history, saved, @entries_read)
+  proof current_attempts_only_end(@history, journal, @entries_read)
   @current.retain(assignment => @latest.get(assignment.job) == :assigned(assignment))
-  for at in @entries_read..saved.size {
-    invariant @current == current_attempts(saved, at)
+  for at in @entries_read..journal.size {
+    invariant @current == current_attempts(journal, at)
 
-    :assigned(assignment) = saved[at] else continue
+    :assigned(assignment) = journal[at] else continue
     if @latest.get(assignment.job) == :assigned(assignment) { @current.push(assignment) }
   }
 
-  @entries_read = saved.size
-  @history = proof_only(saved)
+  @entries_read = journal.size
+  @history = proof_only(journal)
 }

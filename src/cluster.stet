@@ -37,7 +37,7 @@ pub type Step =
 
 pub type Event =
   | sent(Packet)
-  | duplicated(Packet)
+  | repeated(Packet)
   | delivered(Packet)
   | lost(Packet)
   | missed(Packet)  // It arrived while its node was down.
@@ -113,7 +113,7 @@ pub fn Cluster.apply(edit self, step: Step) -> List<Event> {
     :deliver(number) => @deliver(@remove_packet(number))
     :repeat(number) => {
       packet = Packet { number, message: @in_flight.get(number) else fail BadStep.no_such_message }
-      @events.push(:duplicated(packet))
+      @events.push(:repeated(packet))
       @deliver(packet)
     }
     :lose(number) => @events.push(:lost(@remove_packet(number)))

@@ -25,7 +25,7 @@ test "a repeated message stays in the network, and a lost one doesn't" {
   var cluster = asking()
   _ = cluster.apply(:repeat(1))
   expect cluster.apply(:repeat(1))
-    == [:duplicated(ready), :delivered(ready), :sent(Packet { ..assign, number: 3 })]
+    == [:repeated(ready), :delivered(ready), :sent(Packet { ..assign, number: 3 })]
   expect cluster.apply(:lose(1)) == [:lost(ready)]
   expect cluster.apply(each(Step.deliver(1), Step.repeat(1), Step.lose(1))) fails :no_such_message
 }
@@ -45,8 +45,7 @@ test "a crash at a write waits for one, and happens once" {
   var cluster = asking()
   _ = cluster.apply(:crash_at(:before_write))
   expect cluster.apply(:tick(:coordinator)) == []
-  expect cluster.apply(:repeat(1))
-    == [:duplicated(ready), :delivered(ready), :crashed(:coordinator)]
+  expect cluster.apply(:repeat(1)) == [:repeated(ready), :delivered(ready), :crashed(:coordinator)]
   _ = cluster.apply(:restart(:coordinator))
   expect cluster.apply(:restart(:coordinator)) fails :node_is_up
   expect cluster.apply(:deliver(1)).last() == :sent(assign)

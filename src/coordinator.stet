@@ -198,38 +198,39 @@ spec fn is_right_cancel(
 // new timeout and max-time.
 pub fn Coordinator.recover(
   policy: Policy,
-  saved: Frozen<Checkpoint>,
+  checkpoint: Frozen<Checkpoint>,
   now: Duration,
   timeline: ProofOnly<Timeline>,
 ) -> Coordinator {
-  proved require keeps_limit(policy, saved.history), keeps_timeouts(policy, saved.history, timeline)
+  proved require keeps_limit(policy, checkpoint.history),
+    keeps_timeouts(policy, checkpoint.history, timeline)
   proved require timeline.now <= now
   claim result.policy == policy and result.timeline == timeline
-  claim result.ledger.history == saved.history
+  claim result.ledger.history == checkpoint.history
   claim every _, hold in result.holds { hold.timeout_start == now and hold.max_time_start == now }
 
   claim every worker: WorkerId {
-    result.held_by(worker) == latest_current(saved.history, worker, saved.history.size)
+    result.held_by(worker) == latest_current(checkpoint.history, worker, checkpoint.history.size)
   }
 
   var holds = Map<WorkerId, Hold>()
-  for at, assignment in saved.current {
+  for at, assignment in checkpoint.current {
     invariant every worker, hold in holds {
       hold.assignment.worker == worker
-        and is_current(saved.history, hold.assignment)
+        and is_current(checkpoint.history, hold.assignment)
         and hold.timeout_start == now
         and hold.max_time_start == now
     }
 
     invariant every worker: WorkerId {
       holds.get(worker)?.assignment
-        == saved.current[..at].filter(each => each.worker == worker).last()
+        == checkpoint.current[..at].filter(each => each.worker == worker).last()
     }
 
     holds[assignment.worker] = Hold(assignment, now)
   }
 
-  spec journal = saved.history
+  spec journal = checkpoint.history
   prove every worker: WorkerId {
     holds.get(worker)?.assignment == latest_current(journal, worker, journal.size)
   } by {
@@ -248,20 +249,24 @@ pub fn Coordinator.recover(
     is_latest_or_followed(journal, at, journal.size)
   }
 
-  line = saved.current.filter(assignment => holds.get(assignment.worker)?.assignment != assignment)
-  prove every assignment in saved.current { is_held(holds, assignment) or line.has(assignment) }
+  line =
+    checkpoint.current.filter(assignment => holds.get(assignment.worker)?.assignment != assignment)
+  prove every assignment in checkpoint.current {
+    is_held(holds, assignment) or line.has(assignment)
+  }
+
   prove every entry in journal {
     if entry is :assigned(assignment) and is_current(journal, assignment) {
-      saved.current.has(assignment)
+      checkpoint.current.has(assignment)
     }
   }
 
   Coordinator {
     policy,
-    ledger: Ledger.recover(saved),
+    ledger: Ledger.recover(checkpoint),
     holds,
     retries: Deque.of(line),
-    started_jobs: saved.started_jobs,
+    started_jobs: checkpoint.started_jobs,
     timeline,
   }
 }

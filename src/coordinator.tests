@@ -3,9 +3,9 @@ import ./samples { attempt, report_of }
 
 const two_jobs = Policy { jobs: 2, timeout: 1s, max_attempts: 2 }
 
-fn recovered(policy: Policy, saved: [Entry], now: Duration) -> Coordinator {
-  timeline: ProofOnly<Timeline> = proof_only(Timeline { saved_at: saved.map(_ => 0s), now })
-  Coordinator.recover(policy, checkpoint_of(saved), now, timeline)
+fn recovered(policy: Policy, journal: [Entry], now: Duration) -> Coordinator {
+  timeline: ProofOnly<Timeline> = proof_only(Timeline { saved_at: journal.map(_ => 0s), now })
+  Coordinator.recover(policy, checkpoint_of(journal), now, timeline)
 }
 
 fn Coordinator.ask(edit self, worker: Int, now: Duration) -> Assignment? {
@@ -78,8 +78,8 @@ test "after a restart, an attempt gets a new timeout, and the next has a higher 
 }
 
 test "a restart doesn't lose a job whose worker has moved on to another" {
-  saved: List<Entry> = [:assigned(attempt(1, 1, 1)), :assigned(attempt(2, 1, 1))]
-  var node = recovered(two_jobs, saved, 0s)
+  journal: List<Entry> = [:assigned(attempt(1, 1, 1)), :assigned(attempt(2, 1, 1))]
+  var node = recovered(two_jobs, journal, 0s)
   expect node.ask(2, 0s) == attempt(1, 2, 2)
   expect node.ask(3, 0s) is none
 }
@@ -112,8 +112,8 @@ test "after a restart, a job that had timed out waits out a new timeout, and new
 
 test "after a restart, jobs whose workers have moved on go oldest first, ahead of new jobs" {
   // All four timed out, and then workers 4 and 3 took over jobs 1 and 2.
-  saved = four_under_way + [:assigned(attempt(1, 2, 4)), :assigned(attempt(2, 2, 3))]
-  var node = recovered(five_jobs, saved, 1s)
+  journal = four_under_way + [:assigned(attempt(1, 2, 4)), :assigned(attempt(2, 2, 3))]
+  var node = recovered(five_jobs, journal, 1s)
   expect node.ask(1, 1s) == attempt(job: 3, number: 2, worker: 1)
   expect node.ask(2, 1s) == attempt(job: 4, number: 2, worker: 2)
   expect node.ask(5, 1s) == attempt(job: 5, number: 1, worker: 5)

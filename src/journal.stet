@@ -1,5 +1,5 @@
-// What the coordinator saves, and which sequences of entries the spec allows. The journal is all
-// that survives a coordinator crash.
+// What the coordinator saves, and which sequences of entries the spec allows. The journal survives
+// a coordinator crash, and so does its checkpoint, which only sums up the journal's older entries.
 import ./protocol { Answer, Assignment, JobId, Receipt, Report, WorkerId }
 
 pub type Entry =

@@ -4,7 +4,7 @@ import ./samples { attempt, receipt_for, report_of }
 const first = attempt(job: 1, number: 1, worker: 1)
 const second = attempt(job: 1, number: 2, worker: 2)
 
-fn recovered(saved: [Entry]) -> Ledger { Ledger.recover(checkpoint_of(saved)) }
+fn recovered(journal: [Entry]) -> Ledger { Ledger.recover(checkpoint_of(journal)) }
 fn reassigned() -> Ledger { recovered([:assigned(first), :assigned(second)]) }
 
 test "each job counts its own attempts from 1" {

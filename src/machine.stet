@@ -5,7 +5,7 @@ import ./checkpoint { Checkpoint }
 import ./coordinator { Coordinator, Input, Policy, Reaction }
 import ./journal {
   Entry, appended, attempts_at, count_is_recorded, is_current, is_numbered, is_obsolete, is_sound,
-  is_superseded, is_under_way, justifies,
+  is_under_way, justifies,
 }
 import ./policy_rules { Timeline, keeps_limit, keeps_timeouts }
 import ./protocol { Answer, Assignment, JobId, Receipt, Reply, Report, WorkerId }
@@ -15,7 +15,7 @@ pub type CrashPoint = before_write | after_write
 
 pub type Machine {
   pub readonly policy: Policy,
-  pub readonly disk: List<Entry>,
+  pub readonly disk: List<Entry>,  // The journal.
   checkpoint: Frozen<Checkpoint>,  // It survives a crash too, and the process can only read it.
   process: Coordinator?,
   pub readonly sent: ProofOnly<List<Reply>>,  // Every reply so far, across all crashes.

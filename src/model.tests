@@ -13,16 +13,16 @@ type Current { assignment: Assignment, since: Duration?, held_since: Duration }
 
 type Model {
   policy: Policy,
-  saved: List<Entry> = [],
+  journal: List<Entry> = [],
   current: List<Current> = [],  // Those that have timed out are in the order of their retries.
 }
 
 fn Model.assignments(self) -> List<Assignment> {
-  @saved.filter_map(entry => if entry is :assigned(assignment) { assignment } else { none })
+  @journal.filter_map(entry => if entry is :assigned(assignment) { assignment } else { none })
 }
 
 fn Model.receipts(self) -> List<Receipt> {
-  @saved.filter_map(entry => if entry is :published(receipt) { receipt } else { none })
+  @journal.filter_map(entry => if entry is :published(receipt) { receipt } else { none })
 }
 
 fn Model.attempts_at(self, job: JobId) -> Int { @assignments().count(made => made.job == job) }
@@ -61,7 +61,7 @@ fn Model.check_deadline(edit self, worker: WorkerId, now: Duration) -> Reaction 
 
 fn Model.hear_heartbeat(edit self, assignment: Assignment, now: Duration) -> Reaction {
   has_ended =
-    @saved.any(entry => entry.assignment().job == assignment.job and entry is not :assigned(_))
+    @journal.any(entry => entry.assignment().job == assignment.job and entry is not :assigned(_))
   if has_ended or assignment.attempt < @attempts_at(assignment.job) {
     return Reaction { reply: :stop(assignment) }
   }
@@ -89,7 +89,7 @@ fn Model.standing_answer(self, report: Report) -> Answer {
     if receipt.report.assignment == assignment { return :refused(:different_output) }
   }
 
-  if @saved.has(:cancelled(assignment)) { :refused(:cancelled) } else { :refused(:given_up) }
+  if @journal.has(:cancelled(assignment)) { :refused(:cancelled) } else { :refused(:given_up) }
 }
 
 fn Model.cancel(edit self, job: JobId) -> Reaction {
@@ -109,13 +109,13 @@ fn Model.handle(edit self, input: Input, now: Duration, crash_point: CrashPoint?
 
   entry = reaction.entry else return reaction
   if crash_point == :before_write { return Reaction { ..reaction, entry: none, reply: none } }
-  @saved.push(entry)
+  @journal.push(entry)
   if crash_point is none { reaction } else { Reaction { ..reaction, reply: none } }
 }
 
 fn Model.restart(edit self, now: Duration) {
   current = @assignments().filter(made => {
-    @saved.last_where(entry => entry.assignment().job == made.job) == :assigned(made)
+    @journal.last_where(entry => entry.assignment().job == made.job) == :assigned(made)
   })
 
   @current = current.map(assignment => {
@@ -158,7 +158,7 @@ test "the machine agrees with the model, across crashes" (seed: u32, max_attempt
 
     crash_point = CrashPoint.all.get(rng.below(30))
     expect machine.handle(input, now, crash_point) == model.handle(input, now, crash_point)
-    expect machine.disk == model.saved
+    expect machine.disk == model.journal
 
     if rng.below(30) == 0 { machine.crash() }
     if not machine.is_up() {

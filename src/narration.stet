@@ -12,7 +12,7 @@ pub fn trace_line(event: Event, now: Duration) -> Text {
     :delivered(packet) => ("{packet.message.destination()}", "gets m{packet.number}")
     :missed(packet) => ("{packet.message.destination()}", "is down, and misses m{packet.number}")
     :lost(packet) => ("network", "loses m{packet.number}")
-    :duplicated(packet) => ("network", "repeats m{packet.number}")
+    :repeated(packet) => ("network", "repeats m{packet.number}")
     :began(assignment) =>
       ("w{assignment.worker}", "starts converting {describe_attempt(assignment)}")
     :stopped(assignment) =>
@@ -112,7 +112,7 @@ pub fn totals(tally: Tally, policy: Policy, runs: Int) -> List<Text> {
   lines + [
     "receipts  {tally.repeated_receipts} for repeated reports",
     "refusals  {if refusals.is_empty() { "none" } else { refusals.join(", ") }}",
-    "messages  {tally.sent} sent, {tally.lost} lost, {tally.duplicated} repeated",
+    "messages  {tally.sent} sent, {tally.lost} lost, {tally.repeated} repeated",
     "crashes   {tally.coordinator_crashes} of the coordinator, {tally.worker_crashes} of workers",
   ]
 }

@@ -147,7 +147,7 @@ fn Planner.crash_of(edit self, node: Node) -> Step {
 fn Planner.follow_up(edit self, event: Event) {
   match event {
     :sent(packet) => @book_message(packet.number, may_repeat: true)
-    :duplicated(packet) => @book_message(packet.number, may_repeat: false)
+    :repeated(packet) => @book_message(packet.number, may_repeat: false)
     :began(assignment) => {
       @book(if @strikes(@faults.stalls) { :stall } else { :conversion }, :finish(assignment))
       @latest_finish[assignment.worker] = @booked

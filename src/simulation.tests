@@ -18,8 +18,7 @@ fn play(with_setup: Setup, faults: Faults, seed: Int) -> Trial {
 test "without faults, every job is published on its first attempt" (seed: Int) {
   trial = play(setup, calm, seed)
   expect trial.violation is none
-  expect trial.tally
-    is Tally { published: 10, attempts: 10, timeouts: 0, lost: 0, duplicated: 0, .. }
+  expect trial.tally is Tally { published: 10, attempts: 10, timeouts: 0, lost: 0, repeated: 0, .. }
 }
 
 test "whatever the faults, the rules hold and every job ends" (
@@ -172,7 +171,7 @@ test "once the faults stop, nothing new goes wrong" (
         :began(assignment) => began_at[assignment.worker] = now
         :crashed(_) => expect now < until
         :restarted(_) => expect now < until + 2s
-        :lost(packet) | :duplicated(packet) => expect sent_at[packet.number] < until
+        :lost(packet) | :repeated(packet) => expect sent_at[packet.number] < until
         :delivered(packet) | :missed(packet) =>
           expect sent_at[packet.number] < until or now - sent_at[packet.number] <= 10ms
         :saved(:cancelled(_)) | :not_cancelled(_) => panic("a random run cancels nothing")

@@ -1,6 +1,6 @@
 // One run of a cluster, with every step audited and counted.
 import ./audit { Audit, Violation }
-import ./cluster { Cluster, Event, Packet, Setup, Step }
+import ./cluster { Cluster, Event, Setup, Step }
 import ./journal { Entry }
 import ./protocol { JobId, Refusal }
 
@@ -21,7 +21,7 @@ pub type Tally {
   pub refusals: Map<Refusal, Int> = Map(),
   pub sent: Int = 0,
   pub lost: Int = 0,  // This includes the messages that reached a node while it was down.
-  pub duplicated: Int = 0,
+  pub repeated: Int = 0,
   pub coordinator_crashes: Int = 0,
   pub worker_crashes: Int = 0,
   standings: Map<JobId, Standing> = Map(),  // Of each job's current attempt.
@@ -54,7 +54,7 @@ pub fn Tally.count(edit self, events: [Event]) {
         }
       }
       :lost(_) | :missed(_) => @lost += 1
-      :duplicated(_) => @duplicated += 1
+      :repeated(_) => @repeated += 1
       :crashed(:coordinator) => @coordinator_crashes += 1
       :crashed(:worker(_)) => @worker_crashes += 1
       :delivered(_) | :began(_) | :not_cancelled(_) | :restarted(_) => {}
