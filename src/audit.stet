@@ -1,8 +1,8 @@
 // Checks a run against the spec, from its events alone. It calls none of the coordinator's code and
 // never crashes, so it remembers whatever the coordinator might forget.
 import ./cluster { Event, Packet }
-import ./coordinator { Policy }
 import ./journal { Entry }
+import ./policy { Policy }
 import ./protocol { Answer, Assignment, JobId, Receipt, Report, WorkerId }
 
 pub table Violation   | message: Str {

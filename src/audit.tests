@@ -3,7 +3,7 @@ import ./cluster { Cluster, Node, Setup, Step }
 import ./protocol { Output, Refusal, Reply }
 import ./samples { attempt, receipt_for, report_of }
 
-const policy = Policy { jobs: 2, timeout: 1s, max_attempts: 2 }
+const two_jobs = Policy { jobs: 2, timeout: 1s, max_attempts: 2 }
 const first = attempt(job: 1, number: 1, worker: 1)
 const second = attempt(job: 1, number: 2, worker: 2)
 const report = report_of(first, 7)
@@ -32,7 +32,7 @@ fn publication(of: Receipt) -> List<Event> {
 
 // Audits the assignment of `first`, and then these steps, each `gap` after the one before.
 fn audit(steps: [List<Event>], gap: Duration = 1s, max_time: Duration? = none) {
-  var auditor = Audit.new(Policy { ..policy, max_time })
+  var auditor = Audit.new(Policy { ..two_jobs, max_time })
   auditor.observe([asks(first.worker), assigned(first), sent(:assign(first))], 0s)
   for index, events in steps { auditor.observe(events, gap * (index + 1)) }
 }
@@ -191,7 +191,7 @@ test "the audit catches a coordinator that's too quick or too patient" {
 
 test "the audit catches a timeout that's cut short where the clock ends" {
   end_of_time = Duration.from_ms(Int.max_value())
-  var auditor = Audit.new(policy)
+  var auditor = Audit.new(two_jobs)
   auditor.observe([assigned(first)], end_of_time - 1s)
   auditor.observe([assigned(second)], end_of_time)
   early = each(given_up(second), assigned(attempt(1, 3, 1)))
@@ -317,7 +317,7 @@ fn choices(cluster: Cluster, may_cancel: Bool) -> List<Step> {
 
 test "the nodes pass the audit under any order of steps" (seed: u32) {
   max_time: Duration? = each(none, 1s, 1500ms)
-  var cluster = Cluster.new(Setup { workers: 2, policy: Policy { ..policy, max_time } })
+  var cluster = Cluster.new(Setup { workers: 2, policy: Policy { ..two_jobs, max_time } })
   var auditor = Audit.new(cluster.machine.policy), rng = random.new(seed)
   first_cancel = each(0, 100, 400)  // From the start, once jobs have had time to pile up, or never.
   for at in 0..400 {

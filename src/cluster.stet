@@ -1,8 +1,9 @@
 // A coordinator, its workers and the network between them. Nothing here happens by itself: each
 // delivery, fault and tick is a step that the caller chooses, so the same steps give the same run.
-import ./coordinator { Count, Input, Policy }
+import ./coordinator { Input }
 import ./journal { Entry }
 import ./machine { CrashPoint, Machine }
+import ./policy { Count, Policy }
 import ./protocol { Assignment, JobId, Output, Reply, Request, WorkerId }
 import ./worker { Worker }
 

@@ -7,21 +7,9 @@ import ./journal {
   latest_current_comes_last,
 }
 import ./ledger { Ledger }
+import ./policy { Policy }
 import ./policy_rules { Timeline, is_whole_max_time, is_whole_timeout, keeps_limit, keeps_timeouts }
 import ./protocol { Assignment, JobId, Reply, Report, Request, WorkerId }
-
-pub type Count = Int where it >= 1, "must be at least 1"
-pub type Timeout = Duration where it > 0s, "must be more than 0s"
-
-// `max_time` is the longest that an attempt may be held. Heartbeats are on if there is one.
-pub data Policy { jobs: Count, timeout: Timeout, max_attempts: Count, max_time: Duration? = none }
-  where allows_whole_timeout(max_time, timeout)
-
-pub fn allows_whole_timeout(max_time: Duration?, timeout: Duration) -> Bool {
-  (max_time else timeout) >= timeout
-}
-
-pub fn Policy.has_heartbeats(self) -> Bool { @max_time is not none }
 
 pub type Input = request(Request) | check_deadline(WorkerId) | cancel(JobId)
 

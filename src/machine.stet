@@ -2,11 +2,12 @@
 // doesn't. All that the coordinator saves or sends passes through here, so this is where the rules
 // about crashes are stated.
 import ./checkpoint { Checkpoint }
-import ./coordinator { Coordinator, Input, Policy, Reaction }
+import ./coordinator { Coordinator, Input, Reaction }
 import ./journal {
   Entry, appended, attempts_at, count_is_recorded, is_current, is_numbered, is_obsolete, is_sound,
   is_under_way, justifies,
 }
+import ./policy { Policy }
 import ./policy_rules { Timeline, keeps_limit, keeps_timeouts }
 import ./protocol { Answer, Assignment, JobId, Receipt, Reply, Report, WorkerId }
 

@@ -4,8 +4,8 @@ import io
 import system
 import ./audit { Audit }
 import ./cluster { Delay, Event, Setup }
-import ./coordinator { Count, Policy, Timeout, allows_whole_timeout }
 import ./narration
+import ./policy { Count, Policy, Timeout, allows_whole_timeout }
 import ./script
 import ./simulation { Faults, Percent, simulate }
 import ./trial { Tally, Trial }

@@ -1,9 +1,10 @@
 // Compares the coordinator's machine with a slow model of README.md and NOTES.md. The audit only
 // knows what's allowed, but the model knows each step's exact outcome, such as which job goes next.
 import random
-import ./coordinator { Input, Policy, Reaction }
+import ./coordinator { Input, Reaction }
 import ./journal { Entry }
 import ./machine { CrashPoint, Machine }
+import ./policy { Policy }
 import ./protocol { Answer, Assignment, JobId, Receipt, Report, WorkerId }
 import ./samples { attempt, report_of }
 

@@ -1,7 +1,7 @@
 // Puts events and results into words.
 import ./cluster { Event, Message }
-import ./coordinator { Policy }
 import ./journal { Entry }
+import ./policy { Policy }
 import ./protocol { Answer, Assignment, JobId, Refusal, Report }
 import ./trial { Tally, Trial }
 

@@ -1,6 +1,6 @@
 // Which journals the policy allows. These are only used by claims.
-import ./coordinator { Policy }
 import ./journal { Entry, is_current }
+import ./policy { Policy }
 import ./protocol { Assignment }
 
 // No job gets more attempts than the limit, and none is given up with fewer.

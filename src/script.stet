@@ -1,7 +1,7 @@
 // A run written as text: a setup line, and then one step on each line. README.md has the format.
 import time
 import ./cluster { Delay, Node, Setup, Step }
-import ./coordinator { Count, Policy, Timeout, allows_whole_timeout }
+import ./policy { Count, Policy, Timeout, allows_whole_timeout }
 import ./protocol { JobId, Output, WorkerId }
 
 pub data Line { number: Int, step: Step }

@@ -1,6 +1,6 @@
 import time
 import ./cluster { Packet, Setup }
-import ./coordinator { Policy }
+import ./policy { Policy }
 import ./protocol { Refusal }
 import ./samples { attempt }
 import ./trial { Tally, audited_by }

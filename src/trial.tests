@@ -1,4 +1,4 @@
-import ./coordinator { Policy }
+import ./policy { Policy }
 import ./protocol { WorkerId }
 
 // The real nodes break no rule, so this trial's audit holds them to a policy that they don't have.
@@ -6,11 +6,11 @@ pub fn audited_by(stricter: Policy, setup: Setup) -> Trial {
   Trial { ..Trial.new(setup), audit: Audit.new(stricter) }
 }
 
-const policy = Policy { jobs: 1, timeout: 1s, max_attempts: 2 }
+const one_job = Policy { jobs: 1, timeout: 1s, max_attempts: 2 }
 const ask_for_work = Step.tick(:worker(WorkerId(1)))
 
 test "a trial keeps the first thing that its audit finds" {
-  var trial = audited_by(Policy { ..policy, timeout: 2s }, Setup { workers: 1, policy })
+  var trial = audited_by(Policy { ..one_job, timeout: 2s }, Setup { workers: 1, policy: one_job })
   for step in [ask_for_work, :deliver(1), :wait(1s)] {
     _ = trial.apply(step)
     expect trial.violation is none
