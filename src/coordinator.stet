@@ -1,6 +1,7 @@
-// The coordinator's rules: which job a worker gets, when it has timed out, and when to give up.
-// Everything here is in memory, and is rebuilt from the journal's checkpoint after a crash.
-part coordinator_rules
+// The coordinator's state and its steps: which job a worker gets, when it has timed out, and when
+// to give up. All of it is in memory, and coordinator_recovery.stet rebuilds it after a crash.
+// coordinator_rules.stet specifies each step.
+part coordinator_recovery, coordinator_rules
 
 import ./checkpoint { Checkpoint }
 import ./journal {
@@ -69,83 +70,6 @@ pub type Coordinator {
       }
     }
   }
-
-// Neither deadlines nor timeouts are saved, so each worker's latest current attempt gets a whole
-// new timeout and max-time.
-pub fn Coordinator.recover(
-  policy: Policy,
-  checkpoint: Frozen<Checkpoint>,
-  now: Duration,
-  timeline: ProofOnly<Timeline>,
-) -> Coordinator {
-  proved require keeps_limit(policy, checkpoint.history),
-    keeps_timeouts(policy, checkpoint.history, timeline)
-  proved require timeline.now <= now
-  claim result.policy == policy and result.timeline == timeline
-  claim result.ledger.history == checkpoint.history
-  claim every _, hold in result.holds { hold.timeout_start == now and hold.max_time_start == now }
-
-  claim every worker: WorkerId {
-    result.held_by(worker) == latest_current(checkpoint.history, worker, checkpoint.history.size)
-  }
-
-  var holds = Map<WorkerId, Hold>()
-  for at, assignment in checkpoint.current {
-    invariant every worker, hold in holds {
-      hold.assignment.worker == worker
-        and is_current(checkpoint.history, hold.assignment)
-        and hold.timeout_start == now
-        and hold.max_time_start == now
-    }
-
-    invariant every worker: WorkerId {
-      holds.get(worker)?.assignment
-        == checkpoint.current[..at].filter(each => each.worker == worker).last()
-    }
-
-    holds[assignment.worker] = Hold(assignment, now)
-  }
-
-  spec journal = checkpoint.history
-  prove every worker: WorkerId {
-    holds.get(worker)?.assignment == latest_current(journal, worker, journal.size)
-  } by {
-    latest_current_comes_last(journal, worker, journal.size)
-  }
-
-  // A worker only gets a second current attempt once it has timed out on the first.
-  prove every at, entry in journal {
-    if entry is :assigned(assignment)
-        and is_current(journal, assignment)
-        and not is_held(holds, assignment) {
-      assignment.attempt < policy.max_attempts
-        and is_whole_timeout(policy, timeline.saved_at[at], timeline.now)
-    }
-  } by {
-    is_latest_or_followed(journal, at, journal.size)
-  }
-
-  line =
-    checkpoint.current.filter(assignment => holds.get(assignment.worker)?.assignment != assignment)
-  prove every assignment in checkpoint.current {
-    is_held(holds, assignment) or line.has(assignment)
-  }
-
-  prove every entry in journal {
-    if entry is :assigned(assignment) and is_current(journal, assignment) {
-      checkpoint.current.has(assignment)
-    }
-  }
-
-  Coordinator {
-    policy,
-    ledger: Ledger.recover(checkpoint),
-    holds,
-    retries: Deque.of(line),
-    started_jobs: checkpoint.started_jobs,
-    timeline,
-  }
-}
 
 pub fn Coordinator.handle(edit self, input: Input, now: Duration) -> Reaction {
   proved require @timeline.now <= now
