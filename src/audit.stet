@@ -1,6 +1,7 @@
 // Checks a run against the spec, from its events alone. It calls none of the coordinator's code and
 // never crashes, so it remembers whatever the coordinator might forget.
 import ./cluster { Event, Packet }
+import ./coordinator { TimedOut }
 import ./journal { Entry }
 import ./policy { Policy }
 import ./protocol { Answer, Assignment, JobId, Receipt, Report, WorkerId }
@@ -66,7 +67,7 @@ pub fn Audit.observe(edit self, events: [Event], now: Duration) {
       }
       :crashed(:coordinator) => awaiting = none
       :restarted(:coordinator) => @hold_latest_attempts(now)
-      :timed_out(assignment) | :overran(assignment) => {
+      :timed_out(TimedOut { assignment, .. }) => {
         job = @jobs.get(assignment.job) else fail Violation.not_current
         if job.ending is not none { fail Violation.job_reopened }
         if not job.is_due(@policy, now) { fail Violation.timeout_cut_short }

@@ -1,7 +1,7 @@
 import random
 import ./cluster { Cluster, Node, Setup, Step }
 import ./protocol { Output, Refusal, Reply }
-import ./samples { attempt, receipt_for, report_of }
+import ./samples { attempt, overrun_of, receipt_for, report_of, timeout_of }
 
 const two_jobs = Policy { jobs: 2, timeout: 1s, max_attempts: 2 }
 const first = attempt(job: 1, number: 1, worker: 1)
@@ -12,6 +12,8 @@ const receipt = receipt_for(report, 1)
 fn assigned(assignment: Assignment) -> Event { :saved(:assigned(assignment)) }
 fn given_up(assignment: Assignment) -> Event { :saved(:given_up(assignment)) }
 fn cancelled(assignment: Assignment) -> Event { :saved(:cancelled(assignment)) }
+fn timed_out(assignment: Assignment) -> Event { :timed_out(timeout_of(assignment)) }
+fn overran(assignment: Assignment) -> Event { :timed_out(overrun_of(assignment)) }
 fn sent(reply: Reply) -> Event { :sent(Packet { number: 1, message: :reply(reply) }) }
 
 fn arrives(arrived: Report) -> Event {
@@ -84,7 +86,7 @@ test "the audit catches a copy of an attempt that's no longer current" {
 }
 
 test "the audit catches a copy of an attempt that has timed out, unless a restart renews it" {
-  timeout: List<Event> = [:timed_out(first)]
+  timeout: List<Event> = [timed_out(first)]
   expect audit([timeout, copy_of(first)]) fails :sent_after_timeout
   expect audit([
     timeout,
@@ -109,11 +111,11 @@ test "the audit catches a worker that asks and isn't sent the attempt that it ho
   expect audit([request]) fails :not_sent_again
   expect audit([request + [assigned(other), sent(:assign(other))]]) fails :not_sent_again
   expect audit([request + [:crashed(:coordinator)]]) fails :not_sent_again
-  expect audit([[:timed_out(first)], restart, request]) fails :not_sent_again
+  expect audit([[timed_out(first)], restart, request]) fails :not_sent_again
 
   // A late report for the worker's earlier attempt doesn't end its hold on this one.
   expect audit([
-    [:timed_out(first)],
+    [timed_out(first)],
     [assigned(other)],
     publication(receipt),
     request,
@@ -121,9 +123,9 @@ test "the audit catches a worker that asks and isn't sent the attempt that it ho
 
   // A worker that holds nothing needn't be answered.
   audit([[asks(second.worker)]])
-  audit([[:timed_out(first)], request])
+  audit([[timed_out(first)], request])
   audit([publication(receipt), request, restart, request])
-  audit([[:timed_out(first)], [assigned(second)], restart, request])
+  audit([[timed_out(first)], [assigned(second)], restart, request])
 }
 
 test "the audit catches a bad answer" {
@@ -203,7 +205,7 @@ fn beat(assignment: Assignment) -> Event {
 }
 
 test "the audit catches a stop for an attempt that could still publish" {
-  history: List<Event> = each([], [:timed_out(first)], restart)
+  history: List<Event> = each([], [timed_out(first)], restart)
   live = each(first, second, attempt(job: 2, number: 1, worker: 1))
   stop = each(sent(:stop(live)), Event.stopped(live))
   expect audit([history, [beat(live), stop]], max_time: 5s) fails :wrong_stop
@@ -230,7 +232,7 @@ test "the audit wants one stop for each heartbeat of an attempt that can't publi
 }
 
 test "the audit catches an attempt that's taken away before its timeout or its max-time" {
-  taken: List<Event> = [each(Event.timed_out(first), Event.overran(first), assigned(second))]
+  taken: List<Event> = [each(timed_out(first), overran(first), assigned(second))]
   renewal = [beat(first)]
   expect audit([taken], gap: 999ms) fails :timeout_cut_short
   expect audit([renewal, taken], gap: 999ms, max_time: 5s) fails :timeout_cut_short
@@ -251,7 +253,7 @@ test "the audit catches a last attempt that's given up though it was renewed" {
 }
 
 test "the audit only counts a heartbeat as a renewal if its attempt is held" {
-  audit([[], [:timed_out(first)], [beat(first)], [assigned(second)]], gap: 500ms, max_time: 5s)
+  audit([[], [timed_out(first)], [beat(first)], [assigned(second)]], gap: 500ms, max_time: 5s)
   audit(
     [[], [assigned(second)], [beat(first), sent(:stop(first))], [given_up(second)]],
     gap: 500ms,
@@ -264,7 +266,7 @@ test "the audit lets a cancellation end a job at once, and frees only that attem
   other = attempt(job: 2, number: 1, worker: 1)
   audit([[cancelled(first)], request, restart, request], gap: 0s)
 
-  moved_on: List<List<Event>> = [[:timed_out(first)], [assigned(other)], [cancelled(first)]]
+  moved_on: List<List<Event>> = [[timed_out(first)], [assigned(other)], [cancelled(first)]]
   audit(moved_on + [copy_of(other)])
   expect audit(moved_on + [request]) fails :not_sent_again
 }
@@ -275,7 +277,7 @@ test "the audit catches a cancelled job that's taken up again" {
     publication(receipt),
     copy_of(first),
     [assigned(second)],
-    [:timed_out(first)],
+    [timed_out(first)],
     [given_up(first)],
     [cancelled(first)],
   )
@@ -290,7 +292,7 @@ test "the audit catches a cancellation that comes too late, or names an old atte
 
 test "the audit catches a refusal to cancel a job that's under way" {
   refusal: List<Event> = [:not_cancelled(first.job)]
-  history: List<Event> = each([], [:timed_out(first)], restart)
+  history: List<Event> = each([], [timed_out(first)], restart)
   expect audit([history, refusal]) fails :cancel_refused
   audit([history, each(publication(receipt), [cancelled(first)]), refusal])
   audit([history, [:not_cancelled(JobId(2))]])

@@ -1,6 +1,6 @@
 // A coordinator, its workers and the network between them. Nothing here happens by itself: each
 // delivery, fault and tick is a step that the caller chooses, so the same steps give the same run.
-import ./coordinator { Input }
+import ./coordinator { Input, TimedOut }
 import ./journal { Entry }
 import ./machine { CrashPoint, Machine }
 import ./policy { Count, Policy }
@@ -45,8 +45,7 @@ pub type Event =
   | began(Assignment)
   | stopped(Assignment)  // Its worker was told to stop, and dropped the conversion.
   | renewed(Assignment)
-  | timed_out(Assignment)
-  | overran(Assignment)  // It timed out, though only its max-time had run out.
+  | timed_out(TimedOut)
   | saved(Entry)
   | not_cancelled(JobId)  // It wasn't under way.
   | crashed(Node)
@@ -206,10 +205,7 @@ fn Cluster.run_coordinator(edit self, input: Input) {
   if not @machine.is_up() { return }
   reaction = @machine.handle(input, @now, @crash_point)
   if reaction.renewed is some(assignment) { @events.push(:renewed(assignment)) }
-  if reaction.timed_out is some(assignment) {
-    @events.push(if reaction.overran { :overran(assignment) } else { :timed_out(assignment) })
-  }
-
+  if reaction.timed_out is some(timed_out) { @events.push(:timed_out(timed_out)) }
   if reaction.not_cancelled is some(job) { @events.push(:not_cancelled(job)) }
   if reaction.entry is some(entry) { @events.push(:saved(entry)) }
   if reaction.reply is some(reply) { @send(:reply(reply)) }

@@ -1,4 +1,4 @@
-import ./samples { attempt, report_of }
+import ./samples { attempt, report_of, timeout_of }
 
 const setup = Setup { workers: 2, policy: Policy { jobs: 1, timeout: 1s, max_attempts: 1 } }
 const first_worker = Node.worker(WorkerId(1))
@@ -18,7 +18,8 @@ test "an assignment is saved, and then sent" {
   expect cluster.apply(:deliver(1)) == [:delivered(ready), :saved(:assigned(first)), :sent(assign)]
   expect cluster.apply(:deliver(2)) == [:delivered(assign), :began(first)]
   _ = cluster.apply(:wait(1s))
-  expect cluster.apply(:tick(:coordinator)) == [:timed_out(first), :saved(:given_up(first))]
+  expect cluster.apply(:tick(:coordinator))
+    == [:timed_out(timeout_of(first)), :saved(:given_up(first))]
 }
 
 test "a repeated message stays in the network, and a lost one doesn't" {
@@ -72,8 +73,10 @@ test "attempts that are due at the same tick time out by their workers' numbers"
     :wait(1s),
   ]
   for step in steps { _ = cluster.apply(step) }
-  expect cluster.apply(:tick(:coordinator))
-    == [:timed_out(attempt(2, 1, worker: 1)), :timed_out(attempt(1, 1, worker: 2))]
+  expect cluster.apply(:tick(:coordinator)) == [
+    :timed_out(timeout_of(attempt(2, 1, worker: 1))),
+    :timed_out(timeout_of(attempt(1, 1, worker: 2))),
+  ]
 }
 
 test "a worker repeats all its reports, and asks for work once the last is answered" {

@@ -16,13 +16,15 @@ import ./protocol { Assignment, JobId, Reply, Report, Request, WorkerId }
 
 pub type Input = request(Request) | check_deadline(WorkerId) | cancel(JobId)
 
+// An attempt that has timed out. It overran if only its max-time had run out, and not its timeout.
+pub data TimedOut { assignment: Assignment, overran: Bool }
+
 // The entry has to be saved before the reply is sent.
 pub data Reaction {
   entry: Entry? = none,
   reply: Reply? = none,
   renewed: Assignment? = none,
-  timed_out: Assignment? = none,
-  overran: Bool = false,         // The attempt timed out though only its max-time had run out.
+  timed_out: TimedOut? = none,
   not_cancelled: JobId? = none,  // It wasn't under way.
 }
 
@@ -117,7 +119,7 @@ pub fn Coordinator.handle(edit self, input: Input, now: Duration) -> Reaction {
 
   // No attempt is taken from a worker that still has time, and none outlasts a check of its
   // max-time.
-  claim if result.timed_out is some(assignment) {
+  claim if result.timed_out?.assignment is some(assignment) {
     is_held(old @holds, assignment) and is_due(@policy, (old @holds)[assignment.worker], now)
   }
 
@@ -168,8 +170,8 @@ fn Coordinator.offer_job(edit self, worker: WorkerId, now: Duration) -> Reaction
   // The worker may have missed its assignment, or lost it in a crash.
   if @holds.get(worker) is some(hold) { return Reaction { reply: :assign(hold.assignment) } }
   @drop_ended_retries()
-  job = if @retries.pop_front() is some(timed_out) {
-    timed_out.job
+  job = if @retries.pop_front() is some(waiting) {
+    waiting.job
   } else {
     if @started_jobs >= @policy.jobs { return Reaction {} }
     @started_jobs += 1
@@ -244,12 +246,13 @@ fn Coordinator.check_deadline(edit self, worker: WorkerId, now: Duration) -> Rea
   overran = not is_silent and @policy.max_time is some(limit) and now - max_time_start >= limit
   if not is_silent and not overran { return Reaction {} }
   _ = @holds.swap_remove(worker)
+  timed_out = TimedOut { assignment, overran }
   if assignment.attempt >= @policy.max_attempts {
     entry = @ledger.give_up(assignment)
     @timeline = proof_only(@timeline.after_step(entry, now))
-    return Reaction { entry, timed_out: assignment, overran }
+    return Reaction { entry, timed_out }
   }
 
   @retries.push_back(assignment)
-  Reaction { timed_out: assignment, overran }
+  Reaction { timed_out }
 }

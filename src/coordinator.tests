@@ -1,5 +1,5 @@
 import ./checkpoint { checkpoint_of }
-import ./samples { attempt, report_of }
+import ./samples { attempt, overrun_of, report_of, timeout_of }
 
 const two_jobs = Policy { jobs: 2, timeout: 1s, max_attempts: 2 }
 
@@ -33,9 +33,9 @@ test "jobs go out in order, and a worker holds one at a time" {
 
 test "a job is retried from its deadline on, ahead of new jobs" {
   var node = recovered(two_jobs, [], 0s)
-  first = node.ask(1, 5s)
+  first = node.ask(1, 5s) else panic("a job is waiting")
   expect node.check(1, 5999ms) == Reaction {}
-  expect node.check(1, 6s) == Reaction { timed_out: first }
+  expect node.check(1, 6s) == Reaction { timed_out: timeout_of(first) }
   expect node.check(1, 7s) == Reaction {}
   expect node.ask(2, 7s) == attempt(job: 1, number: 2, worker: 2)
   expect not node.publishes(attempt(1, 1, 1), 7s)
@@ -48,7 +48,7 @@ test "a worker gets its attempt again until a check times it out, and asking doe
     expect node.handle(:request(:ready(first.worker)), now) == Reaction { reply: :assign(first) }
   }
 
-  expect node.check(1, 1h) == Reaction { timed_out: first }
+  expect node.check(1, 1h) == Reaction { timed_out: timeout_of(first) }
   expect node.ask(1, 1h) == attempt(job: 1, number: 2, worker: 1)
 }
 
@@ -65,7 +65,7 @@ test "a job is given up when its last attempt times out" {
 
   // The same worker's report for an earlier attempt doesn't stop the clock.
   expect not node.publishes(attempt(1, 1, 1), 0s)
-  expect node.check(1, 1s) == Reaction { entry: :given_up(last), timed_out: last }
+  expect node.check(1, 1s) == Reaction { entry: :given_up(last), timed_out: timeout_of(last) }
   expect not node.publishes(last, 1s)
 }
 
@@ -73,7 +73,7 @@ test "after a restart, an attempt gets a new timeout, and the next has a higher 
   var node = recovered(two_jobs, [:assigned(attempt(1, 1, 1))], 10s)
   expect node.ask(1, 10s) == attempt(1, 1, 1)
   expect node.check(1, 10999ms) == Reaction {}
-  expect node.check(1, 11s).timed_out == attempt(1, 1, 1)
+  expect node.check(1, 11s).timed_out == timeout_of(attempt(1, 1, 1))
   expect node.ask(1, 11s) == attempt(1, 2, 1)
 }
 
@@ -100,13 +100,13 @@ test "jobs are retried in the order that they timed out" {
 test "after a restart, a job that had timed out waits out a new timeout, and new jobs go first" {
   var node = recovered(two_jobs, [], 0s)
   first = node.ask(1, 0s) else panic("a job is waiting")
-  expect node.check(1, 1s) == Reaction { timed_out: first }  // This saves nothing.
+  expect node.check(1, 1s) == Reaction { timed_out: timeout_of(first) }  // This saves nothing.
 
   node = recovered(two_jobs, [:assigned(first)], 1s)
   expect node.ask(2, 1s) == attempt(job: 2, number: 1, worker: 2)
   expect node.check(1, 1999ms) == Reaction {}
   expect node.ask(3, 1999ms) is none
-  expect node.check(1, 2s) == Reaction { timed_out: first }
+  expect node.check(1, 2s) == Reaction { timed_out: timeout_of(first) }
   expect node.ask(3, 2s) == attempt(job: 1, number: 2, worker: 3)
 }
 
@@ -122,9 +122,9 @@ test "after a restart, jobs whose workers have moved on go oldest first, ahead o
 test "an attempt isn't timed out early where the clock ends" {
   end_of_time = Duration.from_ms(Int.max_value())
   var node = recovered(two_jobs, [], 0s)
-  first = node.ask(1, end_of_time - 1s)
+  first = node.ask(1, end_of_time - 1s) else panic("a job is waiting")
   _ = node.ask(2, end_of_time - 999ms)
-  expect node.check(1, end_of_time) == Reaction { timed_out: first }
+  expect node.check(1, end_of_time) == Reaction { timed_out: timeout_of(first) }
   expect node.check(2, end_of_time) == Reaction {}
 }
 
@@ -140,7 +140,7 @@ test "a heartbeat begins the timeout again, even if that has passed unseen" {
   at = each(0s, 999ms, 1s, 1500ms)
   expect node.beat(first, at) == Reaction { renewed: first }
   expect node.check(1, at + 999ms) == Reaction {}
-  expect node.check(1, at + 1s) == Reaction { timed_out: first }
+  expect node.check(1, at + 1s) == Reaction { timed_out: timeout_of(first) }
 }
 
 test "an attempt overruns at its max-time, however many heartbeats come" {
@@ -152,14 +152,14 @@ test "an attempt overruns at its max-time, however many heartbeats come" {
   }
 
   expect node.beat(first, 8s) == Reaction { renewed: first }
-  expect node.check(1, 8s) == Reaction { timed_out: first, overran: true }
+  expect node.check(1, 8s) == Reaction { timed_out: overrun_of(first) }
 }
 
 test "an attempt hasn't overrun if its timeout has run out too" {
   var node = recovered(with_heartbeats, [], 0s)
   first = node.ask(1, 0s) else panic("a job is waiting")
   _ = node.beat(first, 2s)
-  expect node.check(1, 3s) == Reaction { timed_out: first }
+  expect node.check(1, 3s) == Reaction { timed_out: timeout_of(first) }
 }
 
 test "a heartbeat doesn't take back an attempt that has timed out" {
@@ -175,7 +175,7 @@ test "a restart begins the max-time again, and a last attempt that overruns is g
   var node = recovered(with_heartbeats, [:assigned(attempt(1, 1, 1)), :assigned(last)], 10s)
   _ = node.beat(last, 12999ms)
   expect node.check(1, 12999ms) == Reaction {}
-  expect node.check(1, 13s) == Reaction { entry: :given_up(last), timed_out: last, overran: true }
+  expect node.check(1, 13s) == Reaction { entry: :given_up(last), timed_out: overrun_of(last) }
 }
 
 test "an attempt doesn't overrun early where the clock ends" {
@@ -184,7 +184,7 @@ test "an attempt doesn't overrun early where the clock ends" {
   first = node.ask(1, end_of_time - 3s) else panic("a job is waiting")
   second = node.ask(2, end_of_time - 2999ms) else panic("a job is waiting")
   for held in [first, second] { _ = node.beat(held, end_of_time) }
-  expect node.check(1, end_of_time) == Reaction { timed_out: first, overran: true }
+  expect node.check(1, end_of_time) == Reaction { timed_out: overrun_of(first) }
   expect node.check(2, end_of_time) == Reaction {}
 }
 
@@ -241,7 +241,7 @@ test "a worker that has moved on from a cancelled job keeps its new one, and its
   expect node.ask(2, 1s) == held
   expect node.handle(:cancel(JobId(2)), 1500ms) == Reaction { entry: :cancelled(attempt(2, 1, 2)) }
   expect node.ask(2, 1500ms) == held
-  expect node.check(2, 2s).timed_out == held
+  expect node.check(2, 2s).timed_out == timeout_of(held)
 }
 
 test "a job that couldn't be cancelled before it started still goes out" {

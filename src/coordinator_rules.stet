@@ -14,7 +14,7 @@ spec fn held_after(reaction: Reaction, worker: WorkerId, held: Assignment?) -> A
   if reaction.entry is some(:assigned(given)) and given.worker == worker { return given }
   is_published = reaction.entry is some(:published(receipt)) and held == receipt.report.assignment
   is_cancelled = reaction.entry is some(:cancelled(last)) and held == last
-  if is_published or is_cancelled or held == reaction.timed_out { none } else { held }
+  if is_published or is_cancelled or held == reaction.timed_out?.assignment { none } else { held }
 }
 
 // The attempts that are waiting for a retry, apart from those whose jobs have since ended.
@@ -58,8 +58,8 @@ spec fn is_right_check(
   reaction: Reaction,
 ) -> Bool {
   if before.holds.get(worker) is some(hold) and is_due(before.policy, hold, now) {
-    reaction.timed_out == hold.assignment
-      and reaction.overran == not is_whole_timeout(before.policy, hold.timeout_start, now)
+    overran = not is_whole_timeout(before.policy, hold.timeout_start, now)
+    reaction.timed_out == TimedOut { assignment: hold.assignment, overran }
       and not after.holds.has(worker)
       and if hold.assignment.attempt < before.policy.max_attempts {
         after.retries.into_list() == before.retries.into_list() + [hold.assignment]

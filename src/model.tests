@@ -1,7 +1,7 @@
 // Compares the coordinator's machine with a slow model of README.md and NOTES.md. The audit only
 // knows what's allowed, but the model knows each step's exact outcome, such as which job goes next.
 import random
-import ./coordinator { Input, Reaction }
+import ./coordinator { Input, Reaction, TimedOut }
 import ./journal { Entry }
 import ./machine { CrashPoint, Machine }
 import ./policy { Policy }
@@ -52,12 +52,13 @@ fn Model.check_deadline(edit self, worker: WorkerId, now: Duration) -> Reaction 
   is_past_max_time = @policy.max_time is some(max_time) and now - held_since >= max_time
   if has_time_left and not is_past_max_time { return Reaction {} }
   _ = @current.remove(at)
+  timed_out = TimedOut { assignment, overran: has_time_left }
   if @attempts_at(assignment.job) == @policy.max_attempts {
-    return Reaction { entry: :given_up(assignment), timed_out: assignment, overran: has_time_left }
+    return Reaction { entry: :given_up(assignment), timed_out }
   }
 
   @current.push(Current { assignment, since: none, held_since })
-  Reaction { timed_out: assignment, overran: has_time_left }
+  Reaction { timed_out }
 }
 
 fn Model.hear_heartbeat(edit self, assignment: Assignment, now: Duration) -> Reaction {

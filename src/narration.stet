@@ -1,5 +1,6 @@
 // Puts events and results into words.
 import ./cluster { Event, Message }
+import ./coordinator { TimedOut }
 import ./journal { Entry }
 import ./policy { Policy }
 import ./protocol { Answer, Assignment, JobId, Refusal, Report }
@@ -18,8 +19,7 @@ pub fn trace_line(event: Event, now: Duration) -> Text {
     :stopped(assignment) =>
       ("w{assignment.worker}", "stops converting {describe_attempt(assignment)}")
     :renewed(assignment) => ("coordinator", "renews {describe_hold(assignment)}")
-    :timed_out(assignment) => ("coordinator", "times out {describe_hold(assignment)}")
-    :overran(assignment) => ("coordinator", "times out {describe_hold(assignment)} (overran)")
+    :timed_out(timed_out) => ("coordinator", "times out {describe_timeout(timed_out)}")
     :saved(entry) => ("coordinator", "saves job {entry.assignment().job}: {describe_entry(entry)}")
     :not_cancelled(job) => ("coordinator", "can't cancel job {job}: it isn't under way")
     :crashed(node) => ("{node}", "crashes")
@@ -35,6 +35,10 @@ fn describe_attempt(assignment: Assignment) -> Text {
 
 fn describe_hold(assignment: Assignment) -> Text {
   "w{assignment.worker} on {describe_attempt(assignment)}"
+}
+
+fn describe_timeout(timed_out: TimedOut) -> Text {
+  "{describe_hold(timed_out.assignment)}{if timed_out.overran { " (overran)" } else { "" }}"
 }
 
 fn describe_message(message: Message) -> Text {

@@ -1,4 +1,5 @@
 // Short ways to write the protocol's values in tests.
+import ./coordinator { TimedOut }
 import ./protocol { Assignment, JobId, Output, Receipt, Report, WorkerId }
 
 pub fn attempt(job: Int, number: Int, worker: Int) -> Assignment {
@@ -10,3 +11,6 @@ pub fn report_of(assignment: Assignment, output: Int) -> Report {
 }
 
 pub fn receipt_for(report: Report, number: Int) -> Receipt { Receipt { number, report } }
+
+pub fn timeout_of(assignment: Assignment) -> TimedOut { TimedOut { assignment, overran: false } }
+pub fn overrun_of(assignment: Assignment) -> TimedOut { TimedOut { assignment, overran: true } }

@@ -155,7 +155,7 @@ fn Planner.follow_up(edit self, event: Event) {
     :crashed(node) => @book(:downtime, :step(:restart(node)))
     :saved(_) => @last_save = @now
     :delivered(_) | :lost(_) | :missed(_) | :restarted(_) => {}
-    :stopped(_) | :renewed(_) | :timed_out(_) | :overran(_) | :not_cancelled(_) => {}
+    :stopped(_) | :renewed(_) | :timed_out(_) | :not_cancelled(_) => {}
   }
 }
 

@@ -1,8 +1,9 @@
 import time
 import ./cluster { Packet, Setup }
+import ./coordinator { TimedOut }
 import ./policy { Policy }
 import ./protocol { Refusal }
-import ./samples { attempt }
+import ./samples { attempt, overrun_of, timeout_of }
 import ./trial { Tally, audited_by }
 
 const setup = Setup { workers: 3, policy: Policy { jobs: 10, timeout: 1s, max_attempts: 5 } }
@@ -98,8 +99,8 @@ test "only a save puts off being stuck" {
     :began(assignment),
     :stopped(assignment),
     :renewed(assignment),
-    :timed_out(assignment),
-    :overran(assignment),
+    :timed_out(timeout_of(assignment)),
+    :timed_out(overrun_of(assignment)),
     :restarted(:coordinator),
   ]
   for event in busywork { planner.follow_up(event) }
@@ -175,7 +176,7 @@ test "once the faults stop, nothing new goes wrong" (
         :delivered(packet) | :missed(packet) =>
           expect sent_at[packet.number] < until or now - sent_at[packet.number] <= 10ms
         :saved(:cancelled(_)) | :not_cancelled(_) => panic("a random run cancels nothing")
-        :stopped(_) | :renewed(_) | :timed_out(_) | :overran(_) | :saved(_) => {}
+        :stopped(_) | :renewed(_) | :timed_out(_) | :saved(_) => {}
       }
     }
   })
@@ -232,7 +233,9 @@ test "a long max-time doesn't keep a dead worker's job waiting" (seed: Int) {
   // The planner only restarts a node that it saw crash.
   var timed_out_at: Duration? = none
   ended = simulate(trial, calm, seed, (_, events, now) => {
-    if events.has(:timed_out(attempt(job: 1, number: 1, worker: 1))) { timed_out_at = now }
+    if events.has(:timed_out(timeout_of(attempt(job: 1, number: 1, worker: 1)))) {
+      timed_out_at = now
+    }
   })
 
   expect timed_out_at is some(at) and 1s <= at < 1s + tick_interval
@@ -249,7 +252,7 @@ test "no attempt is held past the first tick after its max-time, and no stopped 
         match event {
           :saved(:assigned(assignment)) => held_since[assignment] = now
           :renewed(assignment) => _ = held_since.get_or_insert(assignment, now)
-          :timed_out(assignment) | :overran(assignment) => _ = held_since.swap_remove(assignment)
+          :timed_out(timed_out) => _ = held_since.swap_remove(timed_out.assignment)
           :crashed(:coordinator) => held_since.clear()
           :sent(Packet { message: :reply(:stop(assignment)), .. }) => told_to_stop.add(assignment)
           :saved(:published(receipt)) => {
@@ -283,8 +286,9 @@ test "the totals count the different attempts that timed out or overran, run by 
     trial = simulate(start, Faults { ..faults, until: 30s }, Int(seed) + run, (_, events, _) => {
       total.count(events)
       for event in events {
-        if event is :timed_out(assignment) | :overran(assignment) { timed_out.add(assignment) }
-        if event is :overran(assignment) { overran.add(assignment) }
+        :timed_out(TimedOut { assignment, overran: has_overrun }) = event else continue
+        timed_out.add(assignment)
+        if has_overrun { overran.add(assignment) }
       }
     })
 

@@ -1,6 +1,7 @@
 // One run of a cluster, with every step audited and counted.
 import ./audit { Audit, Violation }
 import ./cluster { Cluster, Event, Setup, Step }
+import ./coordinator { TimedOut }
 import ./journal { Entry }
 import ./protocol { JobId, Refusal }
 
@@ -40,8 +41,7 @@ pub fn Tally.count(edit self, events: [Event]) {
   for event in events {
     match event {
       :saved(entry) => @count_entry(entry)
-      :timed_out(assignment) => @count_timeout(assignment.job, overran: false)
-      :overran(assignment) => @count_timeout(assignment.job, overran: true)
+      :timed_out(timed_out) => @count_timeout(timed_out)
       :renewed(_) => @renewals += 1
       :stopped(_) => @stopped += 1
       :sent(packet) => {
@@ -75,13 +75,15 @@ fn Tally.count_entry(edit self, entry: Entry) {
 }
 
 // A restart gives an attempt a new timeout, so it may time out again. It only counts once.
-fn Tally.count_timeout(edit self, job: JobId, overran: Bool) {
+fn Tally.count_timeout(edit self, timed_out: TimedOut) {
+  job = timed_out.assignment.job
+
   // A job that isn't under way has no attempt to count, and the audit reports its timeout.
   standing = @standings.get(job) else return
   if standing is :overran { return }
   if standing is :on_time { @timeouts += 1 }
-  if overran { @overruns += 1 }
-  @standings[job] = if overran { :overran } else { :timed_out }
+  if timed_out.overran { @overruns += 1 }
+  @standings[job] = if timed_out.overran { :overran } else { :timed_out }
 }
 
 pub type Trial {
