@@ -44,16 +44,19 @@ pub type Coordinator {
   started_jobs: Int = 0,  // Jobs start in order, so every later one is still waiting.
   pub readonly timeline: ProofOnly<Timeline>,
 }
+  // The journal keeps to the limit on attempts, and gives each a whole timeout.
   claim keeps_limit(@policy, @ledger.history)
   claim keeps_timeouts(@policy, @ledger.history, @timeline)
 
   // The next new job comes right after the highest in the journal, so none is skipped.
   claim is_highest_job(@ledger.history, @started_jobs)
 
+  // A worker only holds an attempt that's its own, and current.
   claim every worker, hold in @holds {
     hold.assignment.worker == worker and is_current(@ledger.history, hold.assignment)
   }
 
+  // An attempt in line isn't held, and its job has another left.
   claim every assignment in @retries {
     @ledger.history.has(:assigned(assignment))
       and assignment.attempt < @policy.max_attempts
@@ -75,83 +78,26 @@ pub type Coordinator {
 
 pub fn Coordinator.handle(edit self, input: Input, now: Duration) -> Reaction {
   proved require @timeline.now <= now
+
+  // The ledger and the timeline gain just the entry that's returned.
   claim @ledger.history == appended(old @ledger.history, result.entry)
   claim @timeline == (old @timeline).after_step(result.entry, now)
 
-  // An assignment is only sent to a worker that asks, when it's made or while the worker holds it.
-  claim if result.reply is some(:assign(assignment)) {
-    input == :request(:ready(assignment.worker))
-      and (result.entry == :assigned(assignment) or is_held(old @holds, assignment))
-  }
-
-  claim if result.reply is some(:answer(report, answer)) {
-    justifies(@ledger.history, report, answer)
-  }
-
-  claim if result.reply is some(:stop(assignment)) {
-    input == :request(:heartbeat(assignment)) and is_obsolete(@ledger.history, assignment)
-  }
-
-  // Every report is answered. It's published if it's the current attempt's, and nothing else is.
-  claim if input is :request(:report(report)) {
-    result.reply is some(:answer(answered, _)) and answered == report
-  }
-
-  claim (result.entry is some(:published(_)))
-    == (input is :request(:report(report)) and is_current(old @ledger.history, report.assignment))
-  claim if result.entry is some(:published(receipt)) { input == :request(:report(receipt.report)) }
-
-  // A job is only given up on its last attempt.
-  claim if result.entry is some(:given_up(last)) { last.attempt == @policy.max_attempts }
-  claim @policy == old @policy
-
-  // Both times start when an attempt is assigned. Only its own heartbeat puts off the timeout, and
-  // nothing puts off the max-time.
-  claim every worker, hold in @holds {
-    (old @holds).get(worker) == hold
-      or (result.entry == :assigned(hold.assignment)
-        and hold.timeout_start == now
-        and hold.max_time_start == now)
-      or (input == :request(:heartbeat(hold.assignment))
-        and (old @holds).get(worker) is some(before)
-        and hold == Hold { ..before, timeout_start: now })
-  }
-
-  // No attempt is taken from a worker that still has time, and none outlasts a check of its
-  // max-time.
-  claim if result.timed_out?.assignment is some(assignment) {
-    is_held(old @holds, assignment) and is_due(@policy, (old @holds)[assignment.worker], now)
-  }
-
-  claim if input is :check_deadline(worker) and @holds.get(worker) is some(hold) {
-    not is_whole_max_time(@policy, hold.max_time_start, now)
-  }
-
-  claim if input is :request(_) { result.timed_out is none }
-  claim every worker: WorkerId {
-    @held_by(worker) == held_after(result, worker, (old self).held_by(worker))
-  }
-
-  // Asking for an attempt that's held changes nothing at all.
-  claim if input is :request(:ready(worker)) and (old self).held_by(worker) is not none {
-    identical(self, Coordinator { ..old self, timeline: @timeline })
-  }
-
-  claim if input is :request(:ready(worker)) { is_right_offer(old self, worker, result) }
+  // What each input does.
+  claim if input is :request(:ready(worker)) { is_right_offer(old self, self, worker, result) }
+  claim if input is :request(:report(report)) { is_right_answer(old self, self, report, result) }
   claim if input is :request(:heartbeat(assignment)) {
     is_right_heartbeat(old self, self, assignment, now, result)
   }
 
   claim if input is :check_deadline(worker) { is_right_check(old self, self, worker, now, result) }
   claim if input is :cancel(job) { is_right_cancel(old self, self, job, result) }
-  claim if result.entry is some(:cancelled(last)) { input == :cancel(last.job) }
 
-  // Cancelling one job never takes another from its worker, or out of line.
-  claim if input is :cancel(job) {
-    (every worker, hold in old @holds { hold.assignment.job == job or @holds.get(worker) == hold })
-      and @line() == (old self).line().filter(waiting => waiting.job != job)
-      and @started_jobs == old @started_jobs
-  }
+  // What a step leaves alone.
+  claim @policy == old @policy
+  claim holds_follow_reaction(old self, self, result)
+  claim only_heartbeats_renew(old self, self, input, now, result)
+  claim if input is :cancel(job) { leaves_other_jobs(old self, self, job) }
 
   @timeline = proof_only(@timeline.after_step(none, now))
   match input {
@@ -165,7 +111,7 @@ pub fn Coordinator.handle(edit self, input: Input, now: Duration) -> Reaction {
 
 fn Coordinator.offer_job(edit self, worker: WorkerId, now: Duration) -> Reaction {
   proved require @timeline.now == now
-  claim is_right_offer(old self, worker, result)
+  claim is_right_offer(old self, self, worker, result)
 
   // The worker may have missed its assignment, or lost it in a crash.
   if @holds.get(worker) is some(hold) { return Reaction { reply: :assign(hold.assignment) } }
@@ -208,23 +154,6 @@ fn Coordinator.answer(edit self, report: Report) -> Reaction {
   Reaction { entry: ruling.entry, reply: :answer(report, ruling.answer) }
 }
 
-fn Coordinator.cancel(edit self, job: JobId) -> Reaction {
-  claim @line() == (old self).line().filter(waiting => waiting.job != job) by {
-    line_loses_one_job(@retries.into_list(), old @ledger.history, @ledger.history, job)
-  }
-
-  entry = @ledger.cancel(job) else return Reaction { not_cancelled: job }
-  release(edit @holds, entry.assignment())
-  @timeline = proof_only(@timeline.after_step(entry, @timeline.now))
-  Reaction { entry }
-}
-
-// The attempt's worker may have timed out and moved on to another, which it keeps.
-fn release(edit holds: Map<WorkerId, Hold>, assignment: Assignment) {
-  worker = assignment.worker
-  if holds.get(worker)?.assignment == assignment { _ = holds.swap_remove(worker) }
-}
-
 fn Coordinator.hear_heartbeat(edit self, assignment: Assignment, now: Duration) -> Reaction {
   proved require @timeline.now == now
 
@@ -255,4 +184,21 @@ fn Coordinator.check_deadline(edit self, worker: WorkerId, now: Duration) -> Rea
 
   @retries.push_back(assignment)
   Reaction { timed_out }
+}
+
+fn Coordinator.cancel(edit self, job: JobId) -> Reaction {
+  claim @line() == (old self).line().filter(waiting => waiting.job != job) by {
+    line_loses_one_job(@retries.into_list(), old @ledger.history, @ledger.history, job)
+  }
+
+  entry = @ledger.cancel(job) else return Reaction { not_cancelled: job }
+  release(edit @holds, entry.assignment())
+  @timeline = proof_only(@timeline.after_step(entry, @timeline.now))
+  Reaction { entry }
+}
+
+// The attempt's worker may have timed out and moved on to another, which it keeps.
+fn release(edit holds: Map<WorkerId, Hold>, assignment: Assignment) {
+  worker = assignment.worker
+  if holds.get(worker)?.assignment == assignment { _ = holds.swap_remove(worker) }
 }
