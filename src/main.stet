@@ -8,7 +8,8 @@ import ./narration
 import ./policy { Count, Policy, Timeout, allows_whole_timeout }
 import ./script
 import ./simulation { Faults, Percent, simulate }
-import ./trial { Tally, Trial }
+import ./tally { Totals }
+import ./trial { Trial }
 
 // Simulates a coordinator and workers that publish each file conversion at most once.
 type Command =
@@ -103,21 +104,21 @@ fn check(scenario: Scenario, options: CheckOptions, start: fn(Setup) -> Trial) -
   last_seed = scenario.seed.checked_add(options.runs - 1)
     else return cli.report(cli.invalid("pubqueue", "--seed is too large for that many runs"))
 
-  var tally = Tally.new()
+  var totals = Totals.new()
   for seed in scenario.seed..=last_seed {
-    trial = simulate(
-      start(scenario.setup()),
-      scenario.faults(),
-      seed,
-      (_, events, _) => tally.count(events),
-    )
+    trial = simulate(start(scenario.setup()), scenario.faults(), seed, (_, _, _) => {})
     if trial.violation is not none {
       Console.print("seed {seed}: {narration.verdict(trial)}")
       return rule_broken
     }
+
+    totals.add(trial.totals())
   }
 
-  for line in narration.totals(tally, scenario.setup().policy, options.runs) { Console.print(line) }
+  for line in narration.total_lines(totals, scenario.setup().policy, options.runs) {
+    Console.print(line)
+  }
+
   Console.print("every rule held for seeds {scenario.seed} to {last_seed}")
   0
 }

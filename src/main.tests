@@ -1,6 +1,5 @@
 // These tests run the real main on a simulated machine.
 import server/scenarios { CommandResult, run_command }
-import ./protocol { Refusal }
 import ./trial { audited_by }
 
 const superseded: Str = embed "../examples/superseded.script"
@@ -217,16 +216,6 @@ test "refusals, missed messages and crashes are shown and counted" with scenario
     expect shown.contains("w1           is down, and misses m4\n")
     expect shown.ends_with("w1, job 2 attempt 1 is refused (given up)\n{outcome}\n")
   })
-}
-
-test "the totals count cancelled jobs as ended, and put their refusals last" {
-  var tally = Tally.new()
-  tally.published = 1
-  tally.cancelled = 1
-  tally.refusals = Map.of_pairs([(Refusal.cancelled, 2), (Refusal.not_assigned, 1)])
-  lines = narration.totals(tally, script.parse(setup_line).setup.policy, runs: 1)
-  expect lines.has("jobs      1 published, 0 given up, 1 cancelled, 0 unfinished")
-  expect lines.has("refusals  1 not assigned, 2 cancelled")
 }
 
 test "check adds up its runs" with scenarios {

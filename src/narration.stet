@@ -4,7 +4,8 @@ import ./coordinator { TimedOut }
 import ./journal { Entry }
 import ./policy { Policy }
 import ./protocol { Answer, Assignment, JobId, Refusal, Report }
-import ./trial { Tally, Trial }
+import ./tally { Totals }
+import ./trial { Trial }
 
 pub fn trace_line(event: Event, now: Duration) -> Text {
   (node, what) = match event {
@@ -84,7 +85,7 @@ pub fn outcome(trial: Trial) -> List<Text> {
   var latest = Map<JobId, Entry>()
   for entry in trial.cluster.machine.disk { latest[entry.assignment().job] = entry }
   var lines = latest.map((job, entry) => "job {job}: {describe_entry(entry)}")
-  lines.append(totals(trial.tally, trial.setup.policy, runs: 1))
+  lines.append(total_lines(trial.totals(), trial.setup.policy, runs: 1))
   lines.push(verdict(trial))
   lines
 }
@@ -96,27 +97,27 @@ pub fn verdict(trial: Trial) -> Text {
   }
 }
 
-pub fn totals(tally: Tally, policy: Policy, runs: Int) -> List<Text> {
-  unfinished = policy.jobs * runs - tally.published - tally.given_up - tally.cancelled
-  cancelled = if tally.cancelled > 0 { ", {tally.cancelled} cancelled" } else { "" }
+pub fn total_lines(totals: Totals, policy: Policy, runs: Int) -> List<Text> {
+  unfinished = policy.jobs * runs - totals.published - totals.given_up - totals.cancelled
+  cancelled = if totals.cancelled > 0 { ", {totals.cancelled} cancelled" } else { "" }
   refusals = Refusal.all.filter_map(
-    refusal => "{try tally.refusals.get(refusal)} {describe_refusal(refusal)}"
+    refusal => "{try totals.refusals.get(refusal)} {describe_refusal(refusal)}"
   )
   var lines: List<Text> = [
-    "jobs      {tally.published} published, {tally.given_up} given up{cancelled}, {unfinished} unfinished",
-    "attempts  {tally.attempts} assigned, {tally.timeouts} timed out",
+    "jobs      {totals.published} published, {totals.given_up} given up{cancelled}, {unfinished} unfinished",
+    "attempts  {totals.attempts} assigned, {totals.timeouts} timed out",
   ]
   if policy.has_heartbeats() {
-    Tally { heartbeats, renewals, overruns, stopped, .. } = tally
+    Totals { heartbeats, renewals, overruns, stopped, .. } = totals
     lines.push(
       "beats     {heartbeats} sent, {renewals} renewed, {overruns} overran, {stopped} stopped"
     )
   }
 
   lines + [
-    "receipts  {tally.repeated_receipts} for repeated reports",
+    "receipts  {totals.repeated_receipts} for repeated reports",
     "refusals  {if refusals.is_empty() { "none" } else { refusals.join(", ") }}",
-    "messages  {tally.sent} sent, {tally.lost} lost, {tally.repeated} repeated",
-    "crashes   {tally.coordinator_crashes} of the coordinator, {tally.worker_crashes} of workers",
+    "messages  {totals.sent} sent, {totals.lost} lost, {totals.repeated} repeated",
+    "crashes   {totals.coordinator_crashes} of the coordinator, {totals.worker_crashes} of workers",
   ]
 }

@@ -1,6 +1,9 @@
-// Short ways to write the protocol's values in tests.
+// Values that several tests use, and short ways to write others.
 import ./coordinator { TimedOut }
 import ./protocol { Assignment, JobId, Output, Receipt, Report, WorkerId }
+
+// A small count, for a test to draw.
+pub type Few = Int where 1 <= it <= 5
 
 pub fn attempt(job: Int, number: Int, worker: Int) -> Assignment {
   Assignment { job: JobId(job), attempt: number, worker: WorkerId(worker) }

@@ -1,10 +1,10 @@
 // Chooses a run's steps at random: when each message arrives, how long each conversion takes, and
 // what goes wrong. The same seed always gives the same steps.
 import random
+import ./audit { Audit }
 import ./cluster { Delay, Event, Node, Step }
 import ./protocol { Assignment, Output, WorkerId }
 import ./trial { Trial }
-import ./audit { Audit }
 
 pub type Percent = Int where 0 <= it <= 100, "must be from 0 to 100"
 
@@ -60,7 +60,7 @@ pub fn simulate(
   // A run only passes if every job has ended, and the audit found nothing on the way.
   claim if result.violation is none { Audit.observe never failed }
   claim if result.violation is none {
-    result.tally.published + result.tally.given_up == result.setup.policy.jobs
+    result.totals().published + result.totals().given_up == result.setup.policy.jobs
   }
 
   var planner = Planner { faults, rng: random.new(seed) }
@@ -87,10 +87,10 @@ pub fn simulate(
 // Whether every job has ended, and nothing is left that could test the coordinator's answers.
 fn is_finished(trial: Trial) -> Bool {
   claim if result {
-    trial.tally.published + trial.tally.given_up == trial.setup.policy.jobs
+    trial.totals().published + trial.totals().given_up == trial.setup.policy.jobs
   }
 
-  trial.tally.published + trial.tally.given_up == trial.setup.policy.jobs
+  trial.totals().published + trial.totals().given_up == trial.setup.policy.jobs
     and trial.cluster.in_flight.all((_, message) => message is :request(:ready(_)))
     and every id in 1..=trial.setup.workers {
       trial.cluster.worker(WorkerId(id))?.is_idle() else true

@@ -1,16 +1,14 @@
 import time
 import ./cluster { Packet, Setup }
-import ./coordinator { TimedOut }
 import ./policy { Policy }
 import ./protocol { Refusal }
-import ./samples { attempt, overrun_of, timeout_of }
-import ./trial { Tally, audited_by }
+import ./samples { Few, attempt, overrun_of, timeout_of }
+import ./tally { Totals }
+import ./trial { audited_by }
 
 const setup = Setup { workers: 3, policy: Policy { jobs: 10, timeout: 1s, max_attempts: 5 } }
 const calm = Faults { loss: 0, repeats: 0, delays: 0, stalls: 0, crashes: 0, until: 1m }
 const rough = Faults { loss: 20, repeats: 30, delays: 30, stalls: 20, crashes: 5, until: 1m }
-
-type Few = Int where 1 <= it <= 5
 
 fn play(with_setup: Setup, faults: Faults, seed: Int) -> Trial {
   simulate(Trial.new(with_setup), faults, seed, (_, _, _) => {})
@@ -19,7 +17,8 @@ fn play(with_setup: Setup, faults: Faults, seed: Int) -> Trial {
 test "without faults, every job is published on its first attempt" (seed: Int) {
   trial = play(setup, calm, seed)
   expect trial.violation is none
-  expect trial.tally is Tally { published: 10, attempts: 10, timeouts: 0, lost: 0, repeated: 0, .. }
+  expect trial.totals()
+    is Totals { published: 10, attempts: 10, timeouts: 0, lost: 0, repeated: 0, .. }
 }
 
 test "whatever the faults, the rules hold and every job ends" (
@@ -51,31 +50,31 @@ test "whatever the faults, the rules hold and every job ends" (
 test "the work is done after a time when everything fails" {
   faults = each(Faults { ..calm, loss: 100 }, Faults { ..calm, crashes: 100 })
   trial = play(setup, faults, 1)
-  expect trial.violation is none and trial.tally.published == 10 and trial.cluster.now > 1m
+  expect trial.violation is none and trial.totals().published == 10 and trial.cluster.now > 1m
 }
 
 test "a job whose workers always stall is given up" {
   policy = Policy { jobs: 1, timeout: 100ms, max_attempts: 2 }
   trial = play(Setup { workers: 3, policy }, Faults { ..calm, stalls: 100 }, 1)
   expect trial.violation is none
-  expect trial.tally is Tally { published: 0, given_up: 1, attempts: 2, .. }
-  expect trial.tally.refusals == Map.of_pairs([(Refusal.superseded, 1), (Refusal.given_up, 1)])
+  expect trial.totals() is Totals { published: 0, given_up: 1, attempts: 2, .. }
+  expect trial.totals().refusals == Map.of_pairs([(Refusal.superseded, 1), (Refusal.given_up, 1)])
 }
 
 test "random runs reach the cases that the rules are about" {
-  var tally = Tally.new(), steps = List<Step>()
+  var totals = Totals.new(), steps = List<Step>()
   short_of_attempts = Setup { ..setup, policy: Policy { ..setup.policy, max_attempts: 2 } }
   for seed in 0..200 {
-    trial = simulate(Trial.new(short_of_attempts), rough, seed, (step, events, _) => {
-      tally.count(events)
+    trial = simulate(Trial.new(short_of_attempts), rough, seed, (step, _, _) => {
       if step is :crash(_) | :crash_at(_) { steps.push_unique(step) }
     })
 
     expect trial.violation is none
+    totals.add(trial.totals())
   }
 
-  expect tally.repeated_receipts > 0 and tally.given_up > 0
-  expect tally.refusals.keys().sorted_by(refusal => Int(refusal))
+  expect totals.repeated_receipts > 0 and totals.given_up > 0
+  expect totals.refusals.keys().sorted_by(refusal => Int(refusal))
     == [:superseded, :given_up, :different_output]
   expect steps.size == 6  // Each of the four nodes, and either side of a write.
 }
@@ -146,7 +145,7 @@ test "a crash that's waiting for a write doesn't come after the faults have stop
       }
     })
 
-    expect trial.tally is Tally { published: 1, attempts: 1, .. }
+    expect trial.totals() is Totals { published: 1, attempts: 1, .. }
   }
 
   expect cut_short > 0  // Some runs did have a crash waiting at the last tick.
@@ -214,7 +213,7 @@ fn with_max_time(max_time: Duration) -> Setup {
 test "with heartbeats, conversions that stall are published on their first attempts" (seed: Int) {
   trial = play(with_max_time(6s), Faults { ..calm, stalls: 100, until: 1h }, seed)
   expect trial.violation is none
-  expect trial.tally is Tally { published: 10, attempts: 10, timeouts: 0, stopped: 0, .. }
+  expect trial.totals() is Totals { published: 10, attempts: 10, timeouts: 0, stopped: 0, .. }
 }
 
 test "a long max-time doesn't keep a dead worker's job waiting" (seed: Int) {
@@ -239,15 +238,14 @@ test "a long max-time doesn't keep a dead worker's job waiting" (seed: Int) {
   })
 
   expect timed_out_at is some(at) and 1s <= at < 1s + tick_interval
-  expect ended.violation is none and ended.tally.published == 10
+  expect ended.violation is none and ended.totals().published == 10
 }
 
 test "no attempt is held past the first tick after its max-time, and no stopped one publishes" {
-  var tally = Tally.new()
+  var totals = Totals.new()
   for seed in 1..=50 {
     var held_since = Map<Assignment, Duration>(), told_to_stop = Set<Assignment>()
     trial = simulate(Trial.new(with_max_time(2s)), rough, seed, (step, events, now) => {
-      tally.count(events)
       for event in events {
         match event {
           :saved(:assigned(assignment)) => held_since[assignment] = now
@@ -267,37 +265,10 @@ test "no attempt is held past the first tick after its max-time, and no stopped 
     })
 
     expect trial.violation is none
+    totals.add(trial.totals())
   }
 
-  expect tally.renewals > 0 and tally.overruns > 0 and tally.stopped > 0
-}
-
-test "the totals count the different attempts that timed out or overran, run by run" (
-  seed: u32,
-  faults: Faults,
-  workers: Few,
-  max_attempts: Few,
-) {
-  policy = Policy { jobs: 5, timeout: 300ms, max_attempts, max_time: each(none, 600ms) }
-  var total = Tally.new(), timeouts = 0, overruns = 0
-  for run in 0..2 {
-    var timed_out = Set<Assignment>(), overran = Set<Assignment>()
-    start = Trial.new(Setup { workers, policy })
-    trial = simulate(start, Faults { ..faults, until: 30s }, Int(seed) + run, (_, events, _) => {
-      total.count(events)
-      for event in events {
-        :timed_out(TimedOut { assignment, overran: has_overrun }) = event else continue
-        timed_out.add(assignment)
-        if has_overrun { overran.add(assignment) }
-      }
-    })
-
-    expect trial.tally.timeouts == timed_out.size and trial.tally.overruns == overran.size
-    timeouts += timed_out.size
-    overruns += overran.size
-  }
-
-  expect total.timeouts == timeouts and total.overruns == overruns
+  expect totals.renewals > 0 and totals.overruns > 0 and totals.stopped > 0
 }
 
 const readme: Str = embed "../README.md"
@@ -312,9 +283,9 @@ test "README.md's shortest timeout is enough when a tick and a first heartbeat t
   policy = Policy { jobs: 2000, timeout: advised_timeout(), max_attempts: 1, max_time: 6s }
   trial = play(Setup { workers: 1, policy }, Faults { ..calm, until: 0s }, 2207)
   expect trial.violation is none
-  expect trial.tally is Tally { published: 2000, attempts: 2000, timeouts: 0, stopped: 0, .. }
-  expect trial.tally
-    is Tally { heartbeats: 2299, renewals: 2282, repeated_receipts: 118, sent: 10758, .. }
+  expect trial.totals() is Totals { published: 2000, attempts: 2000, timeouts: 0, stopped: 0, .. }
+  expect trial.totals()
+    is Totals { heartbeats: 2299, renewals: 2282, repeated_receipts: 118, sent: 10758, .. }
 }
 
 // An assignment arrives just after its worker's tick, and the next tick's heartbeat is slow too.
@@ -345,5 +316,5 @@ test "a healthy worker is never silent for longer, or timed out by README.md's s
     }
   })
 
-  expect trial.tally is Tally { published: 100, timeouts: 0, .. }
+  expect trial.totals() is Totals { published: 100, timeouts: 0, .. }
 }
