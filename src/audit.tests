@@ -1,5 +1,5 @@
 import random
-import ./cluster { Cluster, Node, Setup, Step }
+import ./cluster { Cluster, Node, Packet, Setup, Step }
 import ./protocol { Output, Refusal, Reply }
 import ./samples { attempt, overrun_of, receipt_for, report_of, timeout_of }
 
@@ -54,6 +54,15 @@ test "the audit catches a bad publication" {
     [given_up(second)],
     publication(receipt_for(report_of(second, 7), 1)),
   ]) fails :job_reopened
+}
+
+test "an ending that breaks several rules is reported for the first of them" {
+  unassigned = publication(receipt_for(report_of(second, 7), 1))
+  expect audit([publication(receipt), [:saved(:published(receipt))]]) fails :not_reported
+  expect audit([publication(receipt), unassigned]) fails :published_twice
+  again: List<Event> = each(unassigned, [given_up(second)], [cancelled(second)])
+  expect audit([[cancelled(first)], again]) fails :job_reopened
+  expect audit([[given_up(first)]], gap: 0s) fails :wrong_attempt_count
 }
 
 test "the audit catches a coordinator that forgets" {
