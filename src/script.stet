@@ -18,7 +18,7 @@ pub fn parse(text: Str) -> Script {
     words = line.cut('#').0.words().list()
     if words.is_empty() { continue }
     if setup is none {
-      setup = parse_setup_line(words, number)
+      setup = parse_setup(words, number)
     } else {
       step = parse_step(words) else fail BadLine { number, message: "that isn't a step" }
       lines.push(Line { number, step })
@@ -28,7 +28,8 @@ pub fn parse(text: Str) -> Script {
   Script { setup: setup else fail BadLine { number: 1, message: expected_setup }, lines }
 }
 
-// A line ends with LF, CR LF or a lone CR.
+// A line ends with LF, CR LF or a lone CR. `lines` takes a CR LF out whole, so it counts once, and
+// any CR that's left is a lone one.
 fn split_lines(text: Str) -> List<Str> {
   var lines = List<Str>()
   for part in text.lines() {
@@ -38,31 +39,24 @@ fn split_lines(text: Str) -> List<Str> {
   lines
 }
 
-fn parse_setup_line(words: [Str], number: Int) -> Setup {
-  at = words.find("max-time") else words.size
-  setup = parse_setup(words[..at]) else fail BadLine { number, message: expected_setup }
-  if at == words.size { return setup }
-  max_time = parse_max_time(words[at..], setup.policy.timeout)
-    else fail BadLine { number, message: expected_max_time }
-  Setup { ..setup, policy: Policy { ..setup.policy, max_time } }
-}
-
-fn parse_max_time(words: [Str], timeout: Timeout) -> Duration? {
-  ["max-time", word] = words else return none
-  max_time = try time.parse_duration(word)
-  if allows_whole_timeout(max_time, timeout) { max_time } else { none }
-}
-
-fn parse_setup(words: [Str]) -> Setup? {
-  ["setup", "jobs", jobs, "workers", workers, "timeout", timeout, "attempts", attempts] =
-    words else return none
-  policy = Policy {
-    jobs: try parse_count(jobs),
-    timeout: try Timeout.of(try time.parse_duration(timeout)),
-    max_attempts: try parse_count(attempts),
+fn parse_setup(words: [Str], number: Int) -> Setup {
+  not_a_setup = BadLine { number, message: expected_setup }
+  ["setup", "jobs", jobs, "workers", workers, "timeout", span, "attempts", attempts, ..] =
+    words else fail not_a_setup
+  job_count = parse_count(jobs) else fail not_a_setup
+  worker_count = parse_count(workers) else fail not_a_setup
+  timeout = parse_timeout(span) else fail not_a_setup
+  max_attempts = parse_count(attempts) else fail not_a_setup
+  max_time: Duration? = match words[9..] {
+    [] => none
+    ["max-time", word]
+      if time.parse_duration(word) is some(limit) and allows_whole_timeout(limit, timeout) => limit
+    ["max-time", ..] => fail BadLine { number, message: expected_max_time }
+    else => fail not_a_setup
   }
 
-  Setup { workers: try parse_count(workers), policy }
+  policy = Policy { jobs: job_count, timeout, max_attempts, max_time }
+  Setup { workers: worker_count, policy }
 }
 
 fn parse_step(words: [Str]) -> Step? {
@@ -83,6 +77,7 @@ fn parse_step(words: [Str]) -> Step? {
 }
 
 fn parse_count(word: Str) -> Count? { Count.of(try word.to_int()) }
+fn parse_timeout(word: Str) -> Timeout? { Timeout.of(try time.parse_duration(word)) }
 fn parse_after(letter: Str, word: Str) -> Int? { (try word.strip_prefix(letter)).to_int() }
 fn parse_worker(word: Str) -> WorkerId? { WorkerId(try parse_after("w", word)) }
 

@@ -28,6 +28,16 @@ test "a setup may end with a max-time that's no shorter than the timeout" {
   }
 }
 
+test "a setup line is only blamed on its max-time if the rest is right" {
+  line = each(
+    "{setup_line} extra",
+    "{setup_line} extra max-time 0s",
+    "{setup_line.replace("3", "0")} max-time 0s",
+    "{setup_line.replace(" 3", "")} max-time 0s",
+  )
+  expect parse(line) fails BadLine { number: 1, message: expected_setup }
+}
+
 test "a line that isn't a step is refused" {
   line = each("wait -1s", "wait 5", "tick", "tick x1", "deliver 1", "finish w1 good", setup_line)
   expect parse("{setup_line}\n{line}") fails BadLine { number: 2, .. }
