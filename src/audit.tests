@@ -1,11 +1,11 @@
 import random
 import ./cluster { Cluster, Node, Packet, Setup, Step }
 import ./protocol { Output, Refusal, Reply }
-import ./samples { attempt, overrun_of, receipt_for, report_of, timeout_of }
+import ./samples {
+  attempt, end_of_time, first, next_job, overrun_of, receipt_for, report_of, retry, timeout_of,
+}
 
 const two_jobs = Policy { jobs: 2, timeout: 1s, max_attempts: 2 }
-const first = attempt(job: 1, number: 1, worker: 1)
-const second = attempt(job: 1, number: 2, worker: 2)
 const report = report_of(first, 7)
 const receipt = receipt_for(report, 1)
 
@@ -41,26 +41,25 @@ fn audit(steps: [List<Event>], gap: Duration = 1s, max_time: Duration? = none) {
 
 test "the audit catches a bad publication" {
   expect audit([publication(receipt), publication(receipt_for(report, 2))]) fails :published_twice
-  expect audit([[assigned(second)], publication(receipt)]) fails :not_current
+  expect audit([[assigned(retry)], publication(receipt)]) fails :not_current
   expect audit([[:saved(:published(receipt))]]) fails :not_reported
-  other = attempt(job: 2, number: 1, worker: 1)
   expect audit([
     publication(receipt),
-    [assigned(other)],
-    publication(receipt_for(report_of(other, 7), 1)),
+    [assigned(next_job)],
+    publication(receipt_for(report_of(next_job, 7), 1)),
   ]) fails :receipt_reused
   expect audit([
-    [assigned(second)],
-    [given_up(second)],
-    publication(receipt_for(report_of(second, 7), 1)),
+    [assigned(retry)],
+    [given_up(retry)],
+    publication(receipt_for(report_of(retry, 7), 1)),
   ]) fails :job_reopened
 }
 
 test "an ending that breaks several rules is reported for the first of them" {
-  unassigned = publication(receipt_for(report_of(second, 7), 1))
+  unassigned = publication(receipt_for(report_of(retry, 7), 1))
   expect audit([publication(receipt), [:saved(:published(receipt))]]) fails :not_reported
   expect audit([publication(receipt), unassigned]) fails :published_twice
-  again: List<Event> = each(unassigned, [given_up(second)], [cancelled(second)])
+  again: List<Event> = each(unassigned, [given_up(retry)], [cancelled(retry)])
   expect audit([[cancelled(first)], again]) fails :job_reopened
   expect audit([[given_up(first)]], gap: 0s) fails :wrong_attempt_count
 }
@@ -68,8 +67,8 @@ test "an ending that breaks several rules is reported for the first of them" {
 test "the audit catches a coordinator that forgets" {
   expect audit([[assigned(attempt(job: 1, number: 1, worker: 2))]]) fails :attempt_reused
   expect audit([[assigned(first)]]) fails :attempt_reused
-  expect audit([[sent(:assign(second))]]) fails :sent_before_saved
-  expect audit([publication(receipt), [assigned(second)]]) fails :job_reopened
+  expect audit([[sent(:assign(retry))]]) fails :sent_before_saved
+  expect audit([publication(receipt), [assigned(retry)]]) fails :job_reopened
   expect audit([publication(receipt), [given_up(first)]]) fails :job_reopened
 }
 
@@ -78,20 +77,15 @@ const restart: List<Event> = [:crashed(:coordinator), :restarted(:coordinator)]
 test "the audit allows one copy of an assignment for each request from its worker" {
   audit([copy_of(first), copy_of(first)])
   expect audit([[sent(:assign(first))]]) fails :sent_unasked
-  expect audit([[asks(second.worker), sent(:assign(first))]]) fails :sent_unasked
+  expect audit([[asks(retry.worker), sent(:assign(first))]]) fails :sent_unasked
   expect audit([copy_of(first) + [sent(:assign(first))]]) fails :sent_unasked
 }
 
 test "the audit catches a copy of an attempt that's no longer current" {
   between: List<Event> = each([], restart)
-  expect audit([[assigned(second)], between, copy_of(first)]) fails :sent_before_saved
+  expect audit([[assigned(retry)], between, copy_of(first)]) fails :sent_before_saved
   expect audit([publication(receipt), between, copy_of(first)]) fails :job_reopened
-  expect audit([
-    [assigned(second)],
-    [given_up(second)],
-    between,
-    copy_of(second),
-  ]) fails :job_reopened
+  expect audit([[assigned(retry)], [given_up(retry)], between, copy_of(retry)]) fails :job_reopened
 }
 
 test "the audit catches a copy of an attempt that has timed out, unless a restart renews it" {
@@ -105,10 +99,9 @@ test "the audit catches a copy of an attempt that has timed out, unless a restar
   audit([timeout, restart, copy_of(first)])
 
   // A restart only renews the worker's latest attempt that's still current.
-  other = attempt(job: 2, number: 1, worker: 1)
-  moved_on = [timeout, [assigned(other)], restart]
-  published = publication(receipt_for(report_of(other, 7), 1))
-  audit(moved_on + [copy_of(other)])
+  moved_on = [timeout, [assigned(next_job)], restart]
+  published = publication(receipt_for(report_of(next_job, 7), 1))
+  audit(moved_on + [copy_of(next_job)])
   expect audit(moved_on + [copy_of(first)]) fails :sent_after_timeout
   expect audit(moved_on + [published, copy_of(first)]) fails :sent_after_timeout
   audit(moved_on + [published, restart, copy_of(first)])
@@ -116,25 +109,24 @@ test "the audit catches a copy of an attempt that has timed out, unless a restar
 
 test "the audit catches a worker that asks and isn't sent the attempt that it holds" {
   request = [asks(first.worker)]
-  other = attempt(job: 2, number: 1, worker: 1)
   expect audit([request]) fails :not_sent_again
-  expect audit([request + [assigned(other), sent(:assign(other))]]) fails :not_sent_again
+  expect audit([request + [assigned(next_job), sent(:assign(next_job))]]) fails :not_sent_again
   expect audit([request + [:crashed(:coordinator)]]) fails :not_sent_again
   expect audit([[timed_out(first)], restart, request]) fails :not_sent_again
 
   // A late report for the worker's earlier attempt doesn't end its hold on this one.
   expect audit([
     [timed_out(first)],
-    [assigned(other)],
+    [assigned(next_job)],
     publication(receipt),
     request,
   ]) fails :not_sent_again
 
   // A worker that holds nothing needn't be answered.
-  audit([[asks(second.worker)]])
+  audit([[asks(retry.worker)]])
   audit([[timed_out(first)], request])
   audit([publication(receipt), request, restart, request])
-  audit([[timed_out(first)], [assigned(second)], restart, request])
+  audit([[timed_out(first)], [assigned(retry)], restart, request])
 }
 
 test "the audit catches a bad answer" {
@@ -179,33 +171,32 @@ test "the audit only allows one answer to a report that can't publish" {
   late = report_of(first, 8)
   answer = each(Answer.accepted(receipt), Answer.refused(each(Refusal.all)))
   (history, right): (List<List<Event>>, Answer) = match each(0..5) {
-    0 => ([[assigned(second)]], Answer.refused(:superseded))
+    0 => ([[assigned(retry)]], Answer.refused(:superseded))
     1 => ([publication(receipt)], Answer.refused(:different_output))
     2 => ([[cancelled(first)]], Answer.refused(:cancelled))
-    3 => ([[assigned(second)], [cancelled(second)]], Answer.refused(:superseded))
-    else => ([[assigned(second)], [given_up(second)]], Answer.refused(:given_up))
+    3 => ([[assigned(retry)], [cancelled(retry)]], Answer.refused(:superseded))
+    else => ([[assigned(retry)], [given_up(retry)]], Answer.refused(:given_up))
   }
 
-  asked = if right is :refused(:given_up) { report_of(second, 8) } else { late }
+  asked = if right is :refused(:given_up) { report_of(retry, 8) } else { late }
   steps = history + [[arrives(asked), sent(:answer(asked, answer))]]
   if answer == right { audit(steps) } else { expect audit(steps) fails :wrong_answer }
 }
 
 test "the audit catches a coordinator that's too quick or too patient" {
-  expect audit([[assigned(second)]], gap: 999ms) fails :timeout_cut_short
-  expect audit([[], [assigned(second)], [given_up(second)]], gap: 999ms) fails :timeout_cut_short
+  expect audit([[assigned(retry)]], gap: 999ms) fails :timeout_cut_short
+  expect audit([[], [assigned(retry)], [given_up(retry)]], gap: 999ms) fails :timeout_cut_short
   expect audit([[given_up(first)]]) fails :wrong_attempt_count
-  expect audit([[assigned(second)], [given_up(first)]]) fails :not_current
-  expect audit([[assigned(second)], [assigned(attempt(1, 3, 1))]]) fails :wrong_attempt_count
+  expect audit([[assigned(retry)], [given_up(first)]]) fails :not_current
+  expect audit([[assigned(retry)], [assigned(attempt(1, 3, 1))]]) fails :wrong_attempt_count
   expect audit([[assigned(attempt(job: 2, number: 2, worker: 1))]]) fails :wrong_attempt_count
 }
 
 test "the audit catches a timeout that's cut short where the clock ends" {
-  end_of_time = Duration.from_ms(Int.max_value())
   var auditor = Audit.new(two_jobs)
   auditor.observe([assigned(first)], end_of_time - 1s)
-  auditor.observe([assigned(second)], end_of_time)
-  early = each(given_up(second), assigned(attempt(1, 3, 1)))
+  auditor.observe([assigned(retry)], end_of_time)
+  early = each(given_up(retry), assigned(attempt(1, 3, 1)))
   expect auditor.observe([early], end_of_time) fails :timeout_cut_short
 }
 
@@ -215,7 +206,7 @@ fn beat(assignment: Assignment) -> Event {
 
 test "the audit catches a stop for an attempt that could still publish" {
   history: List<Event> = each([], [timed_out(first)], restart)
-  live = each(first, second, attempt(job: 2, number: 1, worker: 1))
+  live = each(first, retry, next_job)
   stop = each(sent(:stop(live)), Event.stopped(live))
   expect audit([history, [beat(live), stop]], max_time: 5s) fails :wrong_stop
   audit([history, [beat(live)]], max_time: 5s)
@@ -223,10 +214,10 @@ test "the audit catches a stop for an attempt that could still publish" {
 
 test "the audit wants one stop for each heartbeat of an attempt that can't publish" {
   (history, obsolete): (List<List<Event>>, Assignment) = match each(0..4) {
-    0 => ([[assigned(second)]], first)
+    0 => ([[assigned(retry)]], first)
     1 => ([publication(receipt)], first)
     2 => ([[cancelled(first)]], first)
-    else => ([[assigned(second)], [given_up(second)]], second)
+    else => ([[assigned(retry)], [given_up(retry)]], retry)
   }
 
   before = history + [each([], restart)]
@@ -241,7 +232,7 @@ test "the audit wants one stop for each heartbeat of an attempt that can't publi
 }
 
 test "the audit catches an attempt that's taken away before its timeout or its max-time" {
-  taken: List<Event> = [each(timed_out(first), overran(first), assigned(second))]
+  taken: List<Event> = [each(timed_out(first), overran(first), assigned(retry))]
   renewal = [beat(first)]
   expect audit([taken], gap: 999ms) fails :timeout_cut_short
   expect audit([renewal, taken], gap: 999ms, max_time: 5s) fails :timeout_cut_short
@@ -256,15 +247,15 @@ test "the audit catches an attempt that's taken away before its timeout or its m
 }
 
 test "the audit catches a last attempt that's given up though it was renewed" {
-  steps: List<List<Event>> = [[], [assigned(second)], [], [beat(second)], [given_up(second)]]
+  steps: List<List<Event>> = [[], [assigned(retry)], [], [beat(retry)], [given_up(retry)]]
   expect audit(steps, gap: 500ms, max_time: 1501ms) fails :timeout_cut_short
   audit(steps, gap: 500ms, max_time: 1500ms)
 }
 
 test "the audit only counts a heartbeat as a renewal if its attempt is held" {
-  audit([[], [timed_out(first)], [beat(first)], [assigned(second)]], gap: 500ms, max_time: 5s)
+  audit([[], [timed_out(first)], [beat(first)], [assigned(retry)]], gap: 500ms, max_time: 5s)
   audit(
-    [[], [assigned(second)], [beat(first), sent(:stop(first))], [given_up(second)]],
+    [[], [assigned(retry)], [beat(first), sent(:stop(first))], [given_up(retry)]],
     gap: 500ms,
     max_time: 5s,
   )
@@ -272,11 +263,10 @@ test "the audit only counts a heartbeat as a renewal if its attempt is held" {
 
 test "the audit lets a cancellation end a job at once, and frees only that attempt's worker" {
   request = [asks(first.worker)]
-  other = attempt(job: 2, number: 1, worker: 1)
   audit([[cancelled(first)], request, restart, request], gap: 0s)
 
-  moved_on: List<List<Event>> = [[timed_out(first)], [assigned(other)], [cancelled(first)]]
-  audit(moved_on + [copy_of(other)])
+  moved_on: List<List<Event>> = [[timed_out(first)], [assigned(next_job)], [cancelled(first)]]
+  audit(moved_on + [copy_of(next_job)])
   expect audit(moved_on + [request]) fails :not_sent_again
 }
 
@@ -285,7 +275,7 @@ test "the audit catches a cancelled job that's taken up again" {
   again: List<Event> = each(
     publication(receipt),
     copy_of(first),
-    [assigned(second)],
+    [assigned(retry)],
     [timed_out(first)],
     [given_up(first)],
     [cancelled(first)],
@@ -295,8 +285,8 @@ test "the audit catches a cancelled job that's taken up again" {
 
 test "the audit catches a cancellation that comes too late, or names an old attempt" {
   expect audit([publication(receipt), [cancelled(first)]]) fails :job_reopened
-  expect audit([[assigned(second)], [given_up(second)], [cancelled(second)]]) fails :job_reopened
-  expect audit([[assigned(second)], [cancelled(first)]]) fails :not_current
+  expect audit([[assigned(retry)], [given_up(retry)], [cancelled(retry)]]) fails :job_reopened
+  expect audit([[assigned(retry)], [cancelled(first)]]) fails :not_current
 }
 
 test "the audit catches a refusal to cancel a job that's under way" {

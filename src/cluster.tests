@@ -1,8 +1,7 @@
-import ./samples { attempt, report_of, timeout_of }
+import ./samples { attempt, first, report_of, timeout_of }
 
 const setup = Setup { workers: 2, policy: Policy { jobs: 1, timeout: 1s, max_attempts: 1 } }
 const first_worker = Node.worker(WorkerId(1))
-const first = attempt(job: 1, number: 1, worker: 1)
 const ready = Packet { number: 1, message: :request(:ready(WorkerId(1))) }
 const assign = Packet { number: 2, message: :reply(:assign(first)) }
 

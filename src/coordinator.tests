@@ -1,11 +1,18 @@
 import ./checkpoint { checkpoint_of }
-import ./samples { attempt, overrun_of, report_of, timeout_of }
+import ./samples { attempt, end_of_time, first, overrun_of, report_of, timeout_of }
 
 const two_jobs = Policy { jobs: 2, timeout: 1s, max_attempts: 2 }
 
 fn recovered(policy: Policy, journal: [Entry], now: Duration) -> Coordinator {
   timeline: ProofOnly<Timeline> = proof_only(Timeline { saved_at: journal.map(_ => 0s), now })
   Coordinator.recover(policy, checkpoint_of(journal), now, timeline)
+}
+
+// A new coordinator, which has assigned `first` at this time.
+fn with_first_held(policy: Policy, now: Duration) -> Coordinator {
+  var node = recovered(policy, [], 0s)
+  expect node.ask(1, now) == first
+  node
 }
 
 fn Coordinator.ask(edit self, worker: Int, now: Duration) -> Assignment? {
@@ -26,24 +33,22 @@ test "jobs go out in order, and a worker holds one at a time" {
   var node = recovered(two_jobs, [], 0s)
   expect node.ask(1, 0s) == attempt(job: 1, number: 1, worker: 1)
   expect node.ask(1, 0s) == attempt(job: 1, number: 1, worker: 1)
-  expect node.publishes(attempt(1, 1, 1), 0s)
+  expect node.publishes(first, 0s)
   expect node.ask(1, 0s) == attempt(job: 2, number: 1, worker: 1)
   expect node.ask(2, 0s) is none
 }
 
 test "a job is retried from its deadline on, ahead of new jobs" {
-  var node = recovered(two_jobs, [], 0s)
-  first = node.ask(1, 5s) else panic("a job is waiting")
+  var node = with_first_held(two_jobs, 5s)
   expect node.check(1, 5999ms) == Reaction {}
   expect node.check(1, 6s) == Reaction { timed_out: timeout_of(first) }
   expect node.check(1, 7s) == Reaction {}
   expect node.ask(2, 7s) == attempt(job: 1, number: 2, worker: 2)
-  expect not node.publishes(attempt(1, 1, 1), 7s)
+  expect not node.publishes(first, 7s)
 }
 
 test "a worker gets its attempt again until a check times it out, and asking doesn't put that off" {
-  var node = recovered(two_jobs, [], 0s)
-  first = node.ask(1, 0s) else panic("a job is waiting")
+  var node = with_first_held(two_jobs, 0s)
   for now in [0s, 999ms, 1s, 1h] {
     expect node.handle(:request(:ready(first.worker)), now) == Reaction { reply: :assign(first) }
   }
@@ -53,32 +58,32 @@ test "a worker gets its attempt again until a check times it out, and asking doe
 }
 
 test "a late report is published if nobody has taken the job over" {
-  var node = recovered(two_jobs, [:assigned(attempt(1, 1, 1))], 0s)
+  var node = recovered(two_jobs, [:assigned(first)], 0s)
   expect node.check(1, 1s).timed_out is not none
-  expect node.publishes(attempt(1, 1, 1), 2s)
+  expect node.publishes(first, 2s)
   expect node.ask(2, 2s) == attempt(job: 2, number: 1, worker: 2)
 }
 
 test "a job is given up when its last attempt times out" {
   last = attempt(job: 1, number: 2, worker: 1)
-  var node = recovered(two_jobs, [:assigned(attempt(1, 1, 1)), :assigned(last)], 0s)
+  var node = recovered(two_jobs, [:assigned(first), :assigned(last)], 0s)
 
   // The same worker's report for an earlier attempt doesn't stop the clock.
-  expect not node.publishes(attempt(1, 1, 1), 0s)
+  expect not node.publishes(first, 0s)
   expect node.check(1, 1s) == Reaction { entry: :given_up(last), timed_out: timeout_of(last) }
   expect not node.publishes(last, 1s)
 }
 
 test "after a restart, an attempt gets a new timeout, and the next has a higher number" {
-  var node = recovered(two_jobs, [:assigned(attempt(1, 1, 1))], 10s)
-  expect node.ask(1, 10s) == attempt(1, 1, 1)
+  var node = recovered(two_jobs, [:assigned(first)], 10s)
+  expect node.ask(1, 10s) == first
   expect node.check(1, 10999ms) == Reaction {}
-  expect node.check(1, 11s).timed_out == timeout_of(attempt(1, 1, 1))
+  expect node.check(1, 11s).timed_out == timeout_of(first)
   expect node.ask(1, 11s) == attempt(1, 2, 1)
 }
 
 test "a restart doesn't lose a job whose worker has moved on to another" {
-  journal: List<Entry> = [:assigned(attempt(1, 1, 1)), :assigned(attempt(2, 1, 1))]
+  journal: List<Entry> = [:assigned(first), :assigned(attempt(2, 1, 1))]
   var node = recovered(two_jobs, journal, 0s)
   expect node.ask(2, 0s) == attempt(1, 2, 2)
   expect node.ask(3, 0s) is none
@@ -98,8 +103,7 @@ test "jobs are retried in the order that they timed out" {
 }
 
 test "after a restart, a job that had timed out waits out a new timeout, and new jobs go first" {
-  var node = recovered(two_jobs, [], 0s)
-  first = node.ask(1, 0s) else panic("a job is waiting")
+  var node = with_first_held(two_jobs, 0s)
   expect node.check(1, 1s) == Reaction { timed_out: timeout_of(first) }  // This saves nothing.
 
   node = recovered(two_jobs, [:assigned(first)], 1s)
@@ -120,9 +124,7 @@ test "after a restart, jobs whose workers have moved on go oldest first, ahead o
 }
 
 test "an attempt isn't timed out early where the clock ends" {
-  end_of_time = Duration.from_ms(Int.max_value())
-  var node = recovered(two_jobs, [], 0s)
-  first = node.ask(1, end_of_time - 1s) else panic("a job is waiting")
+  var node = with_first_held(two_jobs, end_of_time - 1s)
   _ = node.ask(2, end_of_time - 999ms)
   expect node.check(1, end_of_time) == Reaction { timed_out: timeout_of(first) }
   expect node.check(2, end_of_time) == Reaction {}
@@ -135,8 +137,7 @@ fn Coordinator.beat(edit self, assignment: Assignment, now: Duration) -> Reactio
 }
 
 test "a heartbeat begins the timeout again, even if that has passed unseen" {
-  var node = recovered(with_heartbeats, [], 0s)
-  first = node.ask(1, 0s) else panic("a job is waiting")
+  var node = with_first_held(with_heartbeats, 0s)
   at = each(0s, 999ms, 1s, 1500ms)
   expect node.beat(first, at) == Reaction { renewed: first }
   expect node.check(1, at + 999ms) == Reaction {}
@@ -144,8 +145,7 @@ test "a heartbeat begins the timeout again, even if that has passed unseen" {
 }
 
 test "an attempt overruns at its max-time, however many heartbeats come" {
-  var node = recovered(with_heartbeats, [], 0s)
-  first = node.ask(1, 5s) else panic("a job is waiting")
+  var node = with_first_held(with_heartbeats, 5s)
   for now in [5900ms, 6800ms, 7700ms, 7999ms] {
     expect node.beat(first, now) == Reaction { renewed: first }
     expect node.check(1, now) == Reaction {}
@@ -156,15 +156,13 @@ test "an attempt overruns at its max-time, however many heartbeats come" {
 }
 
 test "an attempt hasn't overrun if its timeout has run out too" {
-  var node = recovered(with_heartbeats, [], 0s)
-  first = node.ask(1, 0s) else panic("a job is waiting")
+  var node = with_first_held(with_heartbeats, 0s)
   _ = node.beat(first, 2s)
   expect node.check(1, 3s) == Reaction { timed_out: timeout_of(first) }
 }
 
 test "a heartbeat doesn't take back an attempt that has timed out" {
-  var node = recovered(with_heartbeats, [], 0s)
-  first = node.ask(1, 0s) else panic("a job is waiting")
+  var node = with_first_held(with_heartbeats, 0s)
   _ = node.check(1, 1s)
   expect node.beat(first, 1s) == Reaction {}
   expect node.ask(2, 1s) == attempt(job: 1, number: 2, worker: 2)
@@ -172,24 +170,22 @@ test "a heartbeat doesn't take back an attempt that has timed out" {
 
 test "a restart begins the max-time again, and a last attempt that overruns is given up" {
   last = attempt(job: 1, number: 2, worker: 1)
-  var node = recovered(with_heartbeats, [:assigned(attempt(1, 1, 1)), :assigned(last)], 10s)
+  var node = recovered(with_heartbeats, [:assigned(first), :assigned(last)], 10s)
   _ = node.beat(last, 12999ms)
   expect node.check(1, 12999ms) == Reaction {}
   expect node.check(1, 13s) == Reaction { entry: :given_up(last), timed_out: overrun_of(last) }
 }
 
 test "an attempt doesn't overrun early where the clock ends" {
-  end_of_time = Duration.from_ms(Int.max_value())
-  var node = recovered(with_heartbeats, [], 0s)
-  first = node.ask(1, end_of_time - 3s) else panic("a job is waiting")
-  second = node.ask(2, end_of_time - 2999ms) else panic("a job is waiting")
-  for held in [first, second] { _ = node.beat(held, end_of_time) }
+  var node = with_first_held(with_heartbeats, end_of_time - 3s)
+  later = attempt(job: 2, number: 1, worker: 2)
+  expect node.ask(2, end_of_time - 2999ms) == later
+  for held in [first, later] { _ = node.beat(held, end_of_time) }
   expect node.check(1, end_of_time) == Reaction { timed_out: overrun_of(first) }
   expect node.check(2, end_of_time) == Reaction {}
 }
 
 test "each heartbeat for an attempt that's superseded or ended gets a stop" {
-  first = attempt(job: 1, number: 1, worker: 1)
   last = attempt(job: 1, number: 2, worker: 1)
   var node = recovered(with_heartbeats, [:assigned(first), :assigned(last)], 0s)
   for _ in 0..2 {
@@ -207,13 +203,12 @@ test "each heartbeat for an attempt that's superseded or ended gets a stop" {
 }
 
 test "a heartbeat for an attempt that's still to come gets no stop" {
-  var node = recovered(with_heartbeats, [:assigned(attempt(1, 1, 1))], 0s)
+  var node = recovered(with_heartbeats, [:assigned(first)], 0s)
   expect node.beat(each(attempt(1, 2, 1), attempt(2, 1, 1)), 0s) == Reaction {}
 }
 
 test "a cancelled job ends at once, and its worker is free for the next" {
-  var node = recovered(with_heartbeats, [], 0s)
-  first = node.ask(1, 0s) else panic("a job is waiting")
+  var node = with_first_held(with_heartbeats, 0s)
   expect node.handle(:cancel(first.job), 0s) == Reaction { entry: :cancelled(first) }
   expect node.beat(first, 0s) == Reaction { reply: :stop(first) }
   expect node.check(1, 1h) == Reaction {}

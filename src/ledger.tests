@@ -1,52 +1,49 @@
 import ./checkpoint { checkpoint_of }
-import ./samples { attempt, receipt_for, report_of }
-
-const first = attempt(job: 1, number: 1, worker: 1)
-const second = attempt(job: 1, number: 2, worker: 2)
+import ./samples { attempt, first, receipt_for, report_of, retry }
 
 fn recovered(journal: [Entry]) -> Ledger { Ledger.recover(checkpoint_of(journal)) }
-fn reassigned() -> Ledger { recovered([:assigned(first), :assigned(second)]) }
+fn reassigned() -> Ledger { recovered([:assigned(first), :assigned(retry)]) }
 
 test "each job counts its own attempts from 1" {
   var ledger = recovered([])
   expect ledger.assign(JobId(1), WorkerId(1)) == first
-  expect ledger.assign(JobId(1), WorkerId(2)) == second
+  expect ledger.assign(JobId(1), WorkerId(2)) == retry
   expect ledger.assign(JobId(2), WorkerId(2)) == attempt(job: 2, number: 1, worker: 2)
 }
 
 test "a superseded worker is refused, before and after the winner reports" {
   var ledger = reassigned()
   expect ledger.rule_on(report_of(first, 7)) == Ruling { answer: :refused(:superseded) }
-  expect ledger.rule_on(report_of(second, 7)).answer is :accepted(_)
+  expect ledger.rule_on(report_of(retry, 7)).answer is :accepted(_)
   expect ledger.rule_on(report_of(first, 7)) == Ruling { answer: :refused(:superseded) }
 }
 
 test "the winner gets its original receipt back, and the job stays published" {
   var ledger = reassigned()
-  report = report_of(second, 7)
+  report = report_of(retry, 7)
   receipt = receipt_for(report, 1)
   expect ledger.rule_on(report) == Ruling { answer: :accepted(receipt), entry: :published(receipt) }
-  expect ledger.rule_on(report_of(second, 8)) == Ruling { answer: :refused(:different_output) }
+  expect ledger.rule_on(report_of(retry, 8)) == Ruling { answer: :refused(:different_output) }
   expect ledger.assign(JobId(1), WorkerId(3)) is none
-  expect ledger.give_up(second) is none
+  expect ledger.give_up(retry) is none
   expect ledger.rule_on(report) == Ruling { answer: :accepted(receipt) }
 }
 
 test "a job that's given up stays that way" {
   var ledger = reassigned()
   expect ledger.give_up(first) is none
-  expect ledger.give_up(second) == :given_up(second)
-  expect ledger.rule_on(report_of(second, 7)) == Ruling { answer: :refused(:given_up) }
+  expect ledger.give_up(retry) == :given_up(retry)
+  expect ledger.rule_on(report_of(retry, 7)) == Ruling { answer: :refused(:given_up) }
   expect ledger.rule_on(report_of(first, 7)) == Ruling { answer: :refused(:superseded) }
   expect ledger.assign(JobId(1), WorkerId(3)) is none
 }
 
 test "a job that's cancelled stays that way" {
   var ledger = reassigned()
-  expect ledger.cancel(JobId(1)) == :cancelled(second)
-  expect ledger.rule_on(report_of(second, 7)) == Ruling { answer: :refused(:cancelled) }
+  expect ledger.cancel(JobId(1)) == :cancelled(retry)
+  expect ledger.rule_on(report_of(retry, 7)) == Ruling { answer: :refused(:cancelled) }
   expect ledger.assign(JobId(1), WorkerId(3)) is none
-  expect ledger.give_up(second) is none
+  expect ledger.give_up(retry) is none
 }
 
 test "a superseded report gets the same answer once its job is cancelled" {

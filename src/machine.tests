@@ -1,8 +1,8 @@
 import ./protocol { WorkerId }
-import ./samples { attempt, receipt_for, report_of }
+import ./samples { attempt, first, receipt_for, report_of, retry }
 
 const one_job = Policy { jobs: 1, timeout: 1s, max_attempts: 3 }
-const report = report_of(attempt(job: 1, number: 1, worker: 1), 7)
+const report = report_of(first, 7)
 const receipt = receipt_for(report, 1)
 
 fn ready(worker: Int) -> Input { :request(:ready(WorkerId(worker))) }
@@ -15,12 +15,11 @@ test "a machine that's down does nothing" {
 
 test "an attempt that was saved but never sent isn't used again" {
   var machine = Machine.new(one_job)
-  expect machine.handle(ready(1), 0s, :after_write)
-    == Reaction { entry: :assigned(attempt(1, 1, 1)) }
+  expect machine.handle(ready(1), 0s, :after_write) == Reaction { entry: :assigned(first) }
   expect not machine.is_up()
   machine.restart(1s)
   _ = machine.handle(:check_deadline(WorkerId(1)), 2s, none)
-  expect machine.handle(ready(2), 2s, none).reply == :assign(attempt(1, 2, 2))
+  expect machine.handle(ready(2), 2s, none).reply == :assign(retry)
 }
 
 test "an attempt that was saved but never sent goes to its own worker, with no write to crash at" {
@@ -28,9 +27,8 @@ test "an attempt that was saved but never sent goes to its own worker, with no w
   _ = machine.handle(ready(1), 0s, :after_write)
   machine.restart(1s)
   expect machine.handle(ready(2), 1s, none) == Reaction {}
-  expect machine.handle(ready(1), 1s, each(CrashPoint.all))
-    == Reaction { reply: :assign(attempt(1, 1, 1)) }
-  expect machine.is_up() and machine.disk == [:assigned(attempt(1, 1, 1))]
+  expect machine.handle(ready(1), 1s, each(CrashPoint.all)) == Reaction { reply: :assign(first) }
+  expect machine.is_up() and machine.disk == [:assigned(first)]
 }
 
 test "an attempt that wasn't saved isn't sent" {
@@ -50,11 +48,10 @@ test "a job is published once, wherever the coordinator crashes" {
   machine.restart(1s)
   expect machine.handle(:request(:report(report)), 1s, none).reply
     == :answer(report, :accepted(receipt))
-  expect machine.disk == [:assigned(report.assignment), :published(receipt)]
+  expect machine.disk == [:assigned(first), :published(receipt)]
 }
 
 test "a worker is only stopped by an attempt that was saved, and with no write to crash at" {
-  first = report.assignment
   var machine = Machine.new(Policy { ..one_job, max_time: 5s })
   _ = machine.handle(ready(1), 0s, none)
   _ = machine.handle(:check_deadline(first.worker), 1s, none)
@@ -78,7 +75,7 @@ test "a cancellation outlasts a crash just if it was saved" {
   expect not machine.is_up()
   machine.restart(1s)
   (offer, answer): (Reply?, Answer) = match crash_point {
-    :before_write => (:assign(report.assignment), :accepted(receipt))
+    :before_write => (:assign(first), :accepted(receipt))
     :after_write => (none, :refused(:cancelled))
   }
 

@@ -6,7 +6,7 @@ import ./journal { Entry }
 import ./machine { CrashPoint, Machine }
 import ./policy { Policy }
 import ./protocol { Answer, Assignment, JobId, Receipt, Report, WorkerId }
-import ./samples { attempt, report_of }
+import ./samples { Few, attempt, report_of }
 
 // A job's current attempt. `since` is when its timeout began, or none once it has timed out.
 // `held_since` is when its max-time began.
@@ -141,8 +141,6 @@ fn random_input(edit rng: random.Rng, model: Model) -> Input {
     else => :request(:heartbeat(rng.choice(model.current)?.assignment else made_up))
   }
 }
-
-type Few = Int where 1 <= it <= 4
 
 test "the machine agrees with the model, across crashes" (seed: u32, max_attempts: Few) {
   max_time: Duration? = each(none, 1s, 2s)

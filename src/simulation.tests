@@ -2,7 +2,7 @@ import time
 import ./cluster { Packet, Setup }
 import ./policy { Policy }
 import ./protocol { Refusal }
-import ./samples { Few, attempt, overrun_of, timeout_of }
+import ./samples { Few, first, overrun_of, timeout_of }
 import ./tally { Totals }
 import ./trial { audited_by }
 
@@ -90,21 +90,20 @@ test "a run is stuck when nothing is saved for long after the faults" {
 
 test "only a save puts off being stuck" {
   var planner = Planner { faults: calm, rng: random.new(1), now: 92s }
-  assignment = attempt(job: 1, number: 1, worker: 1)
-  packet = Packet { number: 1, message: :reply(:assign(assignment)) }
+  packet = Packet { number: 1, message: :reply(:assign(first)) }
   busywork: List<Event> = [
     :sent(packet),
     :delivered(packet),
-    :began(assignment),
-    :stopped(assignment),
-    :renewed(assignment),
-    :timed_out(timeout_of(assignment)),
-    :timed_out(overrun_of(assignment)),
+    :began(first),
+    :stopped(first),
+    :renewed(first),
+    :timed_out(timeout_of(first)),
+    :timed_out(overrun_of(first)),
     :restarted(:coordinator),
   ]
   for event in busywork { planner.follow_up(event) }
   expect planner.is_stuck(1s)
-  planner.follow_up(:saved(:assigned(assignment)))
+  planner.follow_up(:saved(:assigned(first)))
   expect not planner.is_stuck(1s)
 }
 
@@ -232,9 +231,7 @@ test "a long max-time doesn't keep a dead worker's job waiting" (seed: Int) {
   // The planner only restarts a node that it saw crash.
   var timed_out_at: Duration? = none
   ended = simulate(trial, calm, seed, (_, events, now) => {
-    if events.has(:timed_out(timeout_of(attempt(job: 1, number: 1, worker: 1)))) {
-      timed_out_at = now
-    }
+    if events.has(:timed_out(timeout_of(first))) { timed_out_at = now }
   })
 
   expect timed_out_at is some(at) and 1s <= at < 1s + tick_interval

@@ -2,16 +2,16 @@ import ./cluster { Packet, Setup }
 import ./narration { total_lines }
 import ./policy { Policy }
 import ./protocol { Assignment }
-import ./samples { Few, attempt, receipt_for, report_of }
+import ./samples { Few, first, next_job, receipt_for, report_of }
 import ./simulation { Faults, simulate }
 import ./trial { Trial }
 
 test "the totals count cancelled jobs as ended, and put their refusals last" {
-  published = report_of(attempt(job: 1, number: 1, worker: 1), 7)
-  cancelled = report_of(attempt(job: 2, number: 1, worker: 1), 7)
+  published = report_of(first, 7)
+  cancelled = report_of(next_job, 7)
   var tally = Tally.new()
   tally.count([:saved(:published(receipt_for(published, 1)))])
-  tally.count([:saved(:cancelled(cancelled.assignment))])
+  tally.count([:saved(:cancelled(next_job))])
   for refusal in [Refusal.cancelled, :cancelled, :not_assigned] {
     answer = Packet { number: 1, message: :reply(:answer(cancelled, :refused(refusal))) }
     tally.count([:sent(answer)])

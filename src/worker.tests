@@ -1,8 +1,6 @@
-import ./samples { attempt, receipt_for, report_of }
+import ./samples { attempt, first, next_job, receipt_for, report_of }
 
 const id = WorkerId(1)
-const first = attempt(job: 1, number: 1, worker: 1)
-const second = attempt(job: 2, number: 1, worker: 1)
 
 test "a worker asks for work, converts it, and reports until it's answered" {
   var worker = Worker.new(id)
@@ -14,7 +12,7 @@ test "a worker asks for work, converts it, and reports until it's answered" {
   report = report_of(first, 7)
   expect worker.finish(Output(7)) == report
   expect worker.tick(has_heartbeats: false) == [:report(report)]
-  expect worker.receive(:answer(report_of(second, 7), :refused(:superseded))) is none
+  expect worker.receive(:answer(report_of(next_job, 7), :refused(:superseded))) is none
   expect worker.tick(has_heartbeats: false) == [:report(report)]
 
   answer: Reply = each(
@@ -37,10 +35,10 @@ test "a repeated assignment isn't converted again" {
 test "a worker takes a new job once it has finished converting, and keeps reporting the last" {
   var worker = Worker.new(id)
   _ = worker.receive(:assign(first))
-  _ = worker.receive(:assign(second))
+  _ = worker.receive(:assign(next_job))
   expect worker.finish(Output(7)) == report_of(first, 7)
-  _ = worker.receive(:assign(second))
-  expect worker.converting == second
+  _ = worker.receive(:assign(next_job))
+  expect worker.converting == next_job
   expect worker.tick(has_heartbeats: false) == [:report(report_of(first, 7))]
 }
 
@@ -51,8 +49,8 @@ test "with heartbeats on, a converting worker sends one at each tick, after its 
   expect worker.tick(has_heartbeats: true) == [:heartbeat(first)]
   _ = worker.finish(Output(7))
   expect worker.tick(has_heartbeats: true) == [:report(report_of(first, 7))]
-  _ = worker.receive(:assign(second))
-  expect worker.tick(has_heartbeats: true) == [:report(report_of(first, 7)), :heartbeat(second)]
+  _ = worker.receive(:assign(next_job))
+  expect worker.tick(has_heartbeats: true) == [:report(report_of(first, 7)), :heartbeat(next_job)]
 }
 
 test "a worker that's told to stop drops its conversion for good, and asks for work" {
@@ -69,11 +67,11 @@ test "a stop leaves other conversions alone, and every report" {
   var worker = Worker.new(id)
   _ = worker.receive(:assign(first))
   _ = worker.finish(Output(7))
-  _ = worker.receive(:assign(second))
+  _ = worker.receive(:assign(next_job))
   expect worker.receive(:stop(each(first, attempt(2, 2, 1)))) is none
-  expect worker.tick(has_heartbeats: true) == [:report(report_of(first, 7)), :heartbeat(second)]
+  expect worker.tick(has_heartbeats: true) == [:report(report_of(first, 7)), :heartbeat(next_job)]
 
   // It isn't idle while a report is unanswered.
-  expect worker.receive(:stop(second)) is none
+  expect worker.receive(:stop(next_job)) is none
   expect worker.tick(has_heartbeats: true) == [:report(report_of(first, 7))]
 }
