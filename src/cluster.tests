@@ -1,9 +1,14 @@
 import ./samples { attempt, first, report_of, timeout_of }
+import ./trial { Trial, after_steps }
 
 const setup = Setup { workers: 2, policy: Policy { jobs: 1, timeout: 1s, max_attempts: 1 } }
 const first_worker = Node.worker(WorkerId(1))
 const ready = Packet { number: 1, message: :request(:ready(WorkerId(1))) }
 const assign = Packet { number: 2, message: :reply(:assign(first)) }
+
+fn cluster_after(start: Setup, steps: [Step]) -> Cluster {
+  after_steps(Trial.new(start), steps).cluster
+}
 
 // A cluster in which worker 1 has just asked for work.
 fn asking() -> Cluster {
@@ -63,15 +68,13 @@ test "a plain crash cancels one that was waiting for a write" {
 const two_jobs = Setup { ..setup, policy: Policy { ..setup.policy, jobs: 2, max_attempts: 2 } }
 
 test "attempts that are due at the same tick time out by their workers' numbers" {
-  var cluster = Cluster.new(two_jobs)
-  steps: List<Step> = [
+  var cluster = cluster_after(two_jobs, [
     :tick(:worker(WorkerId(2))),
     :tick(first_worker),
     :deliver(1),
     :deliver(2),
     :wait(1s),
-  ]
-  for step in steps { _ = cluster.apply(step) }
+  ])
   expect cluster.apply(:tick(:coordinator)) == [
     :timed_out(timeout_of(attempt(2, 1, worker: 1))),
     :timed_out(timeout_of(attempt(1, 1, worker: 2))),
@@ -79,8 +82,7 @@ test "attempts that are due at the same tick time out by their workers' numbers"
 }
 
 test "a worker repeats all its reports, and asks for work once the last is answered" {
-  var cluster = Cluster.new(two_jobs)
-  steps: List<Step> = [
+  var cluster = cluster_after(two_jobs, [
     :tick(first_worker),
     :repeat(1),
     :deliver(2),
@@ -90,14 +92,14 @@ test "a worker repeats all its reports, and asks for work once the last is answe
     :deliver(1),
     :deliver(4),
     :finish(WorkerId(1), Output(8)),
-  ]
-  for step in steps { _ = cluster.apply(step) }
+  ])
   expect cluster.apply(:tick(first_worker)) == [
     :sent(Packet { number: 6, message: :request(:report(report_of(first, 7))) }),
     :sent(Packet { number: 7, message: :request(:report(report_of(attempt(1, 2, 1), 8))) }),
   ]
 
-  for number in [6, 7] { _ = cluster.apply(:deliver(number)) }
+  _ = cluster.apply(:deliver(6))
+  _ = cluster.apply(:deliver(7))
   expect cluster.apply(:deliver(8)) is [:delivered(_)]
   expect cluster.apply(:deliver(9)).last() == :sent(Packet { ..ready, number: 10 })
 }
@@ -110,9 +112,7 @@ test "a step that names no worker is refused" {
 }
 
 test "a crash that's waiting for a write only comes at a cancellation that has one" {
-  var cluster = Cluster.new(two_jobs)
-  steps: List<Step> = [:tick(first_worker), :deliver(1), :crash_at(:after_write)]
-  for step in steps { _ = cluster.apply(step) }
+  var cluster = cluster_after(two_jobs, [:tick(first_worker), :deliver(1), :crash_at(:after_write)])
   expect cluster.apply(:cancel(JobId(2))) == [:not_cancelled(JobId(2))]
   expect cluster.apply(:cancel(JobId(1))) == [:saved(:cancelled(first)), :crashed(:coordinator)]
   expect cluster.apply(:cancel(JobId(each(1, 2)))) fails :node_is_down

@@ -4,7 +4,7 @@ import ./policy { Policy }
 import ./protocol { Refusal }
 import ./samples { Few, first, overrun_of, timeout_of }
 import ./tally { Totals }
-import ./trial { audited_by }
+import ./trial { after_steps, audited_by }
 
 const setup = Setup { workers: 3, policy: Policy { jobs: 10, timeout: 1s, max_attempts: 5 } }
 const calm = Faults { loss: 0, repeats: 0, delays: 0, stalls: 0, crashes: 0, until: 1m }
@@ -109,8 +109,7 @@ test "only a save puts off being stuck" {
 
 test "a run whose work never ends is reported as stuck" {
   // The planner only restarts a node that it saw crash.
-  var without_coordinator = Trial.new(setup)
-  _ = without_coordinator.apply(:crash(:coordinator))
+  without_coordinator = after_steps(Trial.new(setup), [:crash(:coordinator)])
   trial = simulate(without_coordinator, calm, 1, (_, _, _) => {})
   expect trial.violation == :stuck
   expect 91s < trial.cluster.now <= 91s + tick_interval
@@ -216,17 +215,15 @@ test "with heartbeats, conversions that stall are published on their first attem
 }
 
 test "a long max-time doesn't keep a dead worker's job waiting" (seed: Int) {
-  var trial = Trial.new(with_max_time(24h))
   dead = Node.worker(WorkerId(1))
-  steps: List<Step> = [
+  trial = after_steps(Trial.new(with_max_time(24h)), [
     :tick(dead),
     :deliver(1),
     :deliver(2),
     :tick(dead),
     :deliver(3),
     :crash(dead),
-  ]
-  for step in steps { _ = trial.apply(step) }
+  ])
 
   // The planner only restarts a node that it saw crash.
   var timed_out_at: Duration? = none
