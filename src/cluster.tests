@@ -1,3 +1,5 @@
+import random
+import ./audit { Audit }
 import ./samples { attempt, first, report_of, timeout_of }
 import ./trial { Trial, after_steps }
 
@@ -122,4 +124,35 @@ test "a step that names no job is refused for that, even if the coordinator is d
   var cluster = Cluster.new(two_jobs)
   if each(false, true) { _ = cluster.apply(:crash(:coordinator)) }
   expect cluster.apply(:cancel(JobId(each(Int.min_value(), 0, 3)))) fails :no_such_job
+}
+
+// Every step that the cluster might take next, though some will be impossible.
+fn choices(cluster: Cluster, may_cancel: Bool) -> List<Step> {
+  var steps: List<Step> = [:wait(500ms), :crash_at(:before_write), :crash_at(:after_write)]
+  if may_cancel { steps.extend([:cancel(JobId(1)), :cancel(JobId(2))]) }
+  nodes: List<Node> = [:coordinator, :worker(WorkerId(1)), :worker(WorkerId(2))]
+  for node in nodes {
+    steps.extend([:tick(node), :tick(node), :crash(node), :restart(node), :restart(node)])
+    if node is :worker(id) {
+      steps.extend([:finish(id, Output(1)), :finish(id, Output(2))])
+    }
+  }
+
+  for number in cluster.in_flight.keys().last_items(6) {
+    steps.extend([:deliver(number), :deliver(number), :repeat(number), :lose(number)])
+  }
+
+  steps
+}
+
+test "the nodes pass the audit under any order of steps" (seed: u32) {
+  max_time: Duration? = each(none, 1s, 1500ms)
+  var cluster = Cluster.new(Setup { ..two_jobs, policy: Policy { ..two_jobs.policy, max_time } })
+  var auditor = Audit.new(cluster.machine.policy), rng = random.new(seed)
+  first_cancel = each(0, 100, 400)  // From the start, once jobs have had time to pile up, or never.
+  for at in 0..400 {
+    step = rng.choice(choices(cluster, at >= first_cancel)) else panic("waiting is always a choice")
+    events = cluster.apply(step) catch _ { continue }
+    auditor.observe(events, cluster.now)
+  }
 }

@@ -7,7 +7,7 @@ const superseded_output: Str = embed "../examples/superseded.out"
 const examples = embed "../examples/"
 const setup_line = "setup jobs 2 workers 1 timeout 1s attempts 1\n"
 
-fn with_tool(scene: fn()) {
+pub fn with_tool(scene: fn()) {
   scenarios.run(main, autostart: false, files: [("story", superseded)], scene)
 }
 
@@ -175,49 +175,6 @@ test "the defaults are those in README.md" {
   expect defaults.timeout == 1s and defaults.attempts == 5 and defaults.faults_for == 1m
 }
 
-test "refusals, missed messages and crashes are shown and counted" with scenarios {
-  steps = """
-    tick w1
-    deliver m1
-    repeat m2
-    finish w1 7
-    deliver m3
-
-    # w1 restarts, and converts a late copy of its assignment.
-    crash w1
-    deliver m4
-    restart w1
-    deliver m2
-    finish w1 8
-    deliver m5
-    deliver m6
-
-    # It then reports job 2 after that's been given up.
-    deliver m7
-    deliver m8
-    wait 1s
-    tick coordinator
-    finish w1 9
-    deliver m9
-    """
-  outcome = """
-    job 1: published 7 from w1, attempt 1, receipt 1
-    job 2: given up after attempt 1
-    jobs      1 published, 1 given up, 0 unfinished
-    attempts  2 assigned, 1 timed out
-    receipts  0 for repeated reports
-    refusals  1 given up, 1 different output
-    messages  10 sent, 1 lost, 1 repeated
-    crashes   0 of the coordinator, 1 of workers
-    every rule held for 1s
-    """
-  with_tool(() => {
-    shown = run_command("replay -", input: "{setup_line}{steps}").stdout
-    expect shown.contains("w1           is down, and misses m4\n")
-    expect shown.ends_with("w1, job 2 attempt 1 is refused (given up)\n{outcome}\n")
-  })
-}
-
 test "check adds up its runs" with scenarios {
   with_tool(() => {
     result = run_command("check --seed 5 --runs 3 --faults-for 0s")
@@ -227,68 +184,7 @@ test "check adds up its runs" with scenarios {
   })
 }
 
-test "a run with many restarts counts each attempt that timed out once" with scenarios {
-  shown = """
-    job 1: published 6031 from w1, attempt 4, receipt 2
-    job 2: published 3902 from w1, attempt 1, receipt 1
-    job 3: published 2638 from w3, attempt 4, receipt 3
-    job 4: given up after attempt 5
-    job 5: published 2436 from w3, attempt 2, receipt 4
-    job 6: published 4454 from w2, attempt 1, receipt 5
-    job 7: given up after attempt 5
-    job 8: published 3791 from w2, attempt 1, receipt 6
-    job 9: published 9030 from w2, attempt 4, receipt 7
-    job 10: published 9732 from w1, attempt 3, receipt 8
-    jobs      8 published, 2 given up, 0 unfinished
-    attempts  30 assigned, 29 timed out
-    receipts  3 for repeated reports
-    refusals  2 superseded
-    messages  264 sent, 121 lost, 25 repeated
-    crashes   14 of the coordinator, 53 of workers
-    every rule held for 52.94s
-    """
-  with_tool(() => {
-    expect run_command("run --stalls 100 --crashes 10") == CommandResult { stdout: "{shown}\n" }
-  })
-}
-
-test "check adds up the attempts that timed out or overran in each run" with scenarios {
-  shown = """
-    jobs      324 published, 176 given up, 0 unfinished
-    attempts  1608 assigned, 1530 timed out
-    beats     13714 sent, 6992 renewed, 1289 overran, 328 stopped
-    receipts  161 for repeated reports
-    refusals  53 superseded, 7 given up
-    messages  28067 sent, 10125 lost, 2503 repeated
-    crashes   704 of the coordinator, 2521 of workers
-    every rule held for seeds 1 to 50
-    """
-  with_tool(() => {
-    expect run_command("check --runs 50 --stalls 100 --crashes 10 --max-time 1s")
-      == CommandResult { stdout: "{shown}\n" }
-  })
-}
-
-// The four numbers on the line for heartbeats.
-fn beats(output: Str) -> List<Int> {
-  line = output.lines().first_where(each => each.starts_with("beats "))
-    else panic("there's no such line")
-  line.words().filter_map(word => word.to_int())
-}
-
-test "check adds up its heartbeats" with scenarios {
-  options = "--max-time 2s --stalls 50"
-  with_tool(() => {
-    first = beats(run_command("run --seed 1 {options}").stdout)
-    second = beats(run_command("run --seed 2 {options}").stdout)
-    expect first.size == 4 and (first + second).all(count => count > 0)
-    expect beats(run_command("check --runs 2 {options}").stdout)
-      == List.filled_by(4, at => first[at] + second[at])
-    expect not run_command("check --runs 2").stdout.contains("beats")
-  })
-}
-
-test "without a max-time, seeded runs go as they did before there were heartbeats" with scenarios {
+test "seeds 1 to 50 keep their totals, with the default options" with scenarios {
   totals = """
     jobs      500 published, 0 given up, 0 unfinished
     attempts  560 assigned, 65 timed out
