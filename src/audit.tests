@@ -31,12 +31,20 @@ fn publication(of: Receipt) -> List<Event> {
   [arrives(of.report), :saved(:published(of)), sent(:answer(of.report, :accepted(of)))]
 }
 
+fn beat(assignment: Assignment) -> Event {
+  :delivered(Packet { number: 1, message: :request(:heartbeat(assignment)) })
+}
+
+const restart: List<Event> = [:crashed(:coordinator), :restarted(:coordinator)]
+
 // Audits the assignment of `first`, and then these steps, each `gap` after the one before.
 fn audit(steps: [List<Event>], gap: Duration = 1s, max_time: Duration? = none) {
   var auditor = Audit.new(Policy { ..two_jobs, max_time })
   auditor.observe([asks(first.worker), assigned(first), sent(:assign(first))], 0s)
   for index, events in steps { auditor.observe(events, gap * (index + 1)) }
 }
+
+// Publications.
 
 test "the audit catches a bad publication" {
   expect audit([publication(receipt), publication(receipt_for(report, 2))]) fails :published_twice
@@ -54,6 +62,23 @@ test "the audit catches a bad publication" {
   ]) fails :job_reopened
 }
 
+test "the audit catches receipt numbers that go down" {
+  other = attempt(job: 2, number: 1, worker: 2)
+  expect audit([
+    [assigned(other)],
+    publication(receipt_for(report_of(other, 7), 2)),
+    publication(receipt),
+  ]) fails :receipt_reused
+}
+
+test "the audit catches an attempt that differs from the saved one in any way" {
+  wrong = each(attempt(2, 1, 1), attempt(1, 2, 1), attempt(1, 1, 2))
+  expect audit([publication(receipt_for(report_of(wrong, 7), 1))]) fails :not_current
+  expect audit([[given_up(wrong)]]) fails :not_current
+  expect audit([[cancelled(wrong)]]) fails :not_current
+  expect audit([[sent(:assign(wrong))]]) fails :sent_before_saved
+}
+
 test "an ending that breaks several rules is reported for the first of them" {
   unassigned = publication(receipt_for(report_of(retry, 7), 1))
   expect audit([publication(receipt), [:saved(:published(receipt))]]) fails :not_reported
@@ -63,6 +88,47 @@ test "an ending that breaks several rules is reported for the first of them" {
   expect audit([[given_up(first)]], gap: 0s) fails :wrong_attempt_count
 }
 
+// Answers.
+
+test "the audit catches a bad answer" {
+  new_receipt = sent(:answer(report, :accepted(receipt_for(report, 2))))
+  expect audit([publication(receipt), [arrives(report), new_receipt]]) fails :answer_changed
+  expect audit([[arrives(report), new_receipt]]) fails :wrong_answer
+  expect audit([
+    [arrives(report), sent(:answer(report, :refused(:superseded)))],
+  ]) fails :wrong_answer
+  expect audit([[arrives(report)]]) fails :unanswered
+  audit([[arrives(report), :crashed(:coordinator)]])
+}
+
+test "the audit catches a report that's taken for another" {
+  late = report_of(first, 8)
+  expect audit([[arrives(late), :saved(:published(receipt))]]) fails :not_reported
+  expect audit([
+    publication(receipt),
+    [arrives(late), sent(:answer(report, :accepted(receipt)))],
+  ]) fails :unanswered
+  expect audit([[arrives(report), :crashed(:worker(WorkerId(1)))]]) fails :unanswered
+}
+
+test "the audit only allows one answer to a report that can't publish" {
+  late = report_of(first, 8)
+  answer = each(Answer.accepted(receipt), Answer.refused(each(Refusal.all)))
+  (history, right): (List<List<Event>>, Answer) = match each(0..5) {
+    0 => ([[assigned(retry)]], Answer.refused(:superseded))
+    1 => ([publication(receipt)], Answer.refused(:different_output))
+    2 => ([[cancelled(first)]], Answer.refused(:cancelled))
+    3 => ([[assigned(retry)], [cancelled(retry)]], Answer.refused(:superseded))
+    else => ([[assigned(retry)], [given_up(retry)]], Answer.refused(:given_up))
+  }
+
+  asked = if right is :refused(:given_up) { report_of(retry, 8) } else { late }
+  steps = history + [[arrives(asked), sent(:answer(asked, answer))]]
+  if answer == right { audit(steps) } else { expect audit(steps) fails :wrong_answer }
+}
+
+// Assignments and their copies.
+
 test "the audit catches a coordinator that forgets" {
   expect audit([[assigned(attempt(job: 1, number: 1, worker: 2))]]) fails :attempt_reused
   expect audit([[assigned(first)]]) fails :attempt_reused
@@ -70,8 +136,6 @@ test "the audit catches a coordinator that forgets" {
   expect audit([publication(receipt), [assigned(retry)]]) fails :job_reopened
   expect audit([publication(receipt), [given_up(first)]]) fails :job_reopened
 }
-
-const restart: List<Event> = [:crashed(:coordinator), :restarted(:coordinator)]
 
 test "the audit allows one copy of an assignment for each request from its worker" {
   audit([copy_of(first), copy_of(first)])
@@ -128,59 +192,7 @@ test "the audit catches a worker that asks and isn't sent the attempt that it ho
   audit([[timed_out(first)], [assigned(retry)], restart, request])
 }
 
-test "the audit catches a bad answer" {
-  new_receipt = sent(:answer(report, :accepted(receipt_for(report, 2))))
-  expect audit([publication(receipt), [arrives(report), new_receipt]]) fails :answer_changed
-  expect audit([[arrives(report), new_receipt]]) fails :wrong_answer
-  expect audit([
-    [arrives(report), sent(:answer(report, :refused(:superseded)))],
-  ]) fails :wrong_answer
-  expect audit([[arrives(report)]]) fails :unanswered
-  audit([[arrives(report), :crashed(:coordinator)]])
-}
-
-test "the audit catches an attempt that differs from the saved one in any way" {
-  wrong = each(attempt(2, 1, 1), attempt(1, 2, 1), attempt(1, 1, 2))
-  expect audit([publication(receipt_for(report_of(wrong, 7), 1))]) fails :not_current
-  expect audit([[given_up(wrong)]]) fails :not_current
-  expect audit([[cancelled(wrong)]]) fails :not_current
-  expect audit([[sent(:assign(wrong))]]) fails :sent_before_saved
-}
-
-test "the audit catches a report that's taken for another" {
-  late = report_of(first, 8)
-  expect audit([[arrives(late), :saved(:published(receipt))]]) fails :not_reported
-  expect audit([
-    publication(receipt),
-    [arrives(late), sent(:answer(report, :accepted(receipt)))],
-  ]) fails :unanswered
-  expect audit([[arrives(report), :crashed(:worker(WorkerId(1)))]]) fails :unanswered
-}
-
-test "the audit catches receipt numbers that go down" {
-  other = attempt(job: 2, number: 1, worker: 2)
-  expect audit([
-    [assigned(other)],
-    publication(receipt_for(report_of(other, 7), 2)),
-    publication(receipt),
-  ]) fails :receipt_reused
-}
-
-test "the audit only allows one answer to a report that can't publish" {
-  late = report_of(first, 8)
-  answer = each(Answer.accepted(receipt), Answer.refused(each(Refusal.all)))
-  (history, right): (List<List<Event>>, Answer) = match each(0..5) {
-    0 => ([[assigned(retry)]], Answer.refused(:superseded))
-    1 => ([publication(receipt)], Answer.refused(:different_output))
-    2 => ([[cancelled(first)]], Answer.refused(:cancelled))
-    3 => ([[assigned(retry)], [cancelled(retry)]], Answer.refused(:superseded))
-    else => ([[assigned(retry)], [given_up(retry)]], Answer.refused(:given_up))
-  }
-
-  asked = if right is :refused(:given_up) { report_of(retry, 8) } else { late }
-  steps = history + [[arrives(asked), sent(:answer(asked, answer))]]
-  if answer == right { audit(steps) } else { expect audit(steps) fails :wrong_answer }
-}
+// Timeouts and the limit on attempts.
 
 test "the audit catches a coordinator that's too quick or too patient" {
   expect audit([[assigned(retry)]], gap: 999ms) fails :timeout_cut_short
@@ -189,45 +201,6 @@ test "the audit catches a coordinator that's too quick or too patient" {
   expect audit([[assigned(retry)], [given_up(first)]]) fails :not_current
   expect audit([[assigned(retry)], [assigned(attempt(1, 3, 1))]]) fails :wrong_attempt_count
   expect audit([[assigned(attempt(job: 2, number: 2, worker: 1))]]) fails :wrong_attempt_count
-}
-
-test "the audit catches a timeout that's cut short where the clock ends" {
-  var auditor = Audit.new(two_jobs)
-  auditor.observe([assigned(first)], end_of_time - 1s)
-  auditor.observe([assigned(retry)], end_of_time)
-  early = each(given_up(retry), assigned(attempt(1, 3, 1)))
-  expect auditor.observe([early], end_of_time) fails :timeout_cut_short
-}
-
-fn beat(assignment: Assignment) -> Event {
-  :delivered(Packet { number: 1, message: :request(:heartbeat(assignment)) })
-}
-
-test "the audit catches a stop for an attempt that could still publish" {
-  history: List<Event> = each([], [timed_out(first)], restart)
-  live = each(first, retry, next_job)
-  stop = each(sent(:stop(live)), Event.stopped(live))
-  expect audit([history, [beat(live), stop]], max_time: 5s) fails :wrong_stop
-  audit([history, [beat(live)]], max_time: 5s)
-}
-
-test "the audit wants one stop for each heartbeat of an attempt that can't publish" {
-  (history, obsolete): (List<List<Event>>, Assignment) = match each(0..4) {
-    0 => ([[assigned(retry)]], first)
-    1 => ([publication(receipt)], first)
-    2 => ([[cancelled(first)]], first)
-    else => ([[assigned(retry)], [given_up(retry)]], retry)
-  }
-
-  before = history + [each([], restart)]
-  stop = sent(:stop(obsolete))
-  audit(
-    before + [[beat(obsolete), stop], [beat(obsolete), stop], [:stopped(obsolete)]],
-    max_time: 5s,
-  )
-  expect audit(before + [[beat(obsolete)]], max_time: 5s) fails :not_stopped
-  expect audit(before + [[stop]], max_time: 5s) fails :stop_unasked
-  expect audit(before + [[beat(obsolete), stop, stop]], max_time: 5s) fails :stop_unasked
 }
 
 test "the audit catches an attempt that's taken away before its timeout or its max-time" {
@@ -259,6 +232,45 @@ test "the audit only counts a heartbeat as a renewal if its attempt is held" {
     max_time: 5s,
   )
 }
+
+test "the audit catches a timeout that's cut short where the clock ends" {
+  var auditor = Audit.new(two_jobs)
+  auditor.observe([assigned(first)], end_of_time - 1s)
+  auditor.observe([assigned(retry)], end_of_time)
+  early = each(given_up(retry), assigned(attempt(1, 3, 1)))
+  expect auditor.observe([early], end_of_time) fails :timeout_cut_short
+}
+
+// Stops.
+
+test "the audit catches a stop for an attempt that could still publish" {
+  history: List<Event> = each([], [timed_out(first)], restart)
+  live = each(first, retry, next_job)
+  stop = each(sent(:stop(live)), Event.stopped(live))
+  expect audit([history, [beat(live), stop]], max_time: 5s) fails :wrong_stop
+  audit([history, [beat(live)]], max_time: 5s)
+}
+
+test "the audit wants one stop for each heartbeat of an attempt that can't publish" {
+  (history, obsolete): (List<List<Event>>, Assignment) = match each(0..4) {
+    0 => ([[assigned(retry)]], first)
+    1 => ([publication(receipt)], first)
+    2 => ([[cancelled(first)]], first)
+    else => ([[assigned(retry)], [given_up(retry)]], retry)
+  }
+
+  before = history + [each([], restart)]
+  stop = sent(:stop(obsolete))
+  audit(
+    before + [[beat(obsolete), stop], [beat(obsolete), stop], [:stopped(obsolete)]],
+    max_time: 5s,
+  )
+  expect audit(before + [[beat(obsolete)]], max_time: 5s) fails :not_stopped
+  expect audit(before + [[stop]], max_time: 5s) fails :stop_unasked
+  expect audit(before + [[beat(obsolete), stop, stop]], max_time: 5s) fails :stop_unasked
+}
+
+// Cancellations.
 
 test "the audit lets a cancellation end a job at once, and frees only that attempt's worker" {
   request = [asks(first.worker)]

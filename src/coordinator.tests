@@ -2,6 +2,11 @@ import ./checkpoint { checkpoint_of }
 import ./samples { attempt, end_of_time, first, overrun_of, report_of, timeout_of }
 
 const two_jobs = Policy { jobs: 2, timeout: 1s, max_attempts: 2 }
+const with_heartbeats = Policy { ..two_jobs, max_time: 3s }
+
+// Workers 1 to 4 have been given jobs 1 to 4, and job 5 is waiting.
+const five_jobs = Policy { ..two_jobs, jobs: 5 }
+const four_under_way: List<Entry> = List.filled_by(4, i => :assigned(attempt(i + 1, 1, i + 1)))
 
 fn recovered(policy: Policy, journal: [Entry], now: Duration) -> Coordinator {
   timeline: ProofOnly<Timeline> = proof_only(Timeline { saved_at: journal.map(_ => 0s), now })
@@ -25,9 +30,15 @@ fn Coordinator.check(edit self, worker: Int, now: Duration) -> Reaction {
   @handle(:check_deadline(WorkerId(worker)), now)
 }
 
+fn Coordinator.beat(edit self, assignment: Assignment, now: Duration) -> Reaction {
+  @handle(:request(:heartbeat(assignment)), now)
+}
+
 fn Coordinator.publishes(edit self, assignment: Assignment, now: Duration) -> Bool {
   @handle(:request(:report(report_of(assignment, 7))), now).entry is some(:published(_))
 }
+
+// Requests for work.
 
 test "jobs go out in order, and a worker holds one at a time" {
   var node = recovered(two_jobs, [], 0s)
@@ -38,6 +49,18 @@ test "jobs go out in order, and a worker holds one at a time" {
   expect node.ask(2, 0s) is none
 }
 
+test "a worker gets its attempt again until a check times it out, and asking doesn't put that off" {
+  var node = with_first_held(two_jobs, 0s)
+  for now in [0s, 999ms, 1s, 1h] {
+    expect node.handle(:request(:ready(first.worker)), now) == Reaction { reply: :assign(first) }
+  }
+
+  expect node.check(1, 1h) == Reaction { timed_out: timeout_of(first) }
+  expect node.ask(1, 1h) == attempt(job: 1, number: 2, worker: 1)
+}
+
+// Timeouts and retries.
+
 test "a job is retried from its deadline on, ahead of new jobs" {
   var node = with_first_held(two_jobs, 5s)
   expect node.check(1, 5999ms) == Reaction {}
@@ -47,14 +70,13 @@ test "a job is retried from its deadline on, ahead of new jobs" {
   expect not node.publishes(first, 7s)
 }
 
-test "a worker gets its attempt again until a check times it out, and asking doesn't put that off" {
-  var node = with_first_held(two_jobs, 0s)
-  for now in [0s, 999ms, 1s, 1h] {
-    expect node.handle(:request(:ready(first.worker)), now) == Reaction { reply: :assign(first) }
-  }
-
-  expect node.check(1, 1h) == Reaction { timed_out: timeout_of(first) }
-  expect node.ask(1, 1h) == attempt(job: 1, number: 2, worker: 1)
+test "jobs are retried in the order that they timed out" {
+  var node = recovered(five_jobs, four_under_way, 0s)
+  for worker in [2, 3, 1] { _ = node.check(worker, 1s) }
+  expect node.ask(1, 1s) == attempt(job: 2, number: 2, worker: 1)
+  expect node.ask(2, 1s) == attempt(job: 3, number: 2, worker: 2)
+  expect node.ask(3, 1s) == attempt(job: 1, number: 2, worker: 3)
+  expect node.ask(5, 1s) == attempt(job: 5, number: 1, worker: 5)
 }
 
 test "a late report is published if nobody has taken the job over" {
@@ -74,55 +96,6 @@ test "a job is given up when its last attempt times out" {
   expect not node.publishes(last, 1s)
 }
 
-test "after a restart, an attempt gets a new timeout, and the next has a higher number" {
-  var node = recovered(two_jobs, [:assigned(first)], 10s)
-  expect node.ask(1, 10s) == first
-  expect node.check(1, 10999ms) == Reaction {}
-  expect node.check(1, 11s).timed_out == timeout_of(first)
-  expect node.ask(1, 11s) == attempt(1, 2, 1)
-}
-
-test "a restart doesn't lose a job whose worker has moved on to another" {
-  journal: List<Entry> = [:assigned(first), :assigned(attempt(2, 1, 1))]
-  var node = recovered(two_jobs, journal, 0s)
-  expect node.ask(2, 0s) == attempt(1, 2, 2)
-  expect node.ask(3, 0s) is none
-}
-
-// Workers 1 to 4 have been given jobs 1 to 4, and job 5 is waiting.
-const five_jobs = Policy { ..two_jobs, jobs: 5 }
-const four_under_way: List<Entry> = List.filled_by(4, i => :assigned(attempt(i + 1, 1, i + 1)))
-
-test "jobs are retried in the order that they timed out" {
-  var node = recovered(five_jobs, four_under_way, 0s)
-  for worker in [2, 3, 1] { _ = node.check(worker, 1s) }
-  expect node.ask(1, 1s) == attempt(job: 2, number: 2, worker: 1)
-  expect node.ask(2, 1s) == attempt(job: 3, number: 2, worker: 2)
-  expect node.ask(3, 1s) == attempt(job: 1, number: 2, worker: 3)
-  expect node.ask(5, 1s) == attempt(job: 5, number: 1, worker: 5)
-}
-
-test "after a restart, a job that had timed out waits out a new timeout, and new jobs go first" {
-  var node = with_first_held(two_jobs, 0s)
-  expect node.check(1, 1s) == Reaction { timed_out: timeout_of(first) }  // This saves nothing.
-
-  node = recovered(two_jobs, [:assigned(first)], 1s)
-  expect node.ask(2, 1s) == attempt(job: 2, number: 1, worker: 2)
-  expect node.check(1, 1999ms) == Reaction {}
-  expect node.ask(3, 1999ms) is none
-  expect node.check(1, 2s) == Reaction { timed_out: timeout_of(first) }
-  expect node.ask(3, 2s) == attempt(job: 1, number: 2, worker: 3)
-}
-
-test "after a restart, jobs whose workers have moved on go oldest first, ahead of new jobs" {
-  // All four timed out, and then workers 4 and 3 took over jobs 1 and 2.
-  journal = four_under_way + [:assigned(attempt(1, 2, 4)), :assigned(attempt(2, 2, 3))]
-  var node = recovered(five_jobs, journal, 1s)
-  expect node.ask(1, 1s) == attempt(job: 3, number: 2, worker: 1)
-  expect node.ask(2, 1s) == attempt(job: 4, number: 2, worker: 2)
-  expect node.ask(5, 1s) == attempt(job: 5, number: 1, worker: 5)
-}
-
 test "an attempt isn't timed out early where the clock ends" {
   var node = with_first_held(two_jobs, end_of_time - 1s)
   _ = node.ask(2, end_of_time - 999ms)
@@ -130,11 +103,7 @@ test "an attempt isn't timed out early where the clock ends" {
   expect node.check(2, end_of_time) == Reaction {}
 }
 
-const with_heartbeats = Policy { ..two_jobs, max_time: 3s }
-
-fn Coordinator.beat(edit self, assignment: Assignment, now: Duration) -> Reaction {
-  @handle(:request(:heartbeat(assignment)), now)
-}
+// Heartbeats.
 
 test "a heartbeat begins the timeout again, even if that has passed unseen" {
   var node = with_first_held(with_heartbeats, 0s)
@@ -144,45 +113,11 @@ test "a heartbeat begins the timeout again, even if that has passed unseen" {
   expect node.check(1, at + 1s) == Reaction { timed_out: timeout_of(first) }
 }
 
-test "an attempt overruns at its max-time, however many heartbeats come" {
-  var node = with_first_held(with_heartbeats, 5s)
-  for now in [5900ms, 6800ms, 7700ms, 7999ms] {
-    expect node.beat(first, now) == Reaction { renewed: first }
-    expect node.check(1, now) == Reaction {}
-  }
-
-  expect node.beat(first, 8s) == Reaction { renewed: first }
-  expect node.check(1, 8s) == Reaction { timed_out: overrun_of(first) }
-}
-
-test "an attempt hasn't overrun if its timeout has run out too" {
-  var node = with_first_held(with_heartbeats, 0s)
-  _ = node.beat(first, 2s)
-  expect node.check(1, 3s) == Reaction { timed_out: timeout_of(first) }
-}
-
 test "a heartbeat doesn't take back an attempt that has timed out" {
   var node = with_first_held(with_heartbeats, 0s)
   _ = node.check(1, 1s)
   expect node.beat(first, 1s) == Reaction {}
   expect node.ask(2, 1s) == attempt(job: 1, number: 2, worker: 2)
-}
-
-test "a restart begins the max-time again, and a last attempt that overruns is given up" {
-  last = attempt(job: 1, number: 2, worker: 1)
-  var node = recovered(with_heartbeats, [:assigned(first), :assigned(last)], 10s)
-  _ = node.beat(last, 12999ms)
-  expect node.check(1, 12999ms) == Reaction {}
-  expect node.check(1, 13s) == Reaction { entry: :given_up(last), timed_out: overrun_of(last) }
-}
-
-test "an attempt doesn't overrun early where the clock ends" {
-  var node = with_first_held(with_heartbeats, end_of_time - 3s)
-  later = attempt(job: 2, number: 1, worker: 2)
-  expect node.ask(2, end_of_time - 2999ms) == later
-  for held in [first, later] { _ = node.beat(held, end_of_time) }
-  expect node.check(1, end_of_time) == Reaction { timed_out: overrun_of(first) }
-  expect node.check(2, end_of_time) == Reaction {}
 }
 
 test "each heartbeat for an attempt that's superseded or ended gets a stop" {
@@ -206,6 +141,36 @@ test "a heartbeat for an attempt that's still to come gets no stop" {
   var node = recovered(with_heartbeats, [:assigned(first)], 0s)
   expect node.beat(each(attempt(1, 2, 1), attempt(2, 1, 1)), 0s) == Reaction {}
 }
+
+// The max-time.
+
+test "an attempt overruns at its max-time, however many heartbeats come" {
+  var node = with_first_held(with_heartbeats, 5s)
+  for now in [5900ms, 6800ms, 7700ms, 7999ms] {
+    expect node.beat(first, now) == Reaction { renewed: first }
+    expect node.check(1, now) == Reaction {}
+  }
+
+  expect node.beat(first, 8s) == Reaction { renewed: first }
+  expect node.check(1, 8s) == Reaction { timed_out: overrun_of(first) }
+}
+
+test "an attempt hasn't overrun if its timeout has run out too" {
+  var node = with_first_held(with_heartbeats, 0s)
+  _ = node.beat(first, 2s)
+  expect node.check(1, 3s) == Reaction { timed_out: timeout_of(first) }
+}
+
+test "an attempt doesn't overrun early where the clock ends" {
+  var node = with_first_held(with_heartbeats, end_of_time - 3s)
+  later = attempt(job: 2, number: 1, worker: 2)
+  expect node.ask(2, end_of_time - 2999ms) == later
+  for held in [first, later] { _ = node.beat(held, end_of_time) }
+  expect node.check(1, end_of_time) == Reaction { timed_out: overrun_of(first) }
+  expect node.check(2, end_of_time) == Reaction {}
+}
+
+// Cancellations.
 
 test "a cancelled job ends at once, and its worker is free for the next" {
   var node = with_first_held(with_heartbeats, 0s)
@@ -243,4 +208,50 @@ test "a job that couldn't be cancelled before it started still goes out" {
   var node = recovered(two_jobs, [], 0s)
   expect node.handle(:cancel(JobId(1)), 0s) == Reaction { not_cancelled: JobId(1) }
   expect node.ask(1, 0s) == attempt(job: 1, number: 1, worker: 1)
+}
+
+// Restarts.
+
+test "after a restart, an attempt gets a new timeout, and the next has a higher number" {
+  var node = recovered(two_jobs, [:assigned(first)], 10s)
+  expect node.ask(1, 10s) == first
+  expect node.check(1, 10999ms) == Reaction {}
+  expect node.check(1, 11s).timed_out == timeout_of(first)
+  expect node.ask(1, 11s) == attempt(1, 2, 1)
+}
+
+test "after a restart, a job that had timed out waits out a new timeout, and new jobs go first" {
+  var node = with_first_held(two_jobs, 0s)
+  expect node.check(1, 1s) == Reaction { timed_out: timeout_of(first) }  // This saves nothing.
+
+  node = recovered(two_jobs, [:assigned(first)], 1s)
+  expect node.ask(2, 1s) == attempt(job: 2, number: 1, worker: 2)
+  expect node.check(1, 1999ms) == Reaction {}
+  expect node.ask(3, 1999ms) is none
+  expect node.check(1, 2s) == Reaction { timed_out: timeout_of(first) }
+  expect node.ask(3, 2s) == attempt(job: 1, number: 2, worker: 3)
+}
+
+test "a restart begins the max-time again, and a last attempt that overruns is given up" {
+  last = attempt(job: 1, number: 2, worker: 1)
+  var node = recovered(with_heartbeats, [:assigned(first), :assigned(last)], 10s)
+  _ = node.beat(last, 12999ms)
+  expect node.check(1, 12999ms) == Reaction {}
+  expect node.check(1, 13s) == Reaction { entry: :given_up(last), timed_out: overrun_of(last) }
+}
+
+test "a restart doesn't lose a job whose worker has moved on to another" {
+  journal: List<Entry> = [:assigned(first), :assigned(attempt(2, 1, 1))]
+  var node = recovered(two_jobs, journal, 0s)
+  expect node.ask(2, 0s) == attempt(1, 2, 2)
+  expect node.ask(3, 0s) is none
+}
+
+test "after a restart, jobs whose workers have moved on go oldest first, ahead of new jobs" {
+  // All four timed out, and then workers 4 and 3 took over jobs 1 and 2.
+  journal = four_under_way + [:assigned(attempt(1, 2, 4)), :assigned(attempt(2, 2, 3))]
+  var node = recovered(five_jobs, journal, 1s)
+  expect node.ask(1, 1s) == attempt(job: 3, number: 2, worker: 1)
+  expect node.ask(2, 1s) == attempt(job: 4, number: 2, worker: 2)
+  expect node.ask(5, 1s) == attempt(job: 5, number: 1, worker: 5)
 }
