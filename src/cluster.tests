@@ -4,6 +4,7 @@ import ./samples { attempt, first, report_of, timeout_of }
 import ./trial { Trial, after_steps }
 
 const setup = Setup { workers: 2, policy: Policy { jobs: 1, timeout: 1s, max_attempts: 1 } }
+const two_jobs = Setup { ..setup, policy: Policy { ..setup.policy, jobs: 2, max_attempts: 2 } }
 const first_worker = Node.worker(WorkerId(1))
 const ready = Packet { number: 1, message: :request(:ready(WorkerId(1))) }
 const assign = Packet { number: 2, message: :reply(:assign(first)) }
@@ -18,6 +19,8 @@ fn asking() -> Cluster {
   expect cluster.apply(:tick(first_worker)) == [:sent(ready)]
   cluster
 }
+
+// Messages and ticks.
 
 test "an assignment is saved, and then sent" {
   var cluster = asking()
@@ -36,38 +39,6 @@ test "a repeated message stays in the network, and a lost one doesn't" {
   expect cluster.apply(:lose(1)) == [:lost(ready)]
   expect cluster.apply(each(Step.deliver(1), Step.repeat(1), Step.lose(1))) fails :no_such_message
 }
-
-test "a node that's down misses its messages, and a worker restarts with nothing" {
-  var cluster = asking()
-  _ = cluster.apply(:deliver(1))
-  _ = cluster.apply(:repeat(2))
-  expect cluster.apply(:crash(first_worker)) == [:crashed(first_worker)]
-  expect cluster.apply(:deliver(2)) == [:missed(assign)]
-  expect cluster.apply(:tick(first_worker)) fails :node_is_down
-  expect cluster.apply(:restart(first_worker)) == [:restarted(first_worker)]
-  expect cluster.apply(:finish(WorkerId(1), Output(7))) fails :not_converting
-}
-
-test "a crash at a write waits for one, and happens once" {
-  var cluster = asking()
-  _ = cluster.apply(:crash_at(:before_write))
-  expect cluster.apply(:tick(:coordinator)) == []
-  expect cluster.apply(:repeat(1)) == [:repeated(ready), :delivered(ready), :crashed(:coordinator)]
-  _ = cluster.apply(:restart(:coordinator))
-  expect cluster.apply(:restart(:coordinator)) fails :node_is_up
-  expect cluster.apply(:deliver(1)).last() == :sent(assign)
-}
-
-test "a plain crash cancels one that was waiting for a write" {
-  var cluster = asking()
-  _ = cluster.apply(:crash_at(:before_write))
-  _ = cluster.apply(:crash(:coordinator))
-  expect cluster.apply(:crash_at(:after_write)) fails :node_is_down
-  _ = cluster.apply(:restart(:coordinator))
-  expect cluster.apply(:deliver(1)).last() == :sent(assign)
-}
-
-const two_jobs = Setup { ..setup, policy: Policy { ..setup.policy, jobs: 2, max_attempts: 2 } }
 
 test "attempts that are due at the same tick time out by their workers' numbers" {
   var cluster = cluster_after(two_jobs, [
@@ -106,11 +77,36 @@ test "a worker repeats all its reports, and asks for work once the last is answe
   expect cluster.apply(:deliver(9)).last() == :sent(Packet { ..ready, number: 10 })
 }
 
-test "a step that names no worker is refused" {
-  var cluster = Cluster.new(setup)
-  id = WorkerId(each(Int.min_value(), 0, 3))
-  step = each(Step.tick(:worker(id)), Step.restart(:worker(id)), Step.finish(id, Output(7)))
-  expect cluster.apply(step) fails :no_such_worker
+// Crashes.
+
+test "a node that's down misses its messages, and a worker restarts with nothing" {
+  var cluster = asking()
+  _ = cluster.apply(:deliver(1))
+  _ = cluster.apply(:repeat(2))
+  expect cluster.apply(:crash(first_worker)) == [:crashed(first_worker)]
+  expect cluster.apply(:deliver(2)) == [:missed(assign)]
+  expect cluster.apply(:tick(first_worker)) fails :node_is_down
+  expect cluster.apply(:restart(first_worker)) == [:restarted(first_worker)]
+  expect cluster.apply(:finish(WorkerId(1), Output(7))) fails :not_converting
+}
+
+test "a crash at a write waits for one, and happens once" {
+  var cluster = asking()
+  _ = cluster.apply(:crash_at(:before_write))
+  expect cluster.apply(:tick(:coordinator)) == []
+  expect cluster.apply(:repeat(1)) == [:repeated(ready), :delivered(ready), :crashed(:coordinator)]
+  _ = cluster.apply(:restart(:coordinator))
+  expect cluster.apply(:restart(:coordinator)) fails :node_is_up
+  expect cluster.apply(:deliver(1)).last() == :sent(assign)
+}
+
+test "a plain crash cancels one that was waiting for a write" {
+  var cluster = asking()
+  _ = cluster.apply(:crash_at(:before_write))
+  _ = cluster.apply(:crash(:coordinator))
+  expect cluster.apply(:crash_at(:after_write)) fails :node_is_down
+  _ = cluster.apply(:restart(:coordinator))
+  expect cluster.apply(:deliver(1)).last() == :sent(assign)
 }
 
 test "a crash that's waiting for a write only comes at a cancellation that has one" {
@@ -120,11 +116,22 @@ test "a crash that's waiting for a write only comes at a cancellation that has o
   expect cluster.apply(:cancel(JobId(each(1, 2)))) fails :node_is_down
 }
 
+// Impossible steps.
+
+test "a step that names no worker is refused" {
+  var cluster = Cluster.new(setup)
+  id = WorkerId(each(Int.min_value(), 0, 3))
+  step = each(Step.tick(:worker(id)), Step.restart(:worker(id)), Step.finish(id, Output(7)))
+  expect cluster.apply(step) fails :no_such_worker
+}
+
 test "a step that names no job is refused for that, even if the coordinator is down" {
   var cluster = Cluster.new(two_jobs)
   if each(false, true) { _ = cluster.apply(:crash(:coordinator)) }
   expect cluster.apply(:cancel(JobId(each(Int.min_value(), 0, 3)))) fails :no_such_job
 }
+
+// Random steps.
 
 // Every step that the cluster might take next, though some will be impossible.
 fn choices(cluster: Cluster, may_cancel: Bool) -> List<Step> {

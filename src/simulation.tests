@@ -10,9 +10,15 @@ const setup = Setup { workers: 3, policy: Policy { jobs: 10, timeout: 1s, max_at
 const calm = Faults { loss: 0, repeats: 0, delays: 0, stalls: 0, crashes: 0, until: 1m }
 const rough = Faults { loss: 20, repeats: 30, delays: 30, stalls: 20, crashes: 5, until: 1m }
 
+fn with_max_time(max_time: Duration) -> Setup {
+  Setup { ..setup, policy: Policy { ..setup.policy, max_time } }
+}
+
 fn play(with_setup: Setup, faults: Faults, seed: Int) -> Trial {
   simulate(Trial.new(with_setup), faults, seed, (_, _, _) => {})
 }
+
+// Whole runs.
 
 test "without faults, every job is published on its first attempt" (seed: Int) {
   trial = play(setup, calm, seed)
@@ -79,6 +85,99 @@ test "random runs reach the cases that the rules are about" {
   expect steps.size == 6  // Each of the four nodes, and either side of a write.
 }
 
+// When faults start and stop.
+
+type Millis = Int where 0 <= it <= 5000
+
+test "once the faults stop, nothing new goes wrong" (
+  seed: Int,
+  faults: Faults,
+  length: Millis,
+  timeout: Few,
+) {
+  until = 1ms * length
+  policy = Policy { ..setup.policy, timeout: 500ms * timeout, max_time: each(none, 3s) }
+  trial = Trial.new(Setup { ..setup, policy })
+  var sent_at = Map<Int, Duration>(), began_at = Map<WorkerId, Duration>()
+  _ = simulate(trial, Faults { ..faults, until }, seed, (step, events, now) => {
+    if step is :finish(id, _) { expect began_at[id] < until or now - began_at[id] <= 400ms }
+    for event in events {
+      match event {
+        :sent(packet) => sent_at[packet.number] = now
+        :began(assignment) => began_at[assignment.worker] = now
+        :crashed(_) => expect now < until
+        :restarted(_) => expect now < until + 2s
+        :lost(packet) | :repeated(packet) => expect sent_at[packet.number] < until
+        :delivered(packet) | :missed(packet) =>
+          expect sent_at[packet.number] < until or now - sent_at[packet.number] <= 10ms
+        :saved(:cancelled(_)) | :not_cancelled(_) => panic("a random run cancels nothing")
+        :stopped(_) | :renewed(_) | :timed_out(_) | :saved(_) => {}
+      }
+    }
+  })
+}
+
+test "a crash that's waiting for a write doesn't come after the faults have stopped" {
+  // Every request is lost until the faults stop, so the first write comes after that.
+  policy = Policy { jobs: 1, timeout: 5m, max_attempts: 2 }
+  faults = Faults { ..calm, loss: 100, crashes: 10 }
+  var cut_short = 0
+  for seed in 1..=10 {
+    var is_waiting = false
+    trial = simulate(Trial.new(Setup { workers: 1, policy }), faults, seed, (step, events, now) => {
+      if step is :crash_at(_) { is_waiting = true }
+      if events.has(:crashed(:coordinator)) {
+        expect now < 1m
+        if is_waiting and now >= 1m - tick_interval { cut_short += 1 }
+        is_waiting = false
+      }
+    })
+
+    expect trial.totals() is Totals { published: 1, attempts: 1, .. }
+  }
+
+  expect cut_short > 0  // Some runs did have a crash waiting at the last tick.
+}
+
+test "a worker that restarts and converts its file again takes a whole conversion's time" {
+  patient = Setup { ..setup, policy: Policy { ..setup.policy, timeout: 10s } }
+  faults = Faults { ..calm, stalls: 100, crashes: 10 }
+  var converted_again = 0
+  for seed in 1..=10 {
+    var began_at = Map<WorkerId, Duration>(), begun = Set<Assignment>()
+    trial = simulate(Trial.new(patient), faults, seed, (step, events, now) => {
+      if step is :finish(id, _) and began_at[id] < faults.until {
+        expect 1s <= now - began_at[id] <= 5s
+      }
+
+      for event in events {
+        :began(assignment) = event else continue
+        began_at[assignment.worker] = now
+        if begun.has(assignment) { converted_again += 1 }
+        begun.add(assignment)
+      }
+    })
+
+    expect trial.violation is none
+  }
+
+  expect converted_again > 0
+}
+
+// Runs that fail.
+
+test "a run stops at the step that breaks a rule" {
+  var last_events = List<Event>()
+  one_attempt = audited_by(Policy { ..setup.policy, max_attempts: 1 }, setup)
+  trial = simulate(one_attempt, Faults { ..calm, stalls: 100 }, 1, (_, events, _) => {
+    last_events = events
+  })
+
+  expect trial.violation == :wrong_attempt_count
+  expect last_events is [_, :saved(:assigned(Assignment { attempt: 2, .. })), _]
+  expect trial.cluster.machine.disk.count(entry => entry.assignment().attempt > 1) == 1
+}
+
 test "a run is stuck when nothing is saved for long after the faults" {
   var planner = Planner { faults: calm, rng: random.new(1), now: 91s }
   expect not planner.is_stuck(1s)
@@ -115,98 +214,7 @@ test "a run whose work never ends is reported as stuck" {
   expect 91s < trial.cluster.now <= 91s + tick_interval
 }
 
-test "a run stops at the step that breaks a rule" {
-  var last_events = List<Event>()
-  one_attempt = audited_by(Policy { ..setup.policy, max_attempts: 1 }, setup)
-  trial = simulate(one_attempt, Faults { ..calm, stalls: 100 }, 1, (_, events, _) => {
-    last_events = events
-  })
-
-  expect trial.violation == :wrong_attempt_count
-  expect last_events is [_, :saved(:assigned(Assignment { attempt: 2, .. })), _]
-  expect trial.cluster.machine.disk.count(entry => entry.assignment().attempt > 1) == 1
-}
-
-test "a crash that's waiting for a write doesn't come after the faults have stopped" {
-  // Every request is lost until the faults stop, so the first write comes after that.
-  policy = Policy { jobs: 1, timeout: 5m, max_attempts: 2 }
-  faults = Faults { ..calm, loss: 100, crashes: 10 }
-  var cut_short = 0
-  for seed in 1..=10 {
-    var is_waiting = false
-    trial = simulate(Trial.new(Setup { workers: 1, policy }), faults, seed, (step, events, now) => {
-      if step is :crash_at(_) { is_waiting = true }
-      if events.has(:crashed(:coordinator)) {
-        expect now < 1m
-        if is_waiting and now >= 1m - tick_interval { cut_short += 1 }
-        is_waiting = false
-      }
-    })
-
-    expect trial.totals() is Totals { published: 1, attempts: 1, .. }
-  }
-
-  expect cut_short > 0  // Some runs did have a crash waiting at the last tick.
-}
-
-type Millis = Int where 0 <= it <= 5000
-
-test "once the faults stop, nothing new goes wrong" (
-  seed: Int,
-  faults: Faults,
-  length: Millis,
-  timeout: Few,
-) {
-  until = 1ms * length
-  policy = Policy { ..setup.policy, timeout: 500ms * timeout, max_time: each(none, 3s) }
-  trial = Trial.new(Setup { ..setup, policy })
-  var sent_at = Map<Int, Duration>(), began_at = Map<WorkerId, Duration>()
-  _ = simulate(trial, Faults { ..faults, until }, seed, (step, events, now) => {
-    if step is :finish(id, _) { expect began_at[id] < until or now - began_at[id] <= 400ms }
-    for event in events {
-      match event {
-        :sent(packet) => sent_at[packet.number] = now
-        :began(assignment) => began_at[assignment.worker] = now
-        :crashed(_) => expect now < until
-        :restarted(_) => expect now < until + 2s
-        :lost(packet) | :repeated(packet) => expect sent_at[packet.number] < until
-        :delivered(packet) | :missed(packet) =>
-          expect sent_at[packet.number] < until or now - sent_at[packet.number] <= 10ms
-        :saved(:cancelled(_)) | :not_cancelled(_) => panic("a random run cancels nothing")
-        :stopped(_) | :renewed(_) | :timed_out(_) | :saved(_) => {}
-      }
-    }
-  })
-}
-
-test "a worker that restarts and converts its file again takes a whole conversion's time" {
-  patient = Setup { ..setup, policy: Policy { ..setup.policy, timeout: 10s } }
-  faults = Faults { ..calm, stalls: 100, crashes: 10 }
-  var converted_again = 0
-  for seed in 1..=10 {
-    var began_at = Map<WorkerId, Duration>(), begun = Set<Assignment>()
-    trial = simulate(Trial.new(patient), faults, seed, (step, events, now) => {
-      if step is :finish(id, _) and began_at[id] < faults.until {
-        expect 1s <= now - began_at[id] <= 5s
-      }
-
-      for event in events {
-        :began(assignment) = event else continue
-        began_at[assignment.worker] = now
-        if begun.has(assignment) { converted_again += 1 }
-        begun.add(assignment)
-      }
-    })
-
-    expect trial.violation is none
-  }
-
-  expect converted_again > 0
-}
-
-fn with_max_time(max_time: Duration) -> Setup {
-  Setup { ..setup, policy: Policy { ..setup.policy, max_time } }
-}
+// Heartbeats.
 
 test "with heartbeats, conversions that stall are published on their first attempts" (seed: Int) {
   trial = play(with_max_time(6s), Faults { ..calm, stalls: 100, until: 1h }, seed)
@@ -265,12 +273,22 @@ test "no attempt is held past the first tick after its max-time, and no stopped 
   expect totals.renewals > 0 and totals.overruns > 0 and totals.stopped > 0
 }
 
+// README.md's advice on timeouts.
+
 const readme: Str = embed "../README.md"
 
 // The shortest timeout that README.md calls enough with heartbeats.
 fn advised_timeout() -> Duration {
   (before, some(_)) = readme.cut_text(" if nothing is lost") else panic("the advice was reworded")
   time.parse_duration(before.words().last() else "") else panic("the advice gives no time")
+}
+
+// An assignment arrives just after its worker's tick, and the next tick's heartbeat is slow too.
+const longest_silence = tick_interval + Duration.from_ms(2 * Span.delivery.longest)
+
+// A timeout runs out as soon as all of it has passed, so an equal one isn't enough.
+test "README.md's shortest timeout outlasts a healthy worker's longest silence" {
+  expect advised_timeout() > longest_silence
 }
 
 test "README.md's shortest timeout is enough when a tick and a first heartbeat tie" {
@@ -280,14 +298,6 @@ test "README.md's shortest timeout is enough when a tick and a first heartbeat t
   expect trial.totals() is Totals { published: 2000, attempts: 2000, timeouts: 0, stopped: 0, .. }
   expect trial.totals()
     is Totals { heartbeats: 2299, renewals: 2282, repeated_receipts: 118, sent: 10758, .. }
-}
-
-// An assignment arrives just after its worker's tick, and the next tick's heartbeat is slow too.
-const longest_silence = tick_interval + Duration.from_ms(2 * Span.delivery.longest)
-
-// A timeout runs out as soon as all of it has passed, so an equal one isn't enough.
-test "README.md's shortest timeout outlasts a healthy worker's longest silence" {
-  expect advised_timeout() > longest_silence
 }
 
 // This times every silence, since a tick seldom comes at just the moment to catch a long one.
