@@ -4,6 +4,8 @@ import ./samples { attempt, first, receipt_for, report_of, retry }
 fn recovered(journal: [Entry]) -> Ledger { Ledger.recover(checkpoint_of(journal)) }
 fn reassigned() -> Ledger { recovered([:assigned(first), :assigned(retry)]) }
 
+// Attempts and reports.
+
 test "each job counts its own attempts from 1" {
   var ledger = recovered([])
   expect ledger.assign(JobId(1), WorkerId(1)) == first
@@ -17,6 +19,23 @@ test "a superseded worker is refused, before and after the winner reports" {
   expect ledger.rule_on(report_of(retry, 7)).answer is :accepted(_)
   expect ledger.rule_on(report_of(first, 7)) == Ruling { answer: :refused(:superseded) }
 }
+
+test "a report for an attempt that its worker was never given is refused" {
+  var ledger = reassigned()
+  forged = each(attempt(1, 2, worker: 1), attempt(1, 3, worker: 2), attempt(2, 1, worker: 1))
+  expect ledger.rule_on(report_of(forged, 7)) == Ruling { answer: :refused(:not_assigned) }
+}
+
+test "a recovered ledger carries on its attempts and its receipts" {
+  receipt = receipt_for(report_of(first, 7), 1)
+  var ledger = recovered([:assigned(first), :published(receipt), :assigned(attempt(2, 1, 1))])
+  expect ledger.rule_on(receipt.report) == Ruling { answer: :accepted(receipt) }
+  expect ledger.assign(JobId(2), WorkerId(2)) == attempt(2, 2, 2)
+  next = report_of(attempt(2, 2, 2), 9)
+  expect ledger.rule_on(next).answer == :accepted(receipt_for(next, 2))
+}
+
+// Jobs that have ended.
 
 test "the winner gets its original receipt back, and the job stays published" {
   var ledger = reassigned()
@@ -60,19 +79,4 @@ test "a job that has ended or hasn't started can't be cancelled" {
   expect ledger.cancel(JobId(1)) is none
   expect ledger.cancel(JobId(2)) is none
   expect ledger.assign(JobId(2), WorkerId(1)) == attempt(2, 1, 1)
-}
-
-test "a report for an attempt that its worker was never given is refused" {
-  var ledger = reassigned()
-  forged = each(attempt(1, 2, worker: 1), attempt(1, 3, worker: 2), attempt(2, 1, worker: 1))
-  expect ledger.rule_on(report_of(forged, 7)) == Ruling { answer: :refused(:not_assigned) }
-}
-
-test "a recovered ledger carries on its attempts and its receipts" {
-  receipt = receipt_for(report_of(first, 7), 1)
-  var ledger = recovered([:assigned(first), :published(receipt), :assigned(attempt(2, 1, 1))])
-  expect ledger.rule_on(receipt.report) == Ruling { answer: :accepted(receipt) }
-  expect ledger.assign(JobId(2), WorkerId(2)) == attempt(2, 2, 2)
-  next = report_of(attempt(2, 2, 2), 9)
-  expect ledger.rule_on(next).answer == :accepted(receipt_for(next, 2))
 }

@@ -6,12 +6,7 @@ test "a script reads back as it was written" (setup: Setup, steps: List<Step>) {
   expect script.lines.map(line => line.step) == steps
 }
 
-test "comments and blank lines are skipped, but counted" {
-  script = parse("# A story.\n{setup_line}\r\n\n  lose   m4 # on its way back\n")
-  expect script.setup
-    == Setup { workers: 2, policy: Policy { jobs: 1, timeout: 1s, max_attempts: 3 } }
-  expect script.lines == [Line { number: 4, step: :lose(4) }]
-}
+// The setup line.
 
 test "a script has to begin with a setup that makes sense" {
   text = each("", "tick w1", setup_line.replace("1s", "0s"), setup_line.replace("2", "0"))
@@ -38,6 +33,8 @@ test "a setup line is only blamed on its max-time if the rest is right" {
   expect parse(line) fails BadLine { number: 1, message: expected_setup }
 }
 
+// Steps.
+
 test "a line that isn't a step is refused" {
   line = each("wait -1s", "wait 5", "tick", "tick x1", "deliver 1", "finish w1 good", setup_line)
   expect parse("{setup_line}\n{line}") fails BadLine { number: 2, .. }
@@ -47,6 +44,15 @@ test "a cancellation names one job by its number" {
   expect parse("{setup_line}\ncancel job 2").lines == [Line { number: 2, step: :cancel(JobId(2)) }]
   line = each("cancel 1", "cancel job", "cancel job w1", "cancel job 1 2")
   expect parse("{setup_line}\n{line}") fails BadLine { number: 2, .. }
+}
+
+// Line endings, comments and blank lines.
+
+test "comments and blank lines are skipped, but counted" {
+  script = parse("# A story.\n{setup_line}\r\n\n  lose   m4 # on its way back\n")
+  expect script.setup
+    == Setup { workers: 2, policy: Policy { jobs: 1, timeout: 1s, max_attempts: 3 } }
+  expect script.lines == [Line { number: 4, step: :lose(4) }]
 }
 
 table Ending | bytes: Str {
