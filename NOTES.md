@@ -54,8 +54,6 @@ These are the rules that neither SPEC.md nor README.md gives.
 
 ### Reports, heartbeats and cancellations
 - Receipts are numbered from 1 across all jobs, in the order of publication.
-- The winning attempt's different output is refused. So if a worker restarts and converts its file
-  again, the first output to be saved stands.
 - No simulated worker speaks of an attempt that it was never given. Such a report is refused, and
   it's the only kind whose answer may later change. Such a heartbeat renews nothing, and only gets a
   stop if its job has ended or has had a higher attempt.
@@ -63,8 +61,6 @@ These are the rules that neither SPEC.md nor README.md gives.
 - An assignment that's in the network when its job is cancelled may still be converted.
 
 ### The simulation
-- The totals count a copy of an assignment as a message sent, and not as an attempt assigned. They
-  count a message as lost if it reached a node while that was down.
 - Two in three of the coordinator's random crashes wait for its next write, and a later crash
   replaces one that's waiting. So an idle coordinator crashes a third as often as `--crashes` says.
   A crash that's still waiting at the last tick before the faults stop happens then.

@@ -1,29 +1,75 @@
 # pubqueue
 
-Simulates a coordinator that hands file conversions to workers, over a network that loses, delays
-and repeats messages, while nodes stall, crash and restart. A conversion that times out is retried
-under a higher attempt number. Each job is published at most once, and a repeated report gets the
-same answer.
+A document archive hands file conversions to a pool of workers, any of which may stall or die. When
+a worker takes too long, a coordinator gives its job to another, so two workers may finish the same
+job. pubqueue holds the rules which make sure that only one result is *published*, which means
+recorded as the job's official result.
 
-## Running it
+It converts no real files. It runs the coordinator and the workers on a simulated network that
+loses, delays and repeats messages, while they crash and restart, and it checks the rules at every
+step. Use it to see how the rules behave, or to try a timeout against a mix of faults.
 
-    stet build -o tmp/pubqueue
+## A first run
 
-    tmp/pubqueue run --seed 7                        # one run: each job's result, and the totals
-    tmp/pubqueue run --seed 7 --jobs 2 --trace       # with every event
-    tmp/pubqueue run --stalls 100 --max-time 6s      # heartbeats keep slow conversions alive
-    tmp/pubqueue check --runs 10000 --loss 30        # many seeds, until one breaks a rule
-    tmp/pubqueue record --seed 7 > tmp/run.script    # a run's steps, which you can edit
+Build the program with `stet build -o tmp/pubqueue`. This command then simulates four jobs on three
+workers. The seed chooses the faults, and the same seed and options always give the same run.
+
+    $ tmp/pubqueue run --seed 19 --jobs 4
+    job 1: published 3094 from w3, attempt 2, receipt 4
+    job 2: published 9870 from w3, attempt 1, receipt 2
+    job 3: published 4794 from w1, attempt 1, receipt 1
+    job 4: published 2123 from w1, attempt 1, receipt 3
+    jobs      4 published, 0 given up, 0 unfinished
+    attempts  5 assigned, 1 timed out
+    receipts  6 for repeated reports
+    refusals  1 superseded
+    messages  87 sent, 34 lost, 9 repeated
+    crashes   1 of the coordinator, 0 of workers
+    every rule held for 4.955s
+
+The first lines give each job's result. Job 1's is 3094, a made-up number that stands for the
+converted file. It came from worker w3 on the job's second attempt, and was the fourth result to be
+published, so its receipt is number 4.
+
+Add `--trace` to see why. Worker w2 stalled on attempt 1 and timed out, so w3 got attempt 2. The
+coordinator saved w3's result, and crashed before it could answer. After its restart it sent w3 the
+receipt, and refused w2's late report.
+
+The last line is the verdict, with the simulated time that the run took. If a rule is broken, the
+run stops there, and that line begins with `BROKEN` and names the rule.
+
+### Reading the totals
+
+- `jobs` says how the jobs ended. A job is given up when its last attempt times out. The line also
+  counts cancelled jobs if a script cancelled any, and a script may leave jobs unfinished.
+- `attempts` counts the attempts that were assigned, and those of them that timed out. One that
+  times out again after a restart only counts once, though the trace shows every timeout. A copy of
+  an assignment counts as a message, and not as an attempt.
+- `beats` only appears when heartbeats are on. It counts the heartbeats that were sent, those that
+  renewed a timeout, the attempts that overran at least once, and the conversions that a worker
+  dropped when it was told to stop.
+- `receipts` counts the receipts that were sent for a result that was already published.
+- `refusals` counts the refusals that were sent, by their reasons. `superseded` means that the job
+  has had a later attempt. `given up` and `cancelled` mean that the job ended that way.
+  `different output` means that the winning worker restarted and reported another output, so the
+  first one stands.
+- `messages` counts all that were sent, those that were lost or reached a node while it was down,
+  and the extra copies that the network delivered.
+- `crashes` counts the coordinator's crashes and the workers'.
+
+## The other commands
+
+`check` simulates many seeds, and stops at the first that breaks a rule. If none does, it prints the
+sum of their totals. `record` prints a run's steps as a script, which you can edit, and `replay`
+plays a script and shows every event. examples/superseded.script tells the story of SPEC.md.
+
+    tmp/pubqueue check --runs 10000 --loss 30
+    tmp/pubqueue record --seed 19 --jobs 4 > tmp/run.script
     tmp/pubqueue replay tmp/run.script
-    tmp/pubqueue replay examples/superseded.script   # the spec's story, written by hand
+    tmp/pubqueue replay examples/superseded.script
 
-`run --help` lists the options. The exit code is 0 if every rule held, 1 if one was broken, 2 for a
-bad option or script, and 101 if the output couldn't be written. The same seed and options always
-give the same run.
-
-In the totals, `timed out` counts the attempts that timed out at least once, and `overran` those
-that overran at least once. An attempt can time out again after a restart, and the trace shows every
-timeout.
+`tmp/pubqueue run --help` lists the options. The exit code is 0 if every rule held, 1 if one was
+broken, 2 for a bad option or script, and 101 if the output couldn't be written.
 
 A run's time grows in step with its jobs, even with crashes throughout. These times are for
 `run --faults-for 1000h`, and each is the best of three. 100,000 jobs take about 70 MB.
@@ -36,20 +82,23 @@ A run's time grows in step with its jobs, even with crashes throughout. These ti
 
 ## How it works
 
-- An idle worker asks for work. The coordinator saves an assignment to its journal, and then sends
-  it.
-- The worker holds that attempt until it's published, cancelled or timed out. If it asks for work
+- An idle worker asks for work. The coordinator saves an assignment to its *journal*, on a
+  simulated disk, and then sends it. It names the job, the worker and the attempt's number.
+- A job's latest attempt is *current* until the job ends, even if it has timed out. Only a current
+  attempt may publish.
+- The worker *holds* its attempt until it's published, cancelled or timed out. If it asks for work
   meanwhile, because the assignment was lost or it has restarted, it's sent the same assignment
   again. That isn't a new attempt, and the timeout runs on. examples/resend_*.script show the cases.
 - The worker reports its output, and repeats the report until it's answered. It saves nothing.
 - If the report is from the job's current attempt, the coordinator saves the publication, and then
   sends a receipt. Otherwise it sends the original receipt again, or a refusal.
-- After `--timeout` (1s), the job goes to the next worker that asks, under the next attempt number.
-  When the last of its `--attempts` (5) times out, the job is given up for good.
-- A restarted coordinator rebuilds itself from the journal, and gives each attempt that was under
-  way a whole new timeout. Timeouts aren't saved, so one that had timed out may get a new one too.
-  NOTES.md has the order of retries.
-- What a restart has read of the journal is kept as a checkpoint, so the next only reads the rest.
+- After `--timeout` (1s), the job goes *in line* for a retry. The next free worker that asks gets
+  the first job in line, ahead of new jobs, under the next attempt number. When the last of its
+  `--attempts` (5) times out, the job is given up for good.
+- A restarted coordinator rebuilds itself from the journal. Timeouts aren't saved, so an attempt
+  that had timed out may get a whole new one. NOTES.md says which attempts are held after a restart.
+- What a restart has read of the journal is kept on that disk as a *checkpoint*, so the next restart
+  only reads the rest.
 
 In a random run, each node's timer ticks every 200ms. A message takes up to 10ms, or up to 2s if
 it's delayed. A conversion takes up to 400ms, or up to 5s if it stalls. A node that crashes is down
@@ -64,13 +113,11 @@ examples/beat_*.script show the cases.
 
 - A converting worker sends a heartbeat at each tick. If it holds that attempt, the timeout begins
   again when the heartbeat arrives. Nothing is saved.
-- Once a whole max-time has passed since its assignment, the attempt times out anyway, and is said
-  to have overrun. A coordinator restart begins both times again.
-- If the attempt is superseded, or its job has ended, the coordinator tells the worker to stop. The
-  worker drops the conversion, and asks for work if it's idle. An attempt that has only timed out
-  isn't stopped, since it may still publish.
-- The totals gain a line, `beats`, which counts heartbeats sent, renewals, attempts that overran and
-  conversions dropped.
+- Once a whole max-time has passed since its assignment, the attempt times out anyway. It has
+  *overrun* if its timeout hadn't run out too. A coordinator restart begins both times again.
+- An attempt is *obsolete* if it's superseded or its job has ended. The coordinator answers each of
+  its heartbeats with a stop, and the worker drops the conversion and asks for work if it's idle. An
+  attempt that has only timed out isn't stopped, since it may still publish.
 
 ### Choosing the two times
 
@@ -113,8 +160,8 @@ Only a script can cancel one. examples/cancel_*.script show the cases.
 
 - The coordinator saves `job 2: cancelled after attempt 1`, naming the latest attempt, and sends
   nothing. A crash that's waiting for a write happens at this one too.
-- The job ends at once, and counts as neither timed out nor given up. The totals count cancelled
-  jobs, if there are any. Its worker no longer holds it, and may be given other work.
+- The job ends at once, and counts as neither timed out nor given up. Its worker no longer holds it,
+  and may be given other work.
 - A heartbeat for the job gets a stop, and a report is refused as `cancelled`. A report from an
   earlier attempt is still refused as `superseded`, so that its answer never changes.
 - Without heartbeats, a cancellation doesn't stop a conversion. The worker carries on, and only
@@ -125,28 +172,37 @@ Only a script can cancel one. examples/cancel_*.script show the cases.
 
 ## What's proved
 
-These hold for any messages that reach the coordinator, in any order, with any crashes. They assume
-that a journal entry is written whole or not at all, and that the disk keeps it and the checkpoint.
-They're about what the coordinator saves and sends, so a message may be out of date by the time it
-arrives. A job's *current* attempt is its latest, until the job ends, even if that attempt has timed
-out. See src/machine.stet.
+`stet prove` proves these for any messages that reach the coordinator, in any order, with any
+crashes. The proofs assume that a journal entry is written whole or not at all, and that the disk
+keeps it and the checkpoint. They're about what the coordinator saves and sends, so a message may be
+out of date by the time it arrives.
 
-- No job is published twice, and no two publications share a receipt number.
-- A report is published only if it's from its job's current attempt, and then it always is, unless
-  the coordinator is down or crashes first.
-- A worker that repeats a report, for an attempt that it was given and with the same output, gets
-  the same receipt or refusal every time.
-- An attempt number is saved once for its job, and is only ever addressed to the worker that it was
-  saved for. Of two assignments of a job that are sent, the later is an exact copy or has a higher
-  number.
+### The promises of SPEC.md
+
+The claims for these are in src/machine.stet.
+
+- **Each job is published at most once.** No two publications share a receipt number.
+- **Only the current attempt may publish,** so a superseded worker is refused even if it reports
+  first. The current attempt's report is always published, unless the coordinator is down or crashes
+  first.
+- **A repeated report gets the same answer.** A worker that repeats a report, for an attempt that it
+  was given and with the same output, gets the same receipt or refusal every time.
+- **A crash never causes an attempt number to be reused.** A number is saved once for its job, and
+  is only ever addressed to the worker that it was saved for. Of two assignments of a job that are
+  sent, the later is an exact copy or has a higher number.
+- **A crash never causes a publication to be forgotten.** Every receipt that's sent is on the disk,
+  and nothing there is ever lost or changed. A restarted coordinator knows each job's last saved
+  entry, and no entry that wasn't saved, whichever side of a write it crashed on.
+
+### The other rules of the coordinator
+
+These hold over a whole run too, and their claims are also in src/machine.stet.
+
 - An assignment is only sent while it's its job's current attempt, so never after the job is
   published, given up or cancelled. It's only sent when its worker asks, and is either a new attempt
   or the one that the worker holds.
 - A worker that holds an attempt and asks a running coordinator for work is always sent it. Nothing
   is saved, so a crash that's waiting for a write doesn't happen then.
-- Every receipt that's sent is on the disk, and nothing there is ever lost or changed.
-- A restarted coordinator knows each job's last saved entry, and no entry that wasn't saved,
-  whichever side of a write it crashed on.
 - A job's attempts are saved as 1, 2, 3 and so on. It never gets more than the limit, and is only
   given up once it has had them all. An attempt counts even if its worker never hears of it.
 - A job is never retried or given up until a whole timeout has passed since its last assignment was
@@ -160,11 +216,16 @@ out. See src/machine.stet.
   saved of it. Each answer to a report for it is a refusal, which says `cancelled` just for its
   latest attempt.
 
-These are proved of one step at a time, in src/coordinator.stet and src/worker.stet. A *check* is
-the coordinator looking at one worker's deadlines, as it does at each tick.
+### Each step of the coordinator or a worker
+
+These are proved of one step at a time, in src/coordinator.stet, the two files that are its parts,
+and src/worker.stet. A *check* is the coordinator looking at one worker's deadlines, as it does at
+each tick.
 
 - No job that has started is dropped, even by a restart. Until it ends, its timeout is running or
   it's in line for a retry.
+- A worker that holds no job and asks for one gets the first in line that hasn't ended. If there's
+  none, it gets the next new job, while any are left.
 - A worker holds an attempt from its assignment until it's published or cancelled, or a check times
   it out. After a restart, it holds the latest of its attempts that are still current.
 - A timeout and a max-time start when their attempt is assigned, and a restart starts both again.
@@ -177,14 +238,14 @@ the coordinator looking at one worker's deadlines, as it does at each tick.
 - Cancelling a job sends nothing and times nothing out. If the job isn't under way, nothing changes.
   Every other job keeps its worker and its deadlines, or its order in line. That doesn't cover a
   restart afterward, when the freed worker's earlier job may leave the line and be held by it again.
-- A worker that holds no job and asks for one gets the first in line that hasn't ended. If there's
-  none, it gets the next new job, while any are left.
 - A worker which stays up keeps a report, and repeats it at each tick, until it's answered.
 - A converting worker ends each tick with one heartbeat, if they're on, and no other is sent. The
   only message that makes it drop a conversion is a stop for that very attempt, which always does.
   A stop leaves its reports as they were, and it asks for work if that stop made it idle.
 
-And these of the checking (src/trial.stet, src/simulation.stet and src/main.stet):
+### The checking of a run
+
+These are proved in src/trial.stet, src/tally.stet, src/simulation.stet and src/main.stet.
 
 - Each step of a run or a replay goes to the audit, which is described below. No command exits with
   0 once the audit has found a broken rule.
@@ -195,32 +256,39 @@ And these of the checking (src/trial.stet, src/simulation.stet and src/main.stet
 
 ## What's only tested
 
-- That the faults stop on time, and that every job is then published or given up.
-- The order of retries over a whole run, and which jobs are in line after a restart. src/model.tests
-  compares the machine with a plain model, across crashes.
-- That an idle worker asks for work at each tick, converts what it's assigned, and reports that
-  attempt with its output.
-- That a worker ignores a copy of an assignment that it has taken, unless it has restarted.
-- That the audit notices each kind of broken rule, that a stuck run is stopped, and that the totals
-  are right.
-- That a max-time turns the workers' heartbeats on, that runs without one are as they were before
-  heartbeats, and that slow conversions are published on their first attempts.
-- That the shortest timeout given above is enough. The tests read its figure from this page.
-- That random runs cancel nothing.
-- That a run's time grows in step with its jobs, in test/speed.sh.
-- That the options reach the run, and that `check` tries the seeds that it names.
-- That the coordinator's tick checks every worker, and that a step's events are all that it did.
-- The simulated network and its clock, the scripts and their replay, and what's printed.
+`stet test --scripts` runs the tests. They show these things for the cases that they try.
+
+- The faults stop on time, and every job is then published or given up.
+- Retries come in the right order over a whole run, and the right jobs are in line after a restart.
+  src/model.tests compares the coordinator with a plain model of it, across crashes.
+- The coordinator's tick checks every worker, and a step's events are all that it did.
+- An idle worker asks for work at each tick, converts what it's assigned, and reports that attempt
+  with its output. It ignores a copy of an assignment that it has taken, unless it has restarted.
+- A max-time turns the workers' heartbeats on, and slow conversions are then published on their
+  first attempts.
+- The shortest timeout given above is enough, and the first run prints what's shown. The tests read
+  both from this page.
+- The audit notices each kind of broken rule, a stuck run is stopped, and the totals are right.
+- The options reach the run, `check` tries the seeds that it names, and random runs cancel nothing.
+- A seed keeps giving the same run, and its recording replays with the same events.
+- The simulated network, its clock, the scripts and the printed lines work as this page describes.
+- A run's time grows in step with its jobs, which test/speed.sh measures.
 
 ## What's checked at run time
 
-Every run is checked as it goes by an audit (src/audit.stet), which sees only the events and shares
-no logic with the coordinator. It checks the publications, the answers, the attempts and that none
-times out before its timeout or max-time, working out the renewals for itself. It checks that a
-worker which holds an attempt gets one copy for each request, and that no other copy is sent. It
-checks that each heartbeat for an attempt that can't publish gets one stop, that no other stop is
-sent, and that no worker drops a conversion that could still publish. It checks that a cancellation
-names the latest attempt of a job that's under way, that none is refused for such a job, and that a
-cancelled job is never published, assigned, timed out or ended again. It doesn't check the order of
-jobs, that a worker obeys a stop, that a cancellation was asked for, or that a timeout or a max-time
-comes on time. A random run also fails if its jobs stop ending.
+An audit (src/audit.stet) checks every run as it goes. It sees only the events, and shares no logic
+with the coordinator.
+
+- It checks the publications, the answers and the attempts.
+- It checks that no attempt times out before its timeout or max-time, and works out the renewals for
+  itself.
+- It checks that a worker which holds an attempt gets one copy for each request, and that no other
+  copy is sent.
+- It checks that each heartbeat for an obsolete attempt gets one stop, that no other stop is sent,
+  and that no worker drops a conversion that could still publish.
+- It checks that a cancellation names the latest attempt of a job that's under way, that none is
+  refused for such a job, and that a cancelled job is never published, assigned, timed out or ended
+  again.
+
+The audit doesn't check the order of jobs, that a worker obeys a stop, that a cancellation was asked
+for, or that a timeout or a max-time comes on time. A random run also fails if its jobs stop ending.

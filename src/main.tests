@@ -5,6 +5,7 @@ import ./trial { audited_by }
 const superseded: Str = embed "../examples/superseded.script"
 const superseded_output: Str = embed "../examples/superseded.out"
 const examples = embed "../examples/"
+const readme: Str = embed "../README.md"
 const setup_line = "setup jobs 2 workers 1 timeout 1s attempts 1\n"
 
 pub fn with_tool(scene: fn()) {
@@ -127,6 +128,13 @@ test "a run repeats from its seed, and replays from its script" (seed: u8) with 
     expect run_command("replay -", input: run_command("record {options}").stdout) == traced
     expect traced.stdout.ends_with(run_command("run {options}").stdout)
   })
+}
+
+test "README.md's first run prints what it shows" with scenarios {
+  (_, some(rest)) = readme.cut_text("    $ tmp/pubqueue ") else panic("the example is gone")
+  (command, some(shown)) = rest.cut_text("\n\n").0.cut('\n') else panic("it shows no output")
+  stdout = shown.lines().map(line => "{line.trim_prefix("    ")}\n").join("")
+  with_tool(() => { expect run_command(command) == CommandResult { stdout } })
 }
 
 test "seed 23 gives the recording and the trace in examples/" with scenarios {
