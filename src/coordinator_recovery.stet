@@ -33,7 +33,13 @@ pub fn Coordinator.recover(
 
 // A new hold for each worker that has a current attempt, on the latest of them.
 fn latest_holds(checkpoint: Checkpoint, now: Duration) -> Map<WorkerId, Hold> {
-  claim every worker, hold in result { is_new_hold(checkpoint.history, worker, hold, now) }
+  claim every worker, hold in result {
+    hold.assignment.worker == worker
+      and is_current(checkpoint.history, hold.assignment)
+      and hold.timeout_start == now
+      and hold.max_time_start == now
+  }
+
   claim every worker: WorkerId {
     result.get(worker)?.assignment
       == latest_current(checkpoint.history, worker, checkpoint.history.size)
@@ -43,7 +49,6 @@ fn latest_holds(checkpoint: Checkpoint, now: Duration) -> Map<WorkerId, Hold> {
 
   var holds = Map<WorkerId, Hold>()
   for at, assignment in checkpoint.current {
-    invariant every worker, hold in holds { is_new_hold(checkpoint.history, worker, hold, now) }
     invariant every worker: WorkerId {
       holds.get(worker)?.assignment
         == checkpoint.current[..at].filter(each => each.worker == worker).last()
@@ -70,13 +75,6 @@ fn attempts_not_held(checkpoint: Checkpoint, holds: Map<WorkerId, Hold>) -> List
   checkpoint.current.filter(assignment => holds.get(assignment.worker)?.assignment != assignment)
 }
 
-spec fn is_new_hold(journal: [Entry], worker: WorkerId, hold: Hold, now: Duration) -> Bool {
-  hold.assignment.worker == worker
-    and is_current(journal, hold.assignment)
-    and hold.timeout_start == now
-    and hold.max_time_start == now
-}
-
 // A worker only gets a second current attempt once it has timed out on the first, so the first may
 // be retried at once.
 proof fn earlier_attempts_have_timed_out(
@@ -98,6 +96,7 @@ proof fn earlier_attempts_have_timed_out(
         and is_whole_timeout(policy, timeline.saved_at[at], timeline.now)
     }
   } by {
+    // It isn't its worker's latest, so the journal shows when that worker moved on.
     is_latest_or_followed(journal, at, journal.size)
   }
 }
